@@ -1,0 +1,17 @@
+# Notes
+
+## Open questions
+- **Who gets the seeds that circle forever?** SPEC.md doesn't say, and every endgame value depends
+  on it. Here they're shared evenly, and an odd one stays on the board.
+- **What if play circles with more seeds than the table covers?** There's no exact value to use, so
+  the seeds are shared evenly.
+- **Which house rules do the five families have?** SPEC.md names none, so the choices are the common
+  ones.
+
+## Rules that must always hold
+1. The seeds on the board and the seeds that we've captured always add up to 48.
+2. My match starts only when both of us have accepted its rules, and it keeps those rules.
+3. Nobody moves for me or out of turn, and a move that's been made, or a result, is never changed.
+4. An endgame value is exactly what best play gives under the rules of my match.
+5. Neither of us is shown an endgame value until the match is over.
+6. An ending that circles is settled, and with few seeds I get what best play would have given me.
