@@ -1,0 +1,46 @@
+// These tests break each rule in `State.rules` on purpose. The routes never do, so nothing else
+// would notice if a rule were weakened or removed.
+import ./house_rules { Rules }
+import ./matches { Player, Terms }
+
+fn challenge(from: Str, to: Str, rules: Rules = Rules {}) -> Match {
+  (south, north) = (Player { id: from, name: from }, Player { id: to, name: to })
+  Match(Terms { south, north, challenger: :south, rules }, Moment.epoch())
+}
+
+fn is_allowed(user_id: Str, before: State, after: State) -> Bool {
+  var tx = saved_state.fake_tx(user_id, Moment.epoch())
+  saved_state.run_rules(before, after, edit tx)
+  tx.broken_rule is none
+}
+
+// Returns whether the rules let `user_id` change the only match from `was` to `now`.
+fn may_change(user_id: Str, was: Match?, now: Match?) -> Bool {
+  var before = State {}
+  if was is some(row) { before.matches.put("m", row) }
+  var after = copy before
+  if now is some(row) { after.matches.put("m", row) } else { after.matches.remove("m") }
+  is_allowed(user_id, before, after)
+}
+
+test "a match keeps its players and its rules" {
+  offered = challenge("ann", "bo")
+  expect not may_change("ann", offered, challenge("ann", "bo", Rules { capture: :four }))
+  expect not may_change("ann", offered, challenge("ann", "cy"))
+  expect not may_change("ann", offered, none)
+}
+
+test "a match is one member's challenge to another" {
+  expect may_change("ann", none, challenge("ann", "bo"))
+  expect not may_change("bo", none, challenge("ann", "bo"))
+  expect not may_change("ann", none, challenge("ann", "ann"))
+}
+
+test "a member sends at most 10,000 challenges" {
+  before = State {}
+  var after = copy before
+  for id in 0..10_000 { after.add_match("{id}", challenge("ann", "bo")) }
+  expect is_allowed("ann", before, after)
+  after.add_match("one more", challenge("ann", "bo"))
+  expect not is_allowed("ann", before, after)
+}
