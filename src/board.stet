@@ -24,6 +24,18 @@ pub fn Board.of(pits: Pits) -> Board? {
 
 pub fn Board.opening() -> Board { Board { pits: [4; 12] } }
 
+pub fn Board.empty() -> Board { Board { pits: [0; 12] } }
+
+// The board with all but one of its seeds taken off.
+pub fn Board.first_seed_only(self) -> Board {
+  proved require @seeds() > 0
+  claim result.seeds() == 1
+
+  var pits: Pits = [0; 12]
+  pits[@pits.find_where(seeds => seeds > 0) else panic("the board has a seed")] = 1
+  Board { pits }
+}
+
 pub fn Board.seeds(self) -> Seeds {
   claim result == @pits.sum()
 

@@ -1,14 +1,7 @@
 // A match between two members, from its invitation on.
 import server/store
+import ./game { Side }
 import ./house_rules { Rules }
-
-// South moves first.
-pub type Side = south | north
-
-pub table Side.other(self) -> Side {
-  :south => :north
-  :north => :south
-}
 
 // A member's name never changes, so it's kept beside their id.
 pub data Player { id: Text, name: Text }

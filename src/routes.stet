@@ -4,8 +4,9 @@ import json { Json }
 import server/http { Created, Reply, Request, Response, SignedIn }
 import server/saved_state { Tx }
 import server/verbs { Verbs }
+import ./game { Side }
 import ./house_rules { Rules }
-import ./matches { Match, Player, Side, Terms }
+import ./matches { Match, Player, Terms }
 import ./state { database }
 import ./views
 

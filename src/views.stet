@@ -1,7 +1,8 @@
 // What a player is shown of a match.
 import json { Json }
+import ./game { Side }
 import ./house_rules { Rules }
-import ./matches { Match, Side }
+import ./matches { Match }
 
 pub data PlayerView { name: Text }
 
