@@ -1,6 +1,6 @@
 // A match between two members, from its invitation on.
 import server/store
-import ./game { Side }
+import ./game { Game, Side }
 import ./house_rules { Rules }
 
 // A member's name never changes, so it's kept beside their id.
@@ -20,7 +20,37 @@ pub fn Terms.side_of(self, member_id: Str) -> Side? {
   if member_id == @south.id { :south } else if member_id == @north.id { :north } else { none }
 }
 
-pub type Match { pub readonly terms: Terms, pub readonly created_at: Moment }
+pub type Stage = offered | canceled | accepted(Game)
+
+pub type Refusal = already_answered | own_challenge
+
+pub type Match {
+  pub readonly terms: Terms,
+  pub readonly created_at: Moment,
+  pub readonly stage: Stage = :offered,
+}
+  // The game is played by the rules that were offered.
+  claim if @stage is :accepted(game) { game.rules == @terms.rules }
+
 pub Match is store.Row, Equal
 
 pub fn Match.new(take terms: Terms, now: Moment) -> Match { Match { terms, created_at: now } }
+
+pub fn Match.game(self) -> read Game? {
+  if @stage is :accepted(game) { game } else { none }
+}
+
+pub fn Match.accept(edit self, side: Side) {
+  claim succeeds == (old @stage is :offered and side != @terms.challenger)
+  claim @terms == old @terms
+
+  if @stage is not :offered { fail Refusal.already_answered }
+  if side == @terms.challenger { fail Refusal.own_challenge }
+  @stage = :accepted(Game(@terms.rules))
+}
+
+// The opponent declines the challenge, or the challenger withdraws it.
+pub fn Match.cancel(edit self) {
+  if @stage is not :offered { fail Refusal.already_answered }
+  @stage = :canceled
+}

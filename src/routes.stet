@@ -7,10 +7,16 @@ import server/verbs { Verbs }
 import ./game { Side }
 import ./house_rules { Rules }
 import ./matches { Match, Player, Terms }
-import ./state { database }
-import ./views
+import ./state { database, Seat, State }
+import ./views { MatchView }
 
-pub fn add_routes(edit router: http.Router<Text>) { router.write("POST /matches", challenge) }
+pub fn add_routes(edit router: http.Router<Text>) {
+  router.write("POST /matches", challenge)
+  router.read("GET /matches", list)
+  router.read("GET /matches/:id", show)
+  router.write("POST /matches/:id/accept", accept)
+  router.write("POST /matches/:id/cancel", cancel)
+}
 
 // `side` is the challenger's own, so the opponent moves first unless they say otherwise.
 data Challenge is Json { opponent: Text, side: Side = :north, rules: Rules = Rules {} }
@@ -20,7 +26,7 @@ fn challenge(caller: SignedIn<Text>, request: Request, offer: Challenge) -> Resp
     id = tx.new_id()
     new = Match(terms_of(offer, tx), tx.now)
     state.add_match(id, new)
-    Created(views.of_match(id, new)).respond()
+    Created(views.of_match(id, Seat { match: new, side: offer.side })).respond()
   })
 }
 
@@ -33,4 +39,48 @@ fn terms_of(offer: Challenge, tx: Tx) -> Terms {
   them = Player { id: opponent.id, name: opponent.name }
   (south, north) = if offer.side is :south { (me, them) } else { (them, me) }
   Terms { south, north, challenger: offer.side, rules: offer.rules }
+}
+
+type PageSize = Int where 1 <= it <= 200
+data Wanted is http.Query { from: Text = "", limit: PageSize = 50 }
+
+data MatchList { matches: List<MatchView>, next: Text? }
+MatchList is Json { writes_null = true }
+
+fn list(caller: SignedIn<Text>, request: Request, wanted: Wanted) -> MatchList {
+  database.read(request, state => {
+    page = state.seats(caller.id, wanted.from, wanted.limit)
+    MatchList { matches: page.items.map(((id, seat)) => views.of_match(id, seat)), next: page.next }
+  })
+}
+
+fn show(caller: SignedIn<Text>, id: Str) -> MatchView {
+  views.of_match(id, database.state().seat(caller.id, id))
+}
+
+fn accept(caller: SignedIn<Text>, request: Request, id: Str) -> Response {
+  database.write(request, caller, (state, tx) => {
+    change_match(edit state, tx, id, (offer, side) => offer.accept(side))
+  })
+}
+
+fn cancel(caller: SignedIn<Text>, request: Request, id: Str) -> Response {
+  database.write(request, caller, (state, tx) => {
+    change_match(edit state, tx, id, (offer, _) => offer.cancel())
+  })
+}
+
+// Changes one of the caller's matches and replies with it. A refusal gets 409, with its name as the
+// error's code.
+fn change_match(
+  edit state: State,
+  tx: Tx,
+  id: Str,
+  change: fn(edit Match, Side) fails matches.Refusal,
+) -> Response {
+  seat = state.change_match(tx.user_id, id, change) catch matches.Refusal(refusal) {
+    fail error.conflict(code: "{refusal}")
+  }
+
+  http.json_of(200, views.of_match(id, seat))
 }

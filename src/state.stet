@@ -1,24 +1,62 @@
 // The stored data, and the rules that every change to it follows.
+import error
 import server/saved_state { Tx }
 import server/store
+import ./game { Side }
 import ./matches { Match }
 
 const max_challenges = 10_000
 
-data MatchIndexes { challenger: store.Index<Text> }
+data MatchIndexes { player: store.Index<Text>, challenger: store.Index<Text> }
 
 MatchIndexes is store.Indexes<Text, Match> {
   fn add_keys(edit self, _id: Text, row: Match) {
+    @player.add(row.terms.south.id)
+    @player.add(row.terms.north.id)
     @challenger.add(row.terms.player(row.terms.challenger).id)
   }
 }
 
+// The table is private, so that a route can only reach a match as one of its players.
 pub type State { matches: store.Table<Text, Match, store.InMemory, MatchIndexes> = store.Table() }
 pub State is store.Tables
 
 pub const database = saved_state.Database<State>.new()
 
 pub fn State.add_match(edit self, id: Str, take new: Match) { @matches.insert(id, new) }
+
+// A match, and the side that a member has in it.
+pub data Seat { match: Match, side: Side }
+
+// Someone else's match gets 404, as if it didn't exist.
+pub fn State.seat(self, member_id: Str, id: Str) -> Seat {
+  claim if succeeds { result.match.terms.player(result.side).id == member_id }
+
+  found = error.found(@matches.get(id))
+  Seat { side: error.found(found.terms.side_of(member_id)), match: found }
+}
+
+// One page of a member's matches, newest first.
+pub fn State.seats(self, member_id: Str, cursor: Str, limit: Int) -> store.Page<(Text, Seat)> {
+  claim every item in result.items { item.1.match.terms.player(item.1.side).id == member_id }
+
+  @matches.all_with_key(it => it.player, member_id).reversed().page(cursor, limit, (id, found) => {
+    (id, Seat { side: try found.terms.side_of(member_id), match: found })
+  })
+}
+
+// Changes one of a member's matches, and returns their seat as it then is.
+pub fn State.change_match<E>(
+  edit self,
+  member_id: Str,
+  id: Str,
+  change: fn(edit Match, Side) fails E,
+) -> Seat {
+  var seat = @seat(member_id, id)
+  change(edit seat.match, seat.side)
+  @matches.put(id, seat.match)
+  seat
+}
 
 fn State.challenges_by(self, member_id: Str) -> Int {
   @matches.count_by(it => it.challenger, member_id)
@@ -46,10 +84,25 @@ pub State is saved_state.Stored {
     )
     tx.guard_rule("a match is one member's challenge to another", own_challenge)
 
+    by_a_player =
+      matches.all_old_rows(before.matches, row => row.terms.side_of(tx.user_id) is not none)
+    tx.guard_rule("only its players change a match", by_a_player)
+
+    both_accept =
+      matches.all_changes(before.matches, (_, was, now) => starts_fairly(was, now, tx.user_id))
+    tx.guard_rule("a match starts only when the opponent accepts its offer", both_accept)
+
     tx.guard_rule(
       "a member sends at most 10,000 challenges",
       after.challenges_by(tx.user_id) <= max_challenges,
       message: "You have sent too many challenges.",
     )
   }
+}
+
+fn starts_fairly(was: Match?, now: Match?, member_id: Str) -> Bool {
+  if now?.game() is none or was?.game() is not none { return true }
+  was is some(offer)
+    and offer.stage is :offered
+    and offer.terms.side_of(member_id) == offer.terms.challenger.other()
 }

@@ -36,6 +36,30 @@ test "a match is one member's challenge to another" {
   expect not may_change("ann", none, challenge("ann", "ann"))
 }
 
+fn accepted() -> Match {
+  var started = challenge("ann", "bo")
+  started.accept(:north)
+  started
+}
+
+fn canceled() -> Match {
+  var offer = challenge("ann", "bo")
+  offer.cancel()
+  offer
+}
+
+test "only its players change a match" {
+  expect may_change("bo", challenge("ann", "bo"), canceled())
+  expect not may_change("cy", challenge("ann", "bo"), canceled())
+}
+
+test "a match starts only when the opponent accepts its offer" {
+  expect may_change("bo", challenge("ann", "bo"), accepted())
+  expect not may_change("ann", challenge("ann", "bo"), accepted())
+  expect not may_change("ann", none, accepted())
+  expect not may_change("bo", canceled(), accepted())
+}
+
 test "a member sends at most 10,000 challenges" {
   before = State {}
   var after = copy before
