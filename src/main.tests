@@ -3,7 +3,7 @@ import json
 import tasks
 import server/access_test { Customer }
 import server/request_search
-import server/scenarios { Reply, TestClient, anonymous, as_user }
+import server/scenarios { Reply, TestClient, anonymous, as_user, day, power_loss, start, wait }
 
 fn with_server(scenario: fn()) { scenarios.run(main, scenario) }
 
@@ -90,12 +90,83 @@ test "members list their own matches, newest first" with scenarios {
   })
 }
 
+// Ann plays south, and Bo plays north.
+data Pair { ann: TestClient, bo: TestClient }
+
+fn pair() -> Pair { Pair { ann: sign_up("ann"), bo: sign_up("bo") } }
+
+fn Pair.begin(self, rules: Str = `{}`) -> Text {
+  path = offer(@ann, "bo", rules)
+  expect @bo.post("{path}/accept", "").status() == 200
+  path
+}
+
+fn move(player: TestClient, path: Str, number: Int, pit: Int) -> Reply {
+  player.post("{path}/moves", json.object().put("number", number).put("pit", pit).finish())
+}
+
+test "moves are made in turn, and outlast a long wait and a power cut" with scenarios {
+  with_server(() => {
+    players = pair()
+    path = players.begin()
+    expect move(players.ann, path, 1, 3).json_at("south.pits") == "[4,4,0,5,5,5]"
+
+    wait(20 * day)
+    power_loss()
+    start([])
+    seen = move(players.bo, path, 2, 6)
+    expect seen.json_at("south.pits") == "[5,5,1,6,5,5]"
+    expect seen.json_at("north.pits") == "[5,4,4,4,4,0]"
+    expect seen.json_at("moves") == "[3,6]"
+    expect seen.json_at("turn") == `{"side":"south","number":3,"legal_pits":[1,2,3,4,5,6]}`
+  })
+}
+
+test "each bad move is refused with its reason" with scenarios {
+  with_server(() => {
+    Pair { ann, bo } = pair()
+    path = offer(ann, "bo")
+    expect refusal(move(ann, path, 1, 1)) == "not_started"
+    _ = bo.post("{path}/accept", "")
+    expect refusal(move(bo, path, 1, 1)) == "not_your_turn"
+    expect move(ann, path, 1, 0).status() == 400 and move(ann, path, 1, 7).status() == 400
+    expect move(ann, path, 1, 1).status() == 200 and move(bo, path, 2, 1).status() == 200
+    expect refusal(move(ann, path, 1, 2)) == "stale_move"
+    expect refusal(move(ann, path, 3, 1)) == "illegal_move"
+
+    ended = bo.post("{path}/resign", "")
+    expect ended.json_at("result") == `{"winner":"south","ended_by":"resignation"}`
+    expect refusal(move(ann, path, 3, 2)) == "game_over"
+    expect refusal(ann.post("{path}/resign", "")) == "game_over"
+  })
+}
+
+test "whatever fails, of three moves sent at once one at most is made, and it's kept"
+    with scenarios {
+  with_server(() => {
+    players = pair()
+    path = players.begin()
+    replies = simulate(() => tasks.map_index(3, i => move(players.ann, path, 1, i + 1)))
+
+    saved = players.bo.get(path)
+    expect saved.int_at("moves.size") <= 1
+    for i, reply in replies {
+      if reply.end is :status(200) { expect saved.json_at("moves") == "[{i + 1}]" }
+    }
+  })
+}
+
 // Here a customer is two members who play each other.
 fn set_up_pair(name: Str) -> Customer {
   (host, guest) = (sign_up(name), sign_up("{name}2"))
-  paths = List.filled_by(3, _ => offer(host, "{name}2"))
+  paths = List.filled_by(4, _ => offer(host, "{name}2"))
   _ = host.post("{paths[0]}/cancel", "")
-  _ = guest.post("{paths[1]}/accept", "")
+  for path in paths[1..3] {
+    _ = guest.post("{path}/accept", "")
+    _ = move(host, path, 1, 3)
+  }
+
+  _ = guest.post("{paths[1]}/resign", "")
   Customer { people: [host, guest] }
 }
 

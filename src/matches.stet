@@ -1,5 +1,6 @@
 // A match between two members, from its invitation on.
 import server/store
+import ./board { Pit }
 import ./game { Game, Side }
 import ./house_rules { Rules }
 
@@ -22,7 +23,7 @@ pub fn Terms.side_of(self, member_id: Str) -> Side? {
 
 pub type Stage = offered | canceled | accepted(Game)
 
-pub type Refusal = already_answered | own_challenge
+pub type Refusal = already_answered | own_challenge | not_started | stale_move
 
 pub type Match {
   pub readonly terms: Terms,
@@ -53,4 +54,17 @@ pub fn Match.accept(edit self, side: Side) {
 pub fn Match.cancel(edit self) {
   if @stage is not :offered { fail Refusal.already_answered }
   @stage = :canceled
+}
+
+// `number` counts both players' moves from 1. It keeps a move that arrives late, or twice, from
+// being played in a position that its player hasn't seen.
+pub fn Match.play(edit self, side: Side, number: Int, pit: Pit) {
+  :accepted(game) = edit @stage else fail Refusal.not_started
+  if not game.is_over() and number != game.moves.size + 1 { fail Refusal.stale_move }
+  game.play(side, pit)
+}
+
+pub fn Match.resign(edit self, side: Side) {
+  :accepted(game) = edit @stage else fail Refusal.not_started
+  game.resign(side)
 }

@@ -8,7 +8,7 @@ import ./game { Side }
 import ./house_rules { Rules }
 import ./matches { Match, Player, Terms }
 import ./state { database, Seat, State }
-import ./views { MatchView }
+import ./views { MatchView, PitNumber }
 
 pub fn add_routes(edit router: http.Router<Text>) {
   router.write("POST /matches", challenge)
@@ -16,6 +16,8 @@ pub fn add_routes(edit router: http.Router<Text>) {
   router.read("GET /matches/:id", show)
   router.write("POST /matches/:id/accept", accept)
   router.write("POST /matches/:id/cancel", cancel)
+  router.write("POST /matches/:id/moves", play)
+  router.write("POST /matches/:id/resign", resign)
 }
 
 // `side` is the challenger's own, so the opponent moves first unless they say otherwise.
@@ -70,16 +72,34 @@ fn cancel(caller: SignedIn<Text>, request: Request, id: Str) -> Response {
   })
 }
 
+data Move is Json { number: Int, pit: PitNumber }
+
+fn play(caller: SignedIn<Text>, request: Request, id: Str, move: Move) -> Response {
+  database.write(request, caller, (state, tx) => {
+    change_match(edit state, tx, id, (played, side) => played.play(side, move.number, move.pit - 1))
+  })
+}
+
+fn resign(caller: SignedIn<Text>, request: Request, id: Str) -> Response {
+  database.write(request, caller, (state, tx) => {
+    change_match(edit state, tx, id, (played, side) => played.resign(side))
+  })
+}
+
 // Changes one of the caller's matches and replies with it. A refusal gets 409, with its name as the
 // error's code.
 fn change_match(
   edit state: State,
   tx: Tx,
   id: Str,
-  change: fn(edit Match, Side) fails matches.Refusal,
+  change: fn(edit Match, Side) fails matches.Refusal | game.Refusal,
 ) -> Response {
-  seat = state.change_match(tx.user_id, id, change) catch matches.Refusal(refusal) {
-    fail error.conflict(code: "{refusal}")
+  seat = state.change_match(tx.user_id, id, change) catch failure {
+    fail match failure {
+      matches.Refusal(refusal) => error.conflict(code: "{refusal}")
+      game.Refusal(refusal) => error.conflict(code: "{refusal}")
+      error.Error(other) => other
+    }
   }
 
   http.json_of(200, views.of_match(id, seat))

@@ -2,7 +2,7 @@
 import error
 import server/saved_state { Tx }
 import server/store
-import ./game { Side }
+import ./game { Game, Side }
 import ./matches { Match }
 
 const max_challenges = 10_000
@@ -92,6 +92,13 @@ pub State is saved_state.Stored {
       matches.all_changes(before.matches, (_, was, now) => starts_fairly(was, now, tx.user_id))
     tx.guard_rule("a match starts only when the opponent accepts its offer", both_accept)
 
+    only_goes_on = matches.all_changes(before.matches, (_, was, now) => {
+      earlier = was?.game() else return true
+      now?.game() is some(later) and follows(earlier, later, was?.terms.side_of(tx.user_id))
+    })
+
+    tx.guard_rule("players act only for themselves, and nothing is taken back", only_goes_on)
+
     tx.guard_rule(
       "a member sends at most 10,000 challenges",
       after.challenges_by(tx.user_id) <= max_challenges,
@@ -105,4 +112,16 @@ fn starts_fairly(was: Match?, now: Match?, member_id: Str) -> Bool {
   was is some(offer)
     and offer.stage is :offered
     and offer.terms.side_of(member_id) == offer.terms.challenger.other()
+}
+
+// Whether one change by `actor` may take a game from `earlier` to `later`.
+fn follows(earlier: Game, later: Game, actor: Side?) -> Bool {
+  if later == earlier { return true }
+  if earlier.is_over() { return false }
+  if later.ending is some(:resigned(loser)) {
+    return actor == loser and later.moves == earlier.moves
+  }
+
+  made = earlier.moves.size
+  actor == earlier.turn() and later.moves.size == made + 1 and later.moves[..made] == earlier.moves
 }

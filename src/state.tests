@@ -1,5 +1,6 @@
 // These tests break each rule in `State.rules` on purpose. The routes never do, so nothing else
 // would notice if a rule were weakened or removed.
+import ./board { Pit }
 import ./house_rules { Rules }
 import ./matches { Player, Terms }
 
@@ -58,6 +59,34 @@ test "a match starts only when the opponent accepts its offer" {
   expect not may_change("ann", challenge("ann", "bo"), accepted())
   expect not may_change("ann", none, accepted())
   expect not may_change("bo", canceled(), accepted())
+}
+
+fn after_moves(pits: [Pit]) -> Match {
+  var played = accepted()
+  for made, pit in pits { played.play(game.side_after(made), made + 1, pit) }
+  played
+}
+
+fn resigned(side: Side) -> Match {
+  var ended = accepted()
+  ended.resign(side)
+  ended
+}
+
+test "players act only for themselves" {
+  expect may_change("ann", accepted(), after_moves([0]))
+  expect not may_change("bo", accepted(), after_moves([0]))
+  expect not may_change("ann", accepted(), after_moves([0, 0]))
+  expect may_change("bo", accepted(), resigned(:north))
+  expect not may_change("ann", accepted(), resigned(:north))
+}
+
+test "nothing is taken back" {
+  expect not may_change("bo", after_moves([0]), accepted())
+  expect not may_change("bo", after_moves([0]), after_moves([1, 0]))
+  expect not may_change("ann", accepted(), canceled())
+  expect not may_change("ann", resigned(:south), after_moves([0]))
+  expect not may_change("bo", resigned(:south), resigned(:north))
 }
 
 test "a member sends at most 10,000 challenges" {

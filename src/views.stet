@@ -1,13 +1,25 @@
 // What a player is shown of a match.
 import json { Json }
-import ./game { Side }
+import ./board { Pit }
+import ./game { Game, Side }
 import ./house_rules { Rules }
-import ./matches { Match }
+import ./matches { Match, Terms }
 import ./state { Seat }
 
 pub type Status = offered | canceled | playing | over
 
-pub data PlayerView { name: Text }
+// Players number their own pits from 1, in the direction of sowing.
+pub type PitNumber = Int where 1 <= it <= 6
+
+pub fn pit_number(pit: Pit) -> PitNumber { pit + 1 }
+
+pub data PlayerView { name: Text, pits: List<Int>, captured: Int }
+
+pub data TurnView { side: Side, number: Int, legal_pits: List<PitNumber> }
+
+pub type EndedBy = starvation | resignation
+
+pub data ResultView { winner: Side?, ended_by: EndedBy }
 
 pub data MatchView {
   id: Text,
@@ -18,20 +30,30 @@ pub data MatchView {
   you: Side,
   south: PlayerView,
   north: PlayerView,
+  moves: List<PitNumber>,
+  turn: TurnView?,
+  result: ResultView?,
 }
 
 pub MatchView is Json { writes_null = true }
+pub ResultView is Json { writes_null = true }
 
 pub fn of_match(id: Str, seat: Seat) -> MatchView {
+  // A match that hasn't started shows the opening board.
+  game = seat.match.game() else Game(seat.match.terms.rules)
+  status = status_of(seat.match)
   MatchView {
     id,
     created_at: seat.match.created_at,
-    status: status_of(seat.match),
+    status,
     rules: seat.match.terms.rules,
     challenger: seat.match.terms.challenger,
     you: seat.side,
-    south: of_player(seat.match, :south),
-    north: of_player(seat.match, :north),
+    south: of_player(seat.match.terms, game, :south),
+    north: of_player(seat.match.terms, game, :north),
+    moves: game.moves.map(pit_number),
+    turn: if status is :playing { of_turn(game) } else { none },
+    result: of_result(game),
   }
 }
 
@@ -43,6 +65,24 @@ fn status_of(shown: Match) -> Status {
   }
 }
 
-fn of_player(shown: Match, side: Side) -> PlayerView {
-  PlayerView { name: shown.terms.player(side).name }
+fn of_player(terms: Terms, game: Game, side: Side) -> PlayerView {
+  PlayerView {
+    name: terms.player(side).name,
+    pits: game.row(side).map(seeds => Int(seeds)),
+    captured: game.captured(side),
+  }
+}
+
+fn of_turn(game: Game) -> TurnView {
+  legal_pits = game.board.legal_pits(game.rules).map(pit_number)
+  TurnView { side: game.turn(), number: game.moves.size + 1, legal_pits }
+}
+
+pub fn of_result(game: Game) -> ResultView? {
+  ended_by: EndedBy = match try game.ending {
+    :starved => :starvation
+    :resigned(_) => :resignation
+  }
+
+  ResultView { winner: game.winner(), ended_by }
 }
