@@ -65,3 +65,44 @@ fn is_ripe(rules: Rules, seeds: Int) -> Bool {
 }
 
 fn turn_round(pits: [Int]) -> List<Int> { List.filled_by(12, at => pits[(at + 6) % 12]) }
+
+// Returns the value of every board of up to `rules.table_seeds` seeds. It looks forward and not
+// backward: it starts with no lead for anyone, and looks one move further until nothing changes.
+pub fn values(rules: Rules) -> Map<List<Int>, Int> {
+  var known = Map<List<Int>, Int>()
+  for seeds in 0..=rules.table_seeds {
+    boards = ways_to_fill(12, seeds).map(pits => (pits, moves(rules, pits).values()))
+    for (pits, _) in boards { known[pits] = 0 }
+
+    loop {
+      further = boards.map(((pits, choices)) => {
+        choices.map(choice => choice.captured - known[choice.after]).max()
+          else leftovers(rules, pits)
+      })
+
+      var has_changed = false
+      for at, (pits, _) in boards {
+        if replace(edit known[pits], further[at]) != further[at] { has_changed = true }
+      }
+
+      if not has_changed { break }
+    }
+  }
+
+  known
+}
+
+fn leftovers(rules: Rules, pits: [Int]) -> Int {
+  mover_holds_them = pits[..6].sum() > 0
+  if mover_holds_them == (rules.leftovers is :holder) { pits.sum() } else { -pits.sum() }
+}
+
+fn ways_to_fill(pits: Int, seeds: Int) -> List<List<Int>> {
+  if pits == 1 { return [[seeds]] }
+  var ways = List<List<Int>>()
+  for last in 0..=seeds {
+    for way in ways_to_fill(pits - 1, seeds - last) { ways.push(way + [last]) }
+  }
+
+  ways
+}

@@ -1,0 +1,22 @@
+import arrays
+
+test "the counts are the binomial coefficients" {
+  expect count_below(0) == 0 and count_below(1) == 1 and count_below(2) == 13
+  expect count_below(13) == 2_704_156
+}
+
+test "each number up to seven seeds has its own board, with the right count of seeds" {
+  for seeds in 0..=7 {
+    for number in count_below(seeds)..count_below(seeds + 1) {
+      board = board_at(number)
+      expect number_of(board) == number and board.seeds() == seeds
+    }
+  }
+}
+
+type Few = u8 where it <= 4
+
+test "a board is found again by its number" (counts: [Few; 12]) {
+  board = Board.of(arrays.map(counts, seeds => u8(seeds))) else panic("there are at most 48 seeds")
+  expect board_at(number_of(board)) == board
+}
