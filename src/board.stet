@@ -42,6 +42,8 @@ pub fn Board.seeds(self) -> Seeds {
   seeds_in(@pits)
 }
 
+pub fn Board.is_in_table(self, rules: Rules) -> Bool { @seeds() <= rules.table_seeds }
+
 fn seeds_in(pits: [u8]) -> Int { pits.sum(seeds => Int(seeds)) }
 
 // What a move does. `after` is seen by the opponent, who moves next.

@@ -32,7 +32,9 @@ pub fn number_of(board: Board) -> Size {
   number
 }
 
-pub fn board_at(number: Size) -> Board {
+// Returns none if the number is past the last board's.
+pub fn board_at(number: Size) -> Board? {
+  if number >= count_below(all_seeds + 1) { return none }
   var total = 0
   while ways[11][total + 1] <= number { total += 1 }
 
@@ -46,5 +48,14 @@ pub fn board_at(number: Size) -> Board {
   }
 
   pits[0] = u8(total)
-  Board.of(pits) else panic("no board has that number")
+  Board.of(pits)
+}
+
+// Like `number_of`, but tests that the number leads back to the board. So a proof about a table can
+// do without the arithmetic above.
+pub fn checked_number_of(board: Board) -> Size? {
+  claim if result is some(number) { board_at(number) == board }
+
+  number = number_of(board)
+  if board_at(number) == board { number } else { none }
 }

@@ -8,7 +8,7 @@ test "the counts are the binomial coefficients" {
 test "each number up to seven seeds has its own board, with the right count of seeds" {
   for seeds in 0..=7 {
     for number in count_below(seeds)..count_below(seeds + 1) {
-      board = board_at(number)
+      board = board_at(number) else panic("a board has that number")
       expect number_of(board) == number and board.seeds() == seeds
     }
   }

@@ -56,7 +56,7 @@ fn Layer.new(rules: Rules, seeds: Int, smaller: [i8]) -> Layer {
   }
 
   for at in 0..size {
-    board = numbering.board_at(first + at)
+    board = numbering.board_at(first + at) else panic("the numbers have no gaps")
     for pit in 0..6 {
       step = board.step(rules, pit) else continue
       after = numbering.number_of(step.after)

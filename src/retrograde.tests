@@ -4,7 +4,8 @@ fn expect_plain_values(rules: Rules) {
   (solution, expected) = (solve(rules), model.values(rules))
   expect solution.values.size == expected.size
   for number, value in solution.values {
-    pits = numbering.board_at(number).pits.map(seeds => Int(seeds))
+    board = numbering.board_at(number) else panic("a board has that number")
+    pits = board.pits.map(seeds => Int(seeds))
     expect value == expected[pits]
   }
 }
