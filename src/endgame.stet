@@ -12,6 +12,7 @@ import ./retrograde { Solution }
 // captured nothing, and `left` of those moves remain.
 pub spec fn best_lead(rules: Rules, board: Board, patience: Int, left: Int) -> Int {
   decreases (board.seeds(), max(left, 0), 7)
+  claim -board.seeds() <= result <= board.seeds()
 
   if not board.has_move(rules) { return board.leftover_lead(rules) }
   if left <= 0 { return 0 }
@@ -22,6 +23,7 @@ pub spec fn best_lead(rules: Rules, board: Board, patience: Int, left: Int) -> I
 spec fn best_lead_from(rules: Rules, board: Board, patience: Int, left: Int, pit: Int) -> Int? {
   require left > 0, 0 <= pit <= 6
   decreases (board.seeds(), left, 6 - pit)
+  claim if result is some(lead) { -board.seeds() <= lead <= board.seeds() }
 
   if pit == 6 { return none }
   others = best_lead_from(rules, board, patience, left, pit + 1)
@@ -58,6 +60,9 @@ pub fn Table.build(rules: Rules) -> Table {
 pub fn Table.value(self, board: Board) -> Int {
   require board.is_in_table(@rules)
   claim is_exact(@rules, board, result)
+  claim -board.seeds() <= result <= board.seeds() by {
+    prove result == best_lead(@rules, board, 1 << 32, 1 << 32)
+  }
 
   @values[checked_number_of(board) else panic("every board has a number")]
 }

@@ -1,6 +1,7 @@
 // The play of one match: whose turn it is, what's been captured, and how it ends.
 import server/store
-import ./board { all_seeds, Board, Pit, Seeds }
+import ./board { all_seeds, Board, Pit, Seeds, Step }
+import ./endgame { Table }
 import ./house_rules { Rules }
 
 // South moves first.
@@ -16,9 +17,15 @@ pub fn side_after(moves: Size) -> Side {
   if moves % 2 == 0 { :south } else { :north }
 }
 
-pub type Ending = starved | resigned(Side)
+// Play that circles is `settled` by the endgame table, or `shared` evenly if it has too many seeds.
+pub type Ending = starved | resigned(Side) | settled | shared
 
-pub type Refusal = game_over | not_your_turn | illegal_move
+// How many moves in a row may capture nothing. The table's verdict costs nobody what they could
+// have won, so it can come soon. Sharing evenly may, so that limit only bounds the size of a match.
+const quiet_limit_in_table = 100
+const quiet_limit = 1_000
+
+pub type Refusal = game_over | not_your_turn | illegal_move | table_not_ready
 
 pub type Game {
   pub readonly rules: Rules,
@@ -26,6 +33,8 @@ pub type Game {
   pub readonly south_captured: Seeds = 0,
   pub readonly north_captured: Seeds = 0,
   pub readonly moves: List<Pit> = [],
+  // The boards since the last capture, up to but not including this one.
+  pub readonly quiet: List<Board> = [],
   pub readonly ending: Ending? = none,
 }
   claim @board.pits.sum() + @south_captured + @north_captured == all_seeds
@@ -57,30 +66,87 @@ pub fn Game.winner(self) -> Side? {
   if @south_captured > @north_captured { :south } else { :north }
 }
 
-pub fn Game.play(edit self, side: Side, pit: Pit) {
+// Whether play would go on after this step, though it has brought back a position or has reached
+// the limit on quiet moves.
+fn Game.circles_with(self, step: Step) -> Bool {
+  if step.captured > 0 or not step.after.has_move(@rules) { return false }
+  limit = if step.after.is_in_table(@rules) { quiet_limit_in_table } else { quiet_limit }
+  if @quiet.size + 1 >= limit { return true }
+
+  // The player who moves next also had the last of the earlier boards, and every second one before.
+  for at, earlier in @quiet {
+    if (@quiet.size - at) % 2 == 1 and earlier == step.after { return true }
+  }
+
+  false
+}
+
+pub fn Game.needs_table(self, pit: Pit) -> Bool {
+  step = @board.step(@rules, pit) else return false
+  step.after.is_in_table(@rules) and @circles_with(step)
+}
+
+// `table` may be none unless the move `needs_table`.
+pub fn Game.play(edit self, side: Side, pit: Pit, table: Table? = none) {
+  require table is none or table?.rules == @rules
+  spec was = old self
   claim succeeds
-    == (not (old self).is_over()
-      and side == (old self).turn()
-      and (old @board).step(@rules, pit) is not none)
-  claim if succeeds { @moves == old @moves + [pit] } else { self == old self }
-  claim @rules == old @rules
+    == (not was.is_over()
+      and side == was.turn()
+      and was.board.step(was.rules, pit) is not none
+      and (table is not none or not was.needs_table(pit)))
+  claim if succeeds { @moves == was.moves + [pit] } else { self == was }
+  claim @rules == was.rules
 
   // Nobody loses a seed that they've captured, or is left waiting for a move that can't be made.
-  claim @south_captured >= old @south_captured and @north_captured >= old @north_captured
+  claim @south_captured >= was.south_captured and @north_captured >= was.north_captured
   claim if succeeds { @is_over() or @board.has_move(@rules) }
+
+  // Play can't go on for ever, since each move captures or brings the limit closer.
+  claim if succeeds and not @is_over() {
+    @board.seeds() < was.board.seeds() or was.quiet.size < @quiet.size < 1_000
+  }
+
+  // Circling with few seeds ends the game, and changes the lead by just what best play would have.
+  claim if succeeds and was.needs_table(pit) and was.board.step(was.rules, pit) is some(step) {
+    @is_over()
+      and endgame.is_exact(@rules, step.after, @lead_of(side.other()) - was.lead_of(side.other()))
+  }
+
+  // No value can affect a game that's still going on.
+  claim if Table.value called { @is_over() }
 
   if @is_over() { fail Refusal.game_over }
   if side != @turn() { fail Refusal.not_your_turn }
   step = @board.step(@rules, pit) else fail Refusal.illegal_move
 
+  if @needs_table(pit) {
+    lead = (table else fail Refusal.table_not_ready).value(step.after)
+    @advance(pit, step)
+    @share_out(lead, :settled)
+    return
+  }
+
+  is_circling = @circles_with(step)
+  @advance(pit, step)
+  if not @board.has_move(@rules) {
+    @share_out(@board.leftover_lead(@rules), :starved)
+  } else if is_circling {
+    @share_out(0, :shared)
+  }
+}
+
+fn Game.advance(edit self, pit: Pit, step: Step) {
+  proved require @board.step(@rules, pit) == step
+
+  if step.captured > 0 { @quiet.clear() } else { @quiet.push(@board) }
   @board = step.after
-  match side {
+  match side_after(@moves.size) {
     :south => @south_captured += step.captured
     :north => @north_captured += step.captured
   }
 
   @moves.push(pit)
-  if not @board.has_move(@rules) { @share_out(@board.leftover_lead(@rules), :starved) }
 }
 
 // A player may resign on either player's turn. The seeds stay where they are.
@@ -104,6 +170,7 @@ fn Game.share_out(edit self, lead: Int, ending: Ending) {
   @board = if (@board.seeds() - lead) % 2 == 0 { Board.empty() } else { @board.first_seed_only() }
   @south_captured += each + max(south_lead, 0)
   @north_captured += each + max(-south_lead, 0)
+  @quiet.clear()
   @ending = ending
 }
 

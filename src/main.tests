@@ -118,7 +118,8 @@ test "moves are made in turn, and outlast a long wait and a power cut" with scen
     expect seen.json_at("south.pits") == "[5,5,1,6,5,5]"
     expect seen.json_at("north.pits") == "[5,4,4,4,4,0]"
     expect seen.json_at("moves") == "[3,6]"
-    expect seen.json_at("turn") == `{"side":"south","number":3,"legal_pits":[1,2,3,4,5,6]}`
+    expect seen.json_at("turn")
+      == `{"side":"south","number":3,"legal_pits":[1,2,3,4,5,6],"quiet_moves":2}`
   })
 }
 

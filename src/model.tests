@@ -106,3 +106,37 @@ fn ways_to_fill(pits: Int, seeds: Int) -> List<List<Int>> {
 
   ways
 }
+
+// A whole game. Player 0 is south.
+pub data Game {
+  pits: List<Int> = List.filled(12, 4),
+  mover: Int = 0,
+  captured: List<Int> = [0, 0],
+  seen: Set<(Int, List<Int>)> = Set(),
+  quiet_moves: Int = 0,
+  ending: Text? = none,
+}
+
+pub fn Game.play(edit self, rules: Rules, known: Map<List<Int>, Int>, pit: Int) {
+  @seen.add((@mover, @pits))
+  played = moves(rules, @pits)[pit]
+  @captured[@mover] += played.captured
+  @quiet_moves = if played.captured > 0 { 0 } else { @quiet_moves + 1 }
+  @pits = played.after
+  @mover = 1 - @mover
+
+  is_repeated = @seen.has((@mover, @pits))
+  if moves(rules, @pits).is_empty() {
+    @finish(leftovers(rules, @pits), "starved")
+  } else if known.get(@pits) is some(value) {
+    if is_repeated or @quiet_moves == 100 { @finish(value, "settled") }
+  } else if is_repeated or @quiet_moves == 1_000 {
+    @finish(0, "shared")
+  }
+}
+
+fn Game.finish(edit self, lead: Int, ending: Str) {
+  @captured[@mover] += (@pits.sum() + lead) / 2
+  @captured[1 - @mover] += (@pits.sum() - lead) / 2
+  @ending = ending
+}

@@ -15,9 +15,9 @@ pub fn pit_number(pit: Pit) -> PitNumber { pit + 1 }
 
 pub data PlayerView { name: Text, pits: List<Int>, captured: Int }
 
-pub data TurnView { side: Side, number: Int, legal_pits: List<PitNumber> }
+pub data TurnView { side: Side, number: Int, legal_pits: List<PitNumber>, quiet_moves: Int }
 
-pub type EndedBy = starvation | resignation
+pub type EndedBy = starvation | resignation | endgame_table | even_share
 
 pub data ResultView { winner: Side?, ended_by: EndedBy }
 
@@ -75,13 +75,20 @@ fn of_player(terms: Terms, game: Game, side: Side) -> PlayerView {
 
 fn of_turn(game: Game) -> TurnView {
   legal_pits = game.board.legal_pits(game.rules).map(pit_number)
-  TurnView { side: game.turn(), number: game.moves.size + 1, legal_pits }
+  TurnView {
+    side: game.turn(),
+    number: game.moves.size + 1,
+    legal_pits,
+    quiet_moves: game.quiet.size,
+  }
 }
 
 pub fn of_result(game: Game) -> ResultView? {
   ended_by: EndedBy = match try game.ending {
     :starved => :starvation
     :resigned(_) => :resignation
+    :settled => :endgame_table
+    :shared => :even_share
   }
 
   ResultView { winner: game.winner(), ended_by }
