@@ -40,7 +40,8 @@ pub spec fn is_exact(rules: Rules, board: Board, value: Int) -> Bool {
   }
 }
 
-pub type Table { pub readonly rules: Rules, values: List<i8> }
+// Copies of a table share its values.
+pub type Table { pub readonly rules: Rules, values: Frozen<List<i8>> }
   claim every board: Board {
     if checked_number_of(board) is some(at) and at < @values.size {
       is_exact(@rules, board, @values[at])
@@ -54,7 +55,7 @@ pub fn Table.build(rules: Rules) -> Table {
   solution = retrograde.solve(rules)
   if not passes_check(rules, solution) { panic("the solver gave a wrong value") }
   proof checked_values_are_exact(rules, solution)
-  Table { rules, values: take solution.values }
+  Table { rules, values: Frozen.of(take solution.values) }
 }
 
 pub fn Table.value(self, board: Board) -> Int {

@@ -4,6 +4,10 @@ import tasks
 import server/access_test { Customer }
 import server/request_search
 import server/scenarios { Reply, TestClient, anonymous, as_user, day, power_loss, start, wait }
+import ./board { Pit }
+import ./game { Game }
+import ./house_rules { Rules }
+import ./samples
 
 fn with_server(scenario: fn()) { scenarios.run(main, scenario) }
 
@@ -154,6 +158,61 @@ test "whatever fails, of three moves sent at once one at most is made, and it's 
     for i, reply in replies {
       if reply.end is :status(200) { expect saved.json_at("moves") == "[{i + 1}]" }
     }
+  })
+}
+
+// A small table keeps these tests quick. The script in test/ uses the largest.
+const small = Rules { table_seeds: 6 }
+
+// Starts a match by the game's rules, and plays all of the game but its last move.
+fn Pair.play_to_the_brink(self, game: Game) -> Text {
+  path = @begin(json.encode(game.rules))
+  for made in 0..game.moves.size - 1 { expect @play(path, game.moves, made).status() == 200 }
+  path
+}
+
+fn Pair.play(self, path: Str, moves: [Pit], made: Int) -> Reply {
+  move(if made % 2 == 0 { @ann } else { @bo }, path, made + 1, moves[made] + 1)
+}
+
+fn Pair.finish(self, path: Str, game: Game) -> Reply {
+  @play(path, game.moves, game.moves.size - 1)
+}
+
+fn expect_settled_as(reply: Reply, game: Game) {
+  expect reply.text_at("result.ended_by") == "endgame_table"
+  expect reply.int_at("south.captured") == game.south_captured
+  expect reply.int_at("north.captured") == game.north_captured
+}
+
+test "matches that circle at the same time are each settled by their own rules" with scenarios {
+  set_time_limit(120s)
+  games = [small, small, Rules { ..small, grand_slam: :captures_all, leftovers: :starved }].map(
+    samples.settled_game
+  )
+  with_server(() => {
+    players = pair()
+    paths = games.map(game => players.play_to_the_brink(game))
+    replies = tasks.map_index(3, i => players.finish(paths[i], games[i]))
+    for i, reply in replies { expect_settled_as(reply, games[i]) }
+  })
+}
+
+test "whatever fails, a move that circles is saved with its settlement or not at all"
+    with scenarios {
+  set_time_limit(120s)
+  game = samples.settled_game(small)
+  with_server(() => {
+    players = pair()
+    path = players.play_to_the_brink(game)
+    reply = simulate(() => players.finish(path, game))
+
+    if players.ann.get(path).int_at("moves.size") < game.moves.size {
+      expect reply.end is not :status(200)
+      expect players.finish(path, game).status() == 200
+    }
+
+    expect_settled_as(players.ann.get(path), game)
   })
 }
 

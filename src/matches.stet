@@ -1,6 +1,7 @@
 // A match between two members, from its invitation on.
 import server/store
 import ./board { Pit }
+import ./endgame { Table }
 import ./game { Game, Side }
 import ./house_rules { Rules }
 
@@ -58,10 +59,10 @@ pub fn Match.cancel(edit self) {
 
 // `number` counts both players' moves from 1. It keeps a move that arrives late, or twice, from
 // being played in a position that its player hasn't seen.
-pub fn Match.play(edit self, side: Side, number: Int, pit: Pit) {
+pub fn Match.play(edit self, side: Side, number: Int, pit: Pit, table: Table? = none) {
   :accepted(game) = edit @stage else fail Refusal.not_started
   if not game.is_over() and number != game.moves.size + 1 { fail Refusal.stale_move }
-  game.play(side, pit)
+  game.play(side, pit, table)
 }
 
 pub fn Match.resign(edit self, side: Side) {

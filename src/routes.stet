@@ -8,6 +8,7 @@ import ./game { Side }
 import ./house_rules { Rules }
 import ./matches { Match, Player, Terms }
 import ./state { database, Seat, State }
+import ./tables
 import ./views { MatchView, PitNumber }
 
 pub fn add_routes(edit router: http.Router<Text>) {
@@ -16,8 +17,8 @@ pub fn add_routes(edit router: http.Router<Text>) {
   router.read("GET /matches/:id", show)
   router.write("POST /matches/:id/accept", accept)
   router.write("POST /matches/:id/cancel", cancel)
-  router.write("POST /matches/:id/moves", play)
   router.write("POST /matches/:id/resign", resign)
+  router.with(tables.slow, group => group.write("POST /matches/:id/moves", play))
 }
 
 // `side` is the challenger's own, so the opponent moves first unless they say otherwise.
@@ -75,8 +76,15 @@ fn cancel(caller: SignedIn<Text>, request: Request, id: Str) -> Response {
 data Move is Json { number: Int, pit: PitNumber }
 
 fn play(caller: SignedIn<Text>, request: Request, id: Str, move: Move) -> Response {
+  // A table takes too long to build inside a change. If the match moves on meanwhile, the change
+  // refuses this move.
+  pit = move.pit - 1
+  seen = database.state().seat(caller.id, id).match
+  needs_table = seen.game() is some(current) and current.needs_table(pit)
+  table = if needs_table { some(tables.table_for(request, seen.terms.rules)) } else { none }
+
   database.write(request, caller, (state, tx) => {
-    change_match(edit state, tx, id, (played, side) => played.play(side, move.number, move.pit - 1))
+    change_match(edit state, tx, id, (played, side) => played.play(side, move.number, pit, table))
   })
 }
 

@@ -1,0 +1,39 @@
+// Builds each rule set's endgame table when it's first needed, and keeps it in memory. A table
+// follows from its rules alone, so it isn't saved.
+import error
+import server/http { Request }
+import server/slots
+import ./endgame { Table }
+import ./house_rules { Rules }
+
+// For a route that may have to wait for a table, or build one.
+pub const slow = http.Options { time_limit: 90s, cpu: 30s }
+
+// All 72 rule sets' tables for twelve seeds would take 195 MB.
+const max_kept = 16
+
+// The table that was built longest ago comes first.
+pub type Shelf { tables: List<Table> = [] }
+
+pub fn Shelf.new() -> Shelf { Shelf {} }
+
+pub locked port Tables = Shelf { find, keep }
+
+fn Shelf.find(self, rules: Rules) -> Table? { @tables.first_where(table => table.rules == rules) }
+
+fn Shelf.keep(edit self, take table: Table) {
+  if @tables.size >= max_kept { _ = @tables.remove(0) }
+  @tables.push(table)
+}
+
+pub fn table_for(request: Request, rules: Rules) -> Table {
+  if Tables.find(rules) is some(table) { return table }
+
+  // Building one at a time bounds the memory, and lets callers who want the same table share it.
+  slots.run_when_free("endgame table", () => 1, 60s, () => {
+    if Tables.find(rules) is some(table) { return table }
+    built = request.compute(() => Table.build(rules))
+    Tables.keep(built)
+    built
+  }) else fail error.unavailable(code: "busy")
+}
