@@ -11,9 +11,18 @@ import server/members
 import server/saved_state
 import server/slots
 import ./accounts
+import ./endgame
+import ./game
+import ./retrograde
+import ./review
 import ./routes
 import ./state { database }
 import ./tables { Shelf, Tables }
+
+// A value is only looked up by a move that ends its game, or to review a game that's over. Those
+// two functions' own claims say the rest.
+claim never uses endgame.Table.value except [game.Game.play, review.of_game]
+claim never uses retrograde.solve except [endgame.Table.build]
 
 fn add_routes(edit router: http.Router<Text>) {
   accounts.add_routes(edit router)

@@ -3,7 +3,9 @@ import json
 import tasks
 import server/access_test { Customer }
 import server/request_search
-import server/scenarios { Reply, TestClient, anonymous, as_user, day, power_loss, start, wait }
+import server/scenarios {
+  Reply, TestClient, anonymous, as_user, day, kill, power_loss, start, wait,
+}
 import ./board { Pit }
 import ./game { Game }
 import ./house_rules { Rules }
@@ -216,10 +218,33 @@ test "whatever fails, a move that circles is saved with its settlement or not at
   })
 }
 
+test "a review is for the players only, once their match is over" with scenarios {
+  game = samples.settled_game(small)
+  with_server(() => {
+    (players, cy) = (pair(), sign_up("cy"))
+    expect refusal(players.ann.get("{offer(players.ann, "bo")}/review")) == "not_over"
+
+    path = players.play_to_the_brink(game)
+    for player in [players.ann, players.bo] {
+      expect refusal(player.get("{path}/review")) == "not_over"
+      expect not player.get(path).contains("value") and not player.get("/matches").contains("value")
+    }
+
+    _ = players.finish(path, game)
+    expected = json.encode(review.of_game(game, endgame.Table.build(small)))
+    expect players.ann.get("{path}/review").body == expected
+    expect cy.get("{path}/review").status() == 404
+
+    kill()
+    start([])
+    expect players.bo.get("{path}/review").body == expected
+  })
+}
+
 // Here a customer is two members who play each other.
 fn set_up_pair(name: Str) -> Customer {
   (host, guest) = (sign_up(name), sign_up("{name}2"))
-  paths = List.filled_by(4, _ => offer(host, "{name}2"))
+  paths = List.filled_by(4, _ => offer(host, "{name}2", json.encode(small)))
   _ = host.post("{paths[0]}/cancel", "")
   for path in paths[1..3] {
     _ = guest.post("{path}/accept", "")

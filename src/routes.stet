@@ -7,6 +7,7 @@ import server/verbs { Verbs }
 import ./game { Side }
 import ./house_rules { Rules }
 import ./matches { Match, Player, Terms }
+import ./review { Review }
 import ./state { database, Seat, State }
 import ./tables
 import ./views { MatchView, PitNumber }
@@ -18,7 +19,10 @@ pub fn add_routes(edit router: http.Router<Text>) {
   router.write("POST /matches/:id/accept", accept)
   router.write("POST /matches/:id/cancel", cancel)
   router.write("POST /matches/:id/resign", resign)
-  router.with(tables.slow, group => group.write("POST /matches/:id/moves", play))
+  router.with(tables.slow, group => {
+    group.write("POST /matches/:id/moves", play)
+    group.read("GET /matches/:id/review", show_review)
+  })
 }
 
 // `side` is the challenger's own, so the opponent moves first unless they say otherwise.
@@ -92,6 +96,11 @@ fn resign(caller: SignedIn<Text>, request: Request, id: Str) -> Response {
   database.write(request, caller, (state, tx) => {
     change_match(edit state, tx, id, (played, side) => played.resign(side))
   })
+}
+
+fn show_review(caller: SignedIn<Text>, request: Request, id: Str) -> Review {
+  finished = database.state().game_to_review(caller.id, id)
+  review.of_game(finished, tables.table_for(request, finished.rules))
 }
 
 // Changes one of the caller's matches and replies with it. A refusal gets 409, with its name as the

@@ -58,6 +58,15 @@ pub fn State.change_match<E>(
   seat
 }
 
+pub fn State.game_to_review(self, member_id: Str, id: Str) -> Game {
+  claim if succeeds { result.is_over() }
+
+  seat = @seat(member_id, id)
+  finished = seat.match.game() else fail error.conflict(code: "not_over")
+  if not finished.is_over() { fail error.conflict(code: "not_over") }
+  finished
+}
+
 fn State.challenges_by(self, member_id: Str) -> Int {
   @matches.count_by(it => it.challenger, member_id)
 }

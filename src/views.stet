@@ -13,6 +13,9 @@ pub type PitNumber = Int where 1 <= it <= 6
 
 pub fn pit_number(pit: Pit) -> PitNumber { pit + 1 }
 
+// JSON would have a list of bytes as base64.
+pub fn of_row(pits: [u8]) -> List<Int> { pits.map(seeds => Int(seeds)) }
+
 pub data PlayerView { name: Text, pits: List<Int>, captured: Int }
 
 pub data TurnView { side: Side, number: Int, legal_pits: List<PitNumber>, quiet_moves: Int }
@@ -68,7 +71,7 @@ fn status_of(shown: Match) -> Status {
 fn of_player(terms: Terms, game: Game, side: Side) -> PlayerView {
   PlayerView {
     name: terms.player(side).name,
-    pits: game.row(side).map(seeds => Int(seeds)),
+    pits: of_row(game.row(side)),
     captured: game.captured(side),
   }
 }
