@@ -7,6 +7,10 @@
   the seeds are shared evenly.
 - **Which house rules do the five families have?** SPEC.md names none, so the choices are the common
   ones.
+- **How far should values be hidden?** A player could copy their moves into a second match, resign it
+  and read its review. So a member's reviews under a rule set wait while any match of theirs under
+  those rules is down to the table's seeds. That doesn't stop a second account, a helpful colleague,
+  a copy that's played ahead of the real match, or a solver of one's own. Those are left to honor.
 
 ## Rules that must always hold
 1. The seeds on the board and the seeds that we've captured always add up to 48.

@@ -31,3 +31,8 @@ pub data Rules {
 }
 
 pub Rules is Json
+
+// The size of the table changes how many values are known, but not what any of them is.
+pub fn Rules.has_same_values(self, other: Rules) -> Bool {
+  Rules { ..self, table_seeds: other.table_seeds } == other
+}

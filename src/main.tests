@@ -241,6 +241,30 @@ test "a review is for the players only, once their match is over" with scenarios
   })
 }
 
+test "copying an ending into a second match doesn't show its values early" with scenarios {
+  set_time_limit(120s)
+  game = samples.settled_game(small)
+  with_server(() => {
+    players = pair()
+    live = players.play_to_the_brink(game)
+    copied = players.play_to_the_brink(game)
+    larger = players.begin(json.encode(Rules { ..small, table_seeds: 7 }))
+    unrelated = players.begin(json.encode(Rules { ..small, capture: :four }))
+    for path in [copied, larger, unrelated] { _ = players.ann.post("{path}/resign", "") }
+
+    for player in [players.ann, players.bo] {
+      expect refusal(player.get("{copied}/review")) == "ending_in_play"
+      expect refusal(player.get("{larger}/review")) == "ending_in_play"
+      expect player.get("{unrelated}/review").status() == 200
+    }
+
+    // A match that's still far from its ending holds nothing back.
+    _ = players.begin(json.encode(small))
+    _ = players.finish(live, game)
+    expect players.ann.get("{copied}/review").status() == 200
+  })
+}
+
 // Here a customer is two members who play each other.
 fn set_up_pair(name: Str) -> Customer {
   (host, guest) = (sign_up(name), sign_up("{name}2"))

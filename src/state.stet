@@ -3,16 +3,25 @@ import error
 import server/saved_state { Tx }
 import server/store
 import ./game { Game, Side }
+import ./house_rules { Rules }
 import ./matches { Match }
 
 const max_challenges = 10_000
 
-data MatchIndexes { player: store.Index<Text>, challenger: store.Index<Text> }
+data MatchIndexes {
+  player: store.Index<Text>,
+  playing: store.Index<Text>,
+  challenger: store.Index<Text>,
+}
 
 MatchIndexes is store.Indexes<Text, Match> {
   fn add_keys(edit self, _id: Text, row: Match) {
-    @player.add(row.terms.south.id)
-    @player.add(row.terms.north.id)
+    is_under_way = row.game() is some(game) and not game.is_over()
+    for side in Side.all {
+      @player.add(row.terms.player(side).id)
+      if is_under_way { @playing.add(row.terms.player(side).id) }
+    }
+
     @challenger.add(row.terms.player(row.terms.challenger).id)
   }
 }
@@ -64,7 +73,22 @@ pub fn State.game_to_review(self, member_id: Str, id: Str) -> Game {
   seat = @seat(member_id, id)
   finished = seat.match.game() else fail error.conflict(code: "not_over")
   if not finished.is_over() { fail error.conflict(code: "not_over") }
+  if @is_playing_an_ending(member_id, finished.rules) {
+    fail error.conflict(code: "ending_in_play")
+  }
+
   finished
+}
+
+// Whether the table for these rules has the value of a position that the member is still playing.
+// They could read it by copying their moves into a second match, and resigning that one.
+fn State.is_playing_an_ending(self, member_id: Str, rules: Rules) -> Bool {
+  for row in @matches.all_with_key(it => it.playing, member_id) {
+    game = row.value().game() else panic("only started matches are in this index")
+    if game.rules.has_same_values(rules) and game.board.is_in_table(rules) { return true }
+  }
+
+  false
 }
 
 fn State.challenges_by(self, member_id: Str) -> Int {

@@ -1,7 +1,6 @@
 // These tests break each rule in `State.rules` on purpose. The routes never do, so nothing else
 // would notice if a rule were weakened or removed.
 import ./board { Pit }
-import ./house_rules { Rules }
 import ./matches { Player, Terms }
 
 fn challenge(from: Str, to: Str, rules: Rules = Rules {}) -> Match {
