@@ -232,12 +232,13 @@ test "a review is for the players only, once their match is over" with scenarios
 
     _ = players.finish(path, game)
     expected = json.encode(review.of_game(game, endgame.Table.build(small)))
-    expect players.ann.get("{path}/review").body == expected
+    expect players.ann.get("{path}/review").json_at("review") == expected
+    expect players.ann.get("{path}/review").json_at("match") == players.ann.get(path).body
     expect cy.get("{path}/review").status() == 404
 
     kill()
     start([])
-    expect players.bo.get("{path}/review").body == expected
+    expect players.bo.get("{path}/review").json_at("review") == expected
   })
 }
 

@@ -5,7 +5,7 @@ import ./board { Board, Pit, Step }
 import ./endgame { Table }
 import ./game { Game, Side }
 import ./house_rules { Rules }
-import ./views { PitNumber, ResultView }
+import ./views { PitNumber }
 
 // How the match ends for the player to move, if both play as well as they can from there.
 pub type Outcome = win | draw | loss
@@ -32,12 +32,7 @@ pub data ReviewedMove {
 pub data LeadLost { south: Int, north: Int }
 
 // `last_position` is where play stopped, before any seeds were shared out.
-pub data Review {
-  result: ResultView,
-  lead_lost: LeadLost,
-  moves: List<ReviewedMove>,
-  last_position: Position?,
-}
+pub data Review { lead_lost: LeadLost, moves: List<ReviewedMove>, last_position: Position? }
 
 pub Review is Json { writes_null = true }
 
@@ -58,7 +53,6 @@ pub fn of_game(finished: Game, table: Table) -> Review {
   }
 
   Review {
-    result: views.of_result(finished) else panic("the game is over"),
     lead_lost: LeadLost { south: lead_lost_by(moves, :south), north: lead_lost_by(moves, :north) },
     moves,
     last_position: replay.position(table),

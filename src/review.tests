@@ -56,5 +56,5 @@ test "a game that's resigned with many seeds has no closing moves" {
   var finished = samples.after_moves(rules, [0, 1])
   finished.resign(:south)
   review = of_game(finished, Table.build(rules))
-  expect review.moves.is_empty() and review.last_position is none and review.result.winner == :north
+  expect review.moves.is_empty() and review.last_position is none
 }

@@ -98,9 +98,12 @@ fn resign(caller: SignedIn<Text>, request: Request, id: Str) -> Response {
   })
 }
 
-fn show_review(caller: SignedIn<Text>, request: Request, id: Str) -> Review {
+data ReviewedMatch is Json { match: MatchView, review: Review }
+
+fn show_review(caller: SignedIn<Text>, request: Request, id: Str) -> ReviewedMatch {
   finished = database.state().game_to_review(caller.id, id)
-  review.of_game(finished, tables.table_for(request, finished.rules))
+  table = tables.table_for(request, finished.rules)
+  ReviewedMatch { match: show(caller, id), review: review.of_game(finished, table) }
 }
 
 // Changes one of the caller's matches and replies with it. A refusal gets 409, with its name as the

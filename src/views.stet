@@ -86,7 +86,7 @@ fn of_turn(game: Game) -> TurnView {
   }
 }
 
-pub fn of_result(game: Game) -> ResultView? {
+fn of_result(game: Game) -> ResultView? {
   ended_by: EndedBy = match try game.ending {
     :starved => :starvation
     :resigned(_) => :resignation
