@@ -1,11 +1,29 @@
-// Joining the club, and logging in and out.
+// Joining the club, logging in and out, and seeing who else is in it.
+import error
+import json { Json }
+import settings
+import sha256
+import server/account
 import server/http { Anyone, NoLimit, Request, Response, SignedIn }
 import server/members
+import server/rate
 import server/verbs { Verbs }
 import ./state { database }
 
+// If there's a code, only those who know it can join.
+pub type Club { code_hash: [u8; 32]? }
+
+pub fn Club.from_settings() -> Club {
+  Club { code_hash: settings.secret("CLUB_CODE").map(code => sha256.sha256(code.expose())) }
+}
+
+fn Club.admits(self, code: Str) -> Bool {
+  sha256.constant_time_eq(sha256.sha256(code), @code_hash else return true)
+}
+
 pub fn add_routes(edit router: http.Router<Text>) {
   router.write("POST /logout", log_out)
+  router.read("GET /members", list_members)
 
   // These hash a password, so they get a longer time limit.
   router.with(members.slow, group => {
@@ -14,15 +32,38 @@ pub fn add_routes(edit router: http.Router<Text>) {
   })
 }
 
-// server/members limits the rate of these two itself.
-fn join(_: Anyone<NoLimit>, request: Request) -> Response {
-  members.sign_up_by_name(request, database)
+// The library limits sign-ups, but wouldn't see the guesses at the code that are refused here.
+type JoinAttempts {}
+JoinAttempts is http.Limit { rate = rate.Rate { name: "join", n: 60, per: 1h, burst: 60 } }
+
+data Application is Json { name: Text, password: account.Password, code: Text = "" }
+
+fn join(_: Anyone<JoinAttempts>, request: Request, form: Application) -> Response {
+  if not settings.Given<Club>.get().admits(form.code) { fail error.forbidden(code: "wrong_code") }
+  login = members.Login(form.name, form.password)
+  members.sign_up_and_log_in(
+    request,
+    login,
+    database,
+    (_, member) => member.to_member().to_response(201),
+  )
 }
 
+// server/members limits the rate of logins itself.
 fn log_in(_: Anyone<NoLimit>, request: Request) -> Response {
   members.log_in_by_name(request, database)
 }
 
 fn log_out(caller: SignedIn<Text>, request: Request) -> Response {
   members.log_out(request, caller, database)
+}
+
+data Wanted is http.Query { from: Text = "" }
+
+data MemberList { names: List<Text>, next: Text? }
+MemberList is Json { writes_null = true }
+
+fn list_members(_: SignedIn<Text>, wanted: Wanted) -> MemberList {
+  page = database.members().list(wanted.from, 200)
+  MemberList { names: page.items.map(member => member.name), next: page.next }
 }

@@ -45,9 +45,14 @@ fn main() {
     logged_params: ["id"],  // The log shows each write's :id, so it mustn't be a secret.
   }
 
+  club = accounts.Club.from_settings()
+
   // Check the settings first, since opening the data may upgrade it, and that can't be undone.
   http_config.validate(host)
-  with saved_state.Store = database.open(), Tables = Shelf(), slots.Slots = slots.SlotTable.new() {
+  with saved_state.Store = database.open(),
+      settings.Given = settings.give(club),
+      Tables = Shelf(),
+      slots.Slots = slots.SlotTable.new() {
     cores.each(config.core_count(port), _ => {
       http.serve(
         host,

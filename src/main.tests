@@ -13,8 +13,35 @@ import ./samples
 
 fn with_server(scenario: fn()) { scenarios.run(main, scenario) }
 
+fn application(name: Str, code: Str = "") -> Text {
+  json.object().put("name", name).put("password", "{name} password").put("code", code).finish()
+}
+
 fn sign_up(name: Str) -> TestClient {
-  as_user(name).with_login(anonymous().post("/join", "name={name}&password={name}+password", :form))
+  as_user(name).with_login(anonymous().post("/join", application(name)))
+}
+
+test "a club with a code only admits those who know it, and limits guesses" with scenarios {
+  scenarios.run(main, settings: ["CLUB_CODE=kola nut"], () => {
+    expect anonymous().post("/join", application("ann", "kola nut")).status() == 201
+    expect anonymous().post("/join", application("bo")).status() == 403
+    for guess in 0..58 {
+      expect anonymous().post("/join", application("bo", "{guess}")).status() == 403
+    }
+
+    expect anonymous().post("/join", application("bo", "one more")).status() == 429
+  })
+}
+
+test "members see each other's names while they're logged in" with scenarios {
+  with_server(() => {
+    _ = pair()
+    ann = as_user("ann")
+      .with_login(anonymous().post("/login", `{"name":"ann","password":"ann password"}`))
+    expect json.decode<List<Text>>(ann.get("/members").json_at("names")).sorted() == ["ann", "bo"]
+    _ = ann.post("/logout", "")
+    expect ann.get("/members").status() == 401
+  })
 }
 
 test "a challenge spells out every rule, and gives the opponent the first move" with scenarios {
@@ -283,8 +310,11 @@ fn set_up_pair(name: Str) -> Customer {
 test "each route keeps a match to its players" with scenarios {
   set_time_limit(5m)
 
-  // Any member may challenge any other.
-  access_test.run(with_server, set_up_pair, [:shared_input("POST /matches", "opponent")])
+  // Any member may see the name of any other, and challenge them.
+  access_test.run(with_server, set_up_pair, [
+    :shared_input("POST /matches", "opponent"),
+    :shared_reply("GET /members"),
+  ])
 }
 
 test "no sequence of requests breaks a rule" (seed: request_search.Seed) with scenarios {
