@@ -1,0 +1,91 @@
+// Runs the built server with the largest endgame tables. Five colleagues each play the next, all at
+// once and by different rules, and their reviews have to read the same after a kill.
+import exec
+import json { Json }
+import random
+import settings
+import tasks
+import web
+
+const names = ["ade", "bisi", "dayo", "femi", "kemi"]
+
+const house_rules = [
+  `{}`,
+  `{"capture":"two_to_four","grand_slam":"captures_nothing"}`,
+  `{"capture":"four","chain":false}`,
+  `{"feeding":"optional","leftovers":"starved"}`,
+  `{"grand_slam":"captures_all"}`,
+]
+
+data Login is Json { name: Text, password: Text }
+data Joined is Json { token: Text }
+data Move is Json { number: Int, pit: Int }
+data Row { pits: List<Int>, captured: Int }
+data Turn { side: Text, number: Int, legal_pits: List<Int> }
+data Ended { ended_by: Text }
+data Match is Json { id: Text, south: Row, north: Row, turn: Turn?, result: Ended? }
+data Reviewed is Json { review: json.RawJson }
+
+// Starts the server, and waits until it says that it's ready.
+fn start() -> exec.Child {
+  program = settings.program("PROGRAM") else panic("PROGRAM isn't set")
+  options = exec.Start { output: :pipe, error: :inherit, overrides: exec.any_environment() }
+  :started(server) = exec.start(program, options) else panic("the server didn't start")
+  if Exec.stream(server, :output)?.next() is none { panic("the server didn't start") }
+  server
+}
+
+fn join(name: Str) -> web.Client {
+  url = settings.url("URL") else panic("URL isn't set")
+  guest = web.Client { site: web.site(url), timeout: 90s }
+  login = Login { name, password: "a long password" }
+  token = guest.post_json<Joined>("/join", json.encode(login)).token
+  web.Client { ..guest, auth: web.bearer_from_secret(copy token, url) }
+}
+
+// Plays at random until a match is settled by the table, and returns its id.
+fn play_until_settled(clients: [web.Client], host: Size) -> Text {
+  guest = (host + 1) % names.size
+  rules = json.decode<json.RawJson>(house_rules[host])
+  offer = json.object().put("opponent", names[guest]).put("rules", rules).finish()
+  var rng = random.new(u64(host))
+  for _ in 0..100 {
+    id = clients[host].post_json<Match>("/matches", offer).id
+    var now = clients[guest].post_json<Match>("/matches/{id}/accept", `{}`)
+    while now.turn is some(turn) {
+      pit = rng.choice(turn.legal_pits) else panic("the player to move has no move")
+      mover = if turn.side == "south" { guest } else { host }
+      now = clients[mover].post_json<Match>("/matches/{id}/moves", json.encode(Move {
+        number: turn.number,
+        pit,
+      }))
+
+      if [now.south, now.north].sum(row => row.pits.sum() + row.captured) != 48 {
+        panic("the seeds don't add up")
+      }
+    }
+
+    if now.result?.ended_by == "endgame_table" { return id }
+  }
+
+  panic("no match circled")
+}
+
+fn reviews(clients: [web.Client], ids: [Text]) -> List<Text> {
+  tasks.map_index(ids.size, host => {
+    json.encode(clients[host].get_json<Reviewed>("/matches/{ids[host]}/review"))
+  })
+}
+
+fn main() {
+  var server = start()
+  clients = names.map(join)
+  ids = tasks.map_index(names.size, host => play_until_settled(clients, host))
+  before = reviews(clients, ids)
+  if not before.all(review => review.contains("choices")) { panic("a review has no moves") }
+
+  _ = exec.stop(server, :kill, 0s)
+  server = start()
+  if reviews(clients, ids) != before { panic("a review has changed") }
+  if exec.stop(server, :term, 10s) is not :exited(0) { panic("the server didn't stop cleanly") }
+}
