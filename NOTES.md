@@ -19,3 +19,15 @@
 4. An endgame value is exactly what best play gives under the rules of my match.
 5. Neither of us is shown an endgame value until the match is over.
 6. An ending that circles is settled, and with few seeds I get what best play would have given me.
+
+## Other rules that a player would notice
+- There are no clocks. A challenge or a match waits for as long as it takes, and only resigning ends a
+  match whose opponent has gone quiet.
+- Play goes on after someone has 25 seeds, so that the score and the values count every seed.
+- You may resign on either player's turn. You lose whatever the score, and the seeds stay where they are.
+- A challenge can't be edited. To propose other rules, cancel it and send a new one.
+- Only its two players can see a match. Anyone else gets 404.
+- Matches and accounts are never deleted, and names and passwords can't be changed.
+- A member can send 10,000 challenges in all, and one address can try to join 60 times an hour.
+- Tables are built one at a time. A request that has waited a minute for its turn gets 503, and changes
+  nothing.
