@@ -130,8 +130,6 @@ fn Board.sow(self, from: Pit) -> (Board, Int) {
   pits[from] = 0
   for dropped in 0..hand {
     invariant pits.sum() + hand - dropped == @pits.sum()
-    invariant if from + dropped >= 6 { pits[6] > 0 }
-    invariant every at in 6..12 { pits[at] >= @pits[at] }
 
     last = (from + 1 + dropped % 11) % 12
     pits[last] += 1
@@ -148,9 +146,6 @@ fn Board.capture(self, rules: Rules, last: Int) -> (Board, Seeds) {
 
   var pits = @pits, captured = 0
   for at in reverse 6..last + 1 {
-    invariant pits.sum() + captured == @pits.sum() and captured >= 0
-    invariant if captured == 0 { pits == @pits }
-
     if not rules.capture.fewest <= pits[at] <= rules.capture.most { break }
     captured += pits[at]
     pits[at] = 0

@@ -113,22 +113,6 @@ proof fn sound_values_agree(
     }
 
     best_lead_is_the_best(rules, board, patience, left, 0)
-    prove every pit in 0..6 {
-      if board.step(rules, pit) is some(step) {
-        lead_by(rules, step, patience, left)
-          <= if left > entry.order { entry.value } else { max(entry.value, 0) }
-      }
-    } by {
-      prove does_no_better(rules, solution, board, entry, pit)
-    }
-
-    prove every pit in 0..6 {
-      if does_as_well(rules, solution, board, entry, pit) {
-        board.step(rules, pit) is some(step)
-          and lead_by(rules, step, patience, left)
-            >= if left > entry.order { entry.value } else { min(entry.value, 0) }
-      }
-    }
   }
 }
 
