@@ -80,8 +80,8 @@ playing another match by the same rules that's down to the table's seeds, the re
   captured seed.
 - A match's game has the rules of its challenge, and accepting it succeeds only for the other side.
 - A move is made just when the game is on, it's that player's turn, the rules allow it, and any table
-  that it needs is at hand. A refused move changes nothing. No game goes on forever, or leaves a
-  player on turn with no move.
+  that it needs is at hand. A refused move changes nothing. Moves can't go on forever, and none
+  leaves a player on turn with nothing to play.
 - A value that's read from a table is what trying every line of play would give. This rests on a check
   of the whole table that runs each time one is built. A table that failed it would never be used.
 - When play is found to circle within the table, the settlement changes the lead by exactly the value.
@@ -92,8 +92,9 @@ playing another match by the same rules that's down to the table's seeds, the re
 - Only its players change it, each for themselves. No move is taken back, and no result is changed.
 
 **Only tested**
-- That sowing, capturing and feeding are as described above, which the proofs of values take as given,
-  and that circling is noticed. These are compared with a separate plain version under all 72 rule sets.
+- That sowing, capturing, feeding and leftovers are as described above, which the proofs of values take
+  as given, and that circling is noticed. These are compared with a separate plain version under all 72
+  rule sets.
 - That tables pass their check, that a review shows the right positions, and that it waits for an ending
   in play.
 - That only its players see a match, and that moves survive races, crashes and a full disk.
