@@ -1,5 +1,3 @@
-import arrays
-
 test "the counts are the binomial coefficients" {
   expect count_below(0) == 0 and count_below(1) == 1 and count_below(2) == 13
   expect count_below(13) == 2_704_156
@@ -17,6 +15,8 @@ test "each number up to seven seeds has its own board, with the right count of s
 type Few = u8 where it <= 4
 
 test "a board is found again by its number" (counts: [Few; 12]) {
-  board = Board.of(arrays.map(counts, seeds => u8(seeds))) else panic("there are at most 48 seeds")
+  var pits: Pits = [0; 12]
+  for at, seeds in counts { pits[at] = seeds }
+  board = Board.of(pits) else panic("there are at most 48 seeds")
   expect board_at(number_of(board)) == board
 }
