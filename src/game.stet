@@ -3,6 +3,7 @@ import server/store
 import ./board { all_seeds, Board, Pit, Seeds, Step }
 import ./endgame { Table }
 import ./house_rules { Rules }
+import ./rulebook
 
 // South moves first.
 pub type Side = south | north
@@ -14,6 +15,8 @@ pub table Side.other(self) -> Side {
 
 // The side that moves after this many moves have been made.
 pub fn side_after(moves: Size) -> Side {
+  claim (result is :south) == (moves % 2 == 0)
+
   if moves % 2 == 0 { :south } else { :north }
 }
 
@@ -41,7 +44,11 @@ pub type Game {
 
 pub Game is store.Row, Equal
 
-pub fn Game.new(rules: Rules) -> Game { Game { rules, board: Board.opening() } }
+pub fn Game.new(rules: Rules) -> Game {
+  claim result.board.pits == [4; 12] and result.moves.is_empty() and not result.is_over()
+
+  Game { rules, board: Board.opening() }
+}
 
 pub fn Game.turn(self) -> Side { side_after(@moves.size) }
 
@@ -61,14 +68,36 @@ pub fn Game.row(self, side: Side) -> [u8] {
 
 // Returns none for a draw, and until the game is over.
 pub fn Game.winner(self) -> Side? {
+  claim match @ending {
+    none => result is none
+    some(:resigned(loser)) => result is some(side) and side != loser
+    some(:starved | :settled | :shared) => (result == :south) == (@south_captured > @north_captured)
+      and (result == :north) == (@north_captured > @south_captured)
+  }
+
   if try @ending is :resigned(loser) { return loser.other() }
   if @south_captured == @north_captured { return none }
   if @south_captured > @north_captured { :south } else { :north }
 }
 
+// How the game ends with this step, or none if it goes on.
+pub spec fn Game.ending_with(self, step: Step) -> Ending? {
+  if not step.after.has_move(@rules) { return :starved }
+  is_few = step.after.pits.sum() <= @rules.table_seeds
+  is_repeated = any back in 1..=@quiet.size {
+    back % 2 == 1 and @quiet[@quiet.size - back] == step.after
+  }
+
+  is_at_limit = @quiet.size + 1 >= if is_few { 100 } else { 1_000 }
+  if step.captured > 0 or not (is_repeated or is_at_limit) { return none }
+  if is_few { :settled } else { :shared }
+}
+
 // Whether play would go on after this step, though it has brought back a position or has reached
 // the limit on quiet moves.
 fn Game.circles_with(self, step: Step) -> Bool {
+  claim result == (@ending_with(step) is some(:settled | :shared))
+
   if step.captured > 0 or not step.after.has_move(@rules) { return false }
   limit = if step.after.is_in_table(@rules) { quiet_limit_in_table } else { quiet_limit }
   if @quiet.size + 1 >= limit { return true }
@@ -82,8 +111,29 @@ fn Game.circles_with(self, step: Step) -> Bool {
 }
 
 pub fn Game.needs_table(self, pit: Pit) -> Bool {
+  claim result == (@board.step(@rules, pit) is some(step) and @ending_with(step) == :settled)
+
   step = @board.step(@rules, pit) else return false
   step.after.is_in_table(@rules) and @circles_with(step)
+}
+
+// Whether the players got what they should of the board that the last move left. `to_mover` is
+// what the player who would move next got.
+pub spec fn Game.is_shared_fairly(self, left: Board, to_mover: Int, to_other: Int) -> Bool {
+  seeds = left.pits.sum()
+  match @ending {
+    none | some(:resigned(_)) => to_mover == 0 and to_other == 0 and @board == left
+    some(:starved) => if rulebook.mover_gets_leftovers(@rules, left.pits) {
+      to_mover == seeds and to_other == 0
+    } else {
+      to_mover == 0 and to_other == seeds
+    }
+    some(:shared) => to_mover == seeds / 2 and to_other == seeds / 2
+    some(:settled) => endgame.is_exact(@rules, left, to_mover - to_other)
+      and to_mover >= 0
+      and to_other >= 0
+      and seeds - 1 <= to_mover + to_other <= seeds
+  }
 }
 
 // `table` may be none unless the move `needs_table`.
@@ -97,6 +147,16 @@ pub fn Game.play(edit self, side: Side, pit: Pit, table: Table? = none) {
       and (table is not none or not was.needs_table(pit)))
   claim if succeeds { @moves == was.moves + [pit] } else { self == was }
   claim @rules == was.rules
+
+  // The game ends just when the rules say so, and the seeds go where they say.
+  claim if succeeds and was.board.step(was.rules, pit) is some(step) {
+    @ending == was.ending_with(step)
+      and @is_shared_fairly(
+        step.after,
+        to_mover: @captured(side.other()) - was.captured(side.other()),
+        to_other: @captured(side) - was.captured(side) - step.captured,
+      )
+  }
 
   // Nobody loses a seed that they've captured, or is left waiting for a move that can't be made.
   claim @south_captured >= was.south_captured and @north_captured >= was.north_captured
@@ -153,6 +213,7 @@ fn Game.advance(edit self, pit: Pit, step: Step) {
 pub fn Game.resign(edit self, side: Side) {
   claim succeeds == not (old self).is_over()
   claim if succeeds { @winner() == side.other() } else { self == old self }
+  claim if succeeds { self == Game { ..old self, ending: :resigned(side) } }
 
   if @is_over() { fail Refusal.game_over }
   @ending = :resigned(side)
