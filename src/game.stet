@@ -1,7 +1,10 @@
 // The play of one match: whose turn it is, what's been captured, and how it ends.
+part proofs/game
+
 import server/store
 import ./board { all_seeds, Board, Pit, Seeds, Step }
 import ./endgame { Table }
+import ./history
 import ./house_rules { Rules }
 import ./rulebook
 
@@ -44,7 +47,36 @@ pub type Game {
 
 pub Game is store.Row, Equal
 
+// Whether the board, the captures and the ending are what the rules make of the moves. It isn't a
+// claim on the type, since the store would then replay every match each time that it read one.
+pub spec fn Game.is_as_played(self) -> Bool {
+  (mover, other) = (@turn(), @turn().other())
+  history.is_playable(@rules, @moves)
+    and history.ending_after(@rules, @moves)
+      == (if @ending is some(:resigned(_)) { none } else { @ending })
+    and @is_shared_fairly(
+      history.board_after(@rules, @moves),
+      to_mover: @captured(mover) - history.captured_by(@rules, @moves, mover),
+      to_other: @captured(other) - history.captured_by(@rules, @moves, other),
+    )
+    and (@is_over() or @remembers_quiet_boards())
+}
+
+// Whether `quiet` has just the earlier boards that have as many seeds as this one.
+spec fn Game.remembers_quiet_boards(self) -> Bool {
+  first = @moves.size - @quiet.size
+  first >= 0 and every made in 0..@moves.size {
+    earlier = history.board_after(@rules, @moves[..made])
+    if made < first {
+      earlier.pits.sum() > @board.pits.sum()
+    } else {
+      earlier.pits.sum() == @board.pits.sum() and @quiet[made - first] == earlier
+    }
+  }
+}
+
 pub fn Game.new(rules: Rules) -> Game {
+  claim result.is_as_played()
   claim result.board.pits == [4; 12] and result.moves.is_empty() and not result.is_over()
 
   Game { rules, board: Board.opening() }
@@ -80,16 +112,18 @@ pub fn Game.winner(self) -> Side? {
   if @south_captured > @north_captured { :south } else { :north }
 }
 
+// Whether the player who moves next has had this board since the last capture.
+spec fn Game.has_seen(self, next: Board) -> Bool {
+  any at in 0..@quiet.size { (@quiet.size - at) % 2 == 1 and @quiet[at] == next }
+}
+
 // How the game ends with this step, or none if it goes on.
 pub spec fn Game.ending_with(self, step: Step) -> Ending? {
   if not step.after.has_move(@rules) { return :starved }
   is_few = step.after.pits.sum() <= @rules.table_seeds
-  is_repeated = any back in 1..=@quiet.size {
-    back % 2 == 1 and @quiet[@quiet.size - back] == step.after
-  }
 
   is_at_limit = @quiet.size + 1 >= if is_few { 100 } else { 1_000 }
-  if step.captured > 0 or not (is_repeated or is_at_limit) { return none }
+  if step.captured > 0 or not (@has_seen(step.after) or is_at_limit) { return none }
   if is_few { :settled } else { :shared }
 }
 
@@ -158,6 +192,12 @@ pub fn Game.play(edit self, side: Side, pit: Pit, table: Table? = none) {
       )
   }
 
+  claim if was.is_as_played() { @is_as_played() } by {
+    if succeeds and was.board.step(was.rules, pit) is some(step) {
+      play_is_true_to_moves(was, pit, step, self)
+    }
+  }
+
   // Nobody loses a seed that they've captured, or is left waiting for a move that can't be made.
   claim @south_captured >= was.south_captured and @north_captured >= was.north_captured
   claim if succeeds { @is_over() or @board.has_move(@rules) }
@@ -213,6 +253,7 @@ fn Game.advance(edit self, pit: Pit, step: Step) {
 pub fn Game.resign(edit self, side: Side) {
   claim succeeds == not (old self).is_over()
   claim if succeeds { @winner() == side.other() } else { self == old self }
+  claim if (old self).is_as_played() { @is_as_played() }
   claim if succeeds { self == Game { ..old self, ending: :resigned(side) } }
 
   if @is_over() { fail Refusal.game_over }

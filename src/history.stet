@@ -1,0 +1,53 @@
+// What a list of moves comes to, played from the opening. A Game keeps only its latest board, so
+// claims use these to say that it, and its review, are true to its moves. Nothing here runs.
+import ./board { Board, Pit }
+import ./game { Ending, Side }
+import ./house_rules { Rules }
+
+// The board that the moves leave, before any seeds are shared out.
+pub spec fn board_after(rules: Rules, moves: [Pit]) -> Board {
+  pit = moves.last() else return Board.opening()
+  before = board_after(rules, moves[..moves.size - 1])
+  before.step(rules, pit)?.after else before
+}
+
+// How many seeds a side's own moves captured.
+pub spec fn captured_by(rules: Rules, moves: [Pit], side: Side) -> Int {
+  pit = moves.last() else return 0
+  earlier = moves[..moves.size - 1]
+  is_own = (side is :south) == (earlier.size % 2 == 0)
+  captured_by(rules, earlier, side)
+    + if is_own and board_after(rules, earlier).step(rules, pit) is some(step) {
+      step.captured
+    } else {
+      0
+    }
+}
+
+// Whether the last position has come before, with the same player to move.
+pub spec fn is_repeated(rules: Rules, moves: [Pit]) -> Bool {
+  any made in 0..moves.size {
+    (moves.size - made) % 2 == 0 and board_after(rules, moves[..made]) == board_after(rules, moves)
+  }
+}
+
+// How the last of the moves ends the game, or none if play goes on.
+pub spec fn ending_after(rules: Rules, moves: [Pit]) -> Ending? {
+  opaque
+  board = board_after(rules, moves)
+  if not board.has_move(rules) { return :starved }
+  is_few = board.pits.sum() <= rules.table_seeds
+  limit = if is_few { 100 } else { 1_000 }
+  is_at_limit = moves.size >= limit
+    and board_after(rules, moves[..moves.size - limit]).pits.sum() == board.pits.sum()
+  if not (is_repeated(rules, moves) or is_at_limit) { return none }
+  if is_few { :settled } else { :shared }
+}
+
+// Whether each move was allowed, and was made before the game ended.
+pub spec fn is_playable(rules: Rules, moves: [Pit]) -> Bool {
+  every made in 0..moves.size {
+    board_after(rules, moves[..made]).step(rules, moves[made]) is not none
+      and ending_after(rules, moves[..made]) is none
+  }
+}
