@@ -4,6 +4,7 @@ import ./board { Pit }
 import ./endgame { Table }
 import ./game { Game, Side }
 import ./house_rules { Rules }
+import ./rulebook
 
 // A member's name never changes, so it's kept beside their id.
 pub data Player { id: Text, name: Text }
@@ -53,6 +54,9 @@ pub fn Match.accept(edit self, side: Side) {
 
 // The opponent declines the challenge, or the challenger withdraws it.
 pub fn Match.cancel(edit self) {
+  claim succeeds == (old @stage is :offered)
+  claim if succeeds { @stage is :canceled } else { self == old self }
+
   if @stage is not :offered { fail Refusal.already_answered }
   @stage = :canceled
 }
@@ -60,12 +64,28 @@ pub fn Match.cancel(edit self) {
 // `number` counts both players' moves from 1. It keeps a move that arrives late, or twice, from
 // being played in a position that its player hasn't seen.
 pub fn Match.play(edit self, side: Side, number: Int, pit: Pit, table: Table? = none) {
+  claim succeeds
+    == (old @stage is :accepted(was)
+      and not was.is_over()
+      and number == was.moves.size + 1
+      and side == was.turn()
+      and rulebook.allows(@terms.rules, was.board.pits, pit)
+      and (table is not none or not was.needs_table(pit)))
+  claim if succeeds {
+    old @stage is :accepted(was) and @stage is :accepted(now) and now.moves == was.moves + [pit]
+  } else {
+    self == old self
+  }
+
   :accepted(game) = edit @stage else fail Refusal.not_started
   if not game.is_over() and number != game.moves.size + 1 { fail Refusal.stale_move }
   game.play(side, pit, table)
 }
 
 pub fn Match.resign(edit self, side: Side) {
+  claim succeeds == (old @stage is :accepted(was) and not was.is_over())
+  claim if succeeds { @game()?.ending == :resigned(side) } else { self == old self }
+
   :accepted(game) = edit @stage else fail Refusal.not_started
   game.resign(side)
 }

@@ -61,6 +61,10 @@ pub fn State.change_match<E>(
   id: Str,
   change: fn(edit Match, Side) fails E,
 ) -> Seat {
+  claim if succeeds {
+    @matches.row(id) == result.match and @matches.differs_only_at(old @matches, id)
+  }
+
   var seat = @seat(member_id, id)
   change(edit seat.match, seat.side)
   @matches.put(id, seat.match)
@@ -106,7 +110,8 @@ pub State is saved_state.Stored {
       was is none or was?.terms == now?.terms
     })
 
-    tx.guard_rule("a match keeps its players and its rules", keeps_terms)
+    kept_terms = tx.keeps_rule("a match keeps its players and its rules", keeps_terms)
+    proved require kept_terms
 
     own_challenge = matches.all_new_values(
       before.matches,
@@ -115,30 +120,51 @@ pub State is saved_state.Stored {
         terms.side_of(tx.user_id) == terms.challenger and terms.south.id != terms.north.id
       },
     )
-    tx.guard_rule("a match is one member's challenge to another", own_challenge)
+    kept_own_challenge =
+      tx.keeps_rule("a match is one member's challenge to another", own_challenge)
+    proved require kept_own_challenge
 
     by_a_player =
       matches.all_old_rows(before.matches, row => row.terms.side_of(tx.user_id) is not none)
-    tx.guard_rule("only its players change a match", by_a_player)
+    kept_by_a_player = tx.keeps_rule("only its players change a match", by_a_player)
+    proved require kept_by_a_player
 
     both_accept =
       matches.all_changes(before.matches, (_, was, now) => starts_fairly(was, now, tx.user_id))
-    tx.guard_rule("a match starts only when the opponent accepts its offer", both_accept)
+    kept_both_accept =
+      tx.keeps_rule("a match starts only when the opponent accepts its offer", both_accept)
+    proved require kept_both_accept
 
     only_goes_on = matches.all_changes(before.matches, (_, was, now) => {
       earlier = was?.game() else return true
       now?.game() is some(later) and follows(earlier, later, was?.terms.side_of(tx.user_id))
     })
 
-    tx.guard_rule("players act only for themselves, and nothing is taken back", only_goes_on)
+    kept_only_goes_on =
+      tx.keeps_rule("players act only for themselves, and nothing is taken back", only_goes_on)
+    proved require kept_only_goes_on
 
     tx.guard_rule(
       "a member sends at most 10,000 challenges",
       after.challenges_by(tx.user_id) <= max_challenges,
       message: "You have sent too many challenges.",
     )
+
+    // This one is only proved, since testing it would replay a match at each move.
+    if not tx.skips_proof {
+      proved require if before.is_as_played() { after.is_as_played() }
+    }
   }
 }
+
+// Whether every stored game is what its rules make of its moves.
+pub spec fn State.is_as_played(self) -> Bool {
+  every id: Text {
+    if @matches.row(id) is some(row) and row.stage is :accepted(game) { game.is_as_played() }
+  }
+}
+
+pub proof fn new_state_is_as_played() { claim State {}.is_as_played() }
 
 fn starts_fairly(was: Match?, now: Match?, member_id: Str) -> Bool {
   if now?.game() is none or was?.game() is not none { return true }
