@@ -4,6 +4,7 @@ import ./board { Pit }
 import ./game { Game, Side }
 import ./house_rules { Rules }
 import ./matches { Match, Terms }
+import ./rulebook
 import ./state { Seat }
 
 pub type Status = offered | canceled | playing | over
@@ -14,7 +15,12 @@ pub type PitNumber = Int where 1 <= it <= 6
 pub fn pit_number(pit: Pit) -> PitNumber { pit + 1 }
 
 // JSON would have a list of bytes as base64.
-pub fn of_row(pits: [u8]) -> List<Int> { pits.map(seeds => Int(seeds)) }
+pub fn of_row(pits: [u8]) -> List<Int> {
+  claim result.size == pits.size and result.sum() == pits.sum()
+  claim every at in 0..pits.size { result[at] == pits[at] }
+
+  pits.map(seeds => Int(seeds))
+}
 
 pub data PlayerView { name: Text, pits: List<Int>, captured: Int }
 
@@ -42,6 +48,15 @@ pub MatchView is Json { writes_null = true }
 pub ResultView is Json { writes_null = true }
 
 pub fn of_match(id: Str, seat: Seat) -> MatchView {
+  claim result.id == id and result.you == seat.side and result.shows(seat.match)
+
+  // The seeds that a player can count add up.
+  claim result.south.pits.sum()
+      + result.north.pits.sum()
+      + result.south.captured
+      + result.north.captured
+    == 48
+
   // A match that hasn't started shows the opening board.
   game = seat.match.game() else Game(seat.match.terms.rules)
   status = status_of(seat.match)
@@ -77,6 +92,8 @@ fn of_player(terms: Terms, game: Game, side: Side) -> PlayerView {
 }
 
 fn of_turn(game: Game) -> TurnView {
+  claim result.shows(game)
+
   legal_pits = game.board.legal_pits(game.rules).map(pit_number)
   TurnView {
     side: game.turn(),
@@ -95,4 +112,80 @@ fn of_result(game: Game) -> ResultView? {
   }
 
   ResultView { winner: game.winner(), ended_by }
+}
+
+// What each field has to say. These take their records apart, so a new field won't compile until
+// it's listed here. None may be an endgame value.
+pub spec fn MatchView.shows(self, shown: Match) -> Bool {
+  MatchView {
+    id: _,
+    you: _,
+    created_at,
+    status,
+    rules,
+    challenger,
+    south,
+    north,
+    moves,
+    turn,
+    result: ended,
+  } = self
+
+  terms = shown.terms
+  has_terms = created_at == shown.created_at
+    and rules == terms.rules
+    and challenger == terms.challenger
+    and south.name == terms.south.name
+    and north.name == terms.north.name
+
+  :accepted(game) = shown.stage
+    else return has_terms
+      and status == (if shown.stage is :offered { Status.offered } else { Status.canceled })
+      and south.shows([4; 6], 0)
+      and north.shows([4; 6], 0)
+      and moves.is_empty()
+      and turn is none
+      and ended is none
+
+  (mover, other) = (game.board.pits[..6], game.board.pits[6..])
+  is_souths_turn = game.moves.size % 2 == 0
+  has_terms
+    and south.shows(if is_souths_turn { mover } else { other }, game.south_captured)
+    and north.shows(if is_souths_turn { other } else { mover }, game.north_captured)
+    and moves.size == game.moves.size
+    and (every made, pit in game.moves { moves[made] == pit + 1 })
+    and if game.ending is none {
+      status is :playing and ended is none and turn is some(next) and next.shows(game)
+    } else {
+      status is :over and turn is none and ended is some(end) and end.shows(game)
+    }
+}
+
+spec fn PlayerView.shows(self, row: [u8], seeds_captured: Int) -> Bool {
+  PlayerView { name: _, pits, captured } = self
+  captured == seeds_captured
+    and pits.size == row.size
+    and every at, seeds in row { pits[at] == seeds }
+}
+
+spec fn TurnView.shows(self, game: Game) -> Bool {
+  TurnView { side, number, legal_pits, quiet_moves } = self
+  (side is :south) == (game.moves.size % 2 == 0)
+    and number == game.moves.size + 1
+    and quiet_moves == game.quiet.size
+    and (every pit in 0..6 {
+      legal_pits.has(pit + 1) == rulebook.allows(game.rules, game.board.pits, pit)
+    })
+    // Their order can't hint at which is best.
+    and every at in 1..legal_pits.size { legal_pits[at - 1] < legal_pits[at] }
+}
+
+spec fn ResultView.shows(self, game: Game) -> Bool {
+  ResultView { winner, ended_by } = self
+  winner == game.winner() and match ended_by {
+    :starvation => game.ending is some(:starved)
+    :resignation => game.ending is some(:resigned(_))
+    :endgame_table => game.ending is some(:settled)
+    :even_share => game.ending is some(:shared)
+  }
 }
