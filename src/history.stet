@@ -24,6 +24,12 @@ pub spec fn captured_by(rules: Rules, moves: [Pit], side: Side) -> Int {
     }
 }
 
+// How many more seeds the player who moves next has captured than the other.
+pub spec fn movers_lead(rules: Rules, moves: [Pit]) -> Int {
+  souths_lead = captured_by(rules, moves, :south) - captured_by(rules, moves, :north)
+  if moves.size % 2 == 0 { souths_lead } else { -souths_lead }
+}
+
 // Whether the last position has come before, with the same player to move.
 pub spec fn is_repeated(rules: Rules, moves: [Pit]) -> Bool {
   any made in 0..moves.size {

@@ -4,7 +4,9 @@ import json { Json }
 import ./board { Board, Pit, Step }
 import ./endgame { Table }
 import ./game { Game, Side }
+import ./history
 import ./house_rules { Rules }
+import ./rulebook
 import ./views { PitNumber }
 
 // How the match ends for the player to move, if both play as well as they can from there.
@@ -39,16 +41,27 @@ pub Review is Json { writes_null = true }
 pub fn of_game(finished: Game, table: Table) -> Review {
   proved require finished.is_over()
   require table.rules == finished.rules
+  claim result.shows(finished.rules, finished.moves)
 
   var replay = Replay {}, moves = List<ReviewedMove>()
   for made, pit in finished.moves {
+    invariant replay.is_after(table.rules, finished.moves[..made])
+    invariant are_closing_moves(moves, table.rules, finished.moves, made)
+    invariant moves.is_empty() or replay.board.is_in_table(table.rules)
+
     if replay.position(table) is some(position) {
       choices = replay.board.legal_pits(table.rules).map(legal => replay.choice(table, legal))
       played = replay.choice(table, pit)
       lead_lost = position.value - played.value
+      spec earlier = finished.moves[..made]
+      prove position.shows(table.rules, earlier)
+      prove played.shows(table.rules, earlier)
+      prove every choice in choices { choice.shows(table.rules, earlier) }
       moves.push(ReviewedMove { number: made + 1, position, played, lead_lost, choices })
+      prove moves[moves.size - 1].shows(table.rules, earlier, pit)
     }
 
+    prove finished.moves[..made + 1][..made] == finished.moves[..made]
     replay = replay.after(table.rules, pit)
   }
 
@@ -66,11 +79,19 @@ fn lead_lost_by(moves: [ReviewedMove], side: Side) -> Int {
 // A point in the game. `lead` is how many more seeds the mover has captured than the opponent.
 type Replay { board: Board = Board.opening(), mover: Side = :south, lead: Int = 0 }
 
+spec fn Replay.is_after(self, rules: Rules, moves: [Pit]) -> Bool {
+  @board == history.board_after(rules, moves)
+    and (@mover is :south) == (moves.size % 2 == 0)
+    and @lead == history.movers_lead(rules, moves)
+}
+
 fn Replay.step(self, rules: Rules, pit: Pit) -> Step {
   @board.step(rules, pit) else panic("only legal moves are reviewed")
 }
 
 fn Replay.after(self, rules: Rules, pit: Pit) -> Replay {
+  claim result.board.seeds() <= @board.seeds()
+
   step = @step(rules, pit)
   Replay { board: step.after, mover: @mover.other(), lead: -(@lead + step.captured) }
 }
@@ -97,4 +118,76 @@ fn Replay.choice(self, table: Table, pit: Pit) -> Choice {
 
 fn Replay.outcome(self, value: Int) -> Outcome {
   if @lead + value > 0 { :win } else if @lead + value < 0 { :loss } else { :draw }
+}
+
+// What a review has to say of a game with these moves.
+pub spec fn Review.shows(self, rules: Rules, played: [Pit]) -> Bool {
+  are_closing_moves(@moves, rules, played, played.size)
+    and @lead_lost.south
+      == @moves.sum(move => if move.position.to_move == :south { move.lead_lost } else { 0 })
+    and @lead_lost.north
+      == @moves.sum(move => if move.position.to_move == :north { move.lead_lost } else { 0 })
+    and match @last_position {
+      some(last) => last.shows(rules, played)
+      none => history.board_after(rules, played).pits.sum() > rules.table_seeds
+    }
+}
+
+// Whether these are, in order, all of the first `count` moves that were made within the table.
+spec fn are_closing_moves(
+  reviewed: [ReviewedMove],
+  rules: Rules,
+  played: [Pit],
+  count: Int,
+) -> Bool {
+  first = count - reviewed.size
+  0 <= first
+    and count <= played.size
+    and (every made in 0..first {
+      history.board_after(rules, played[..made]).pits.sum() > rules.table_seeds
+    })
+    and every at, move in reviewed { move.shows(rules, played[..first + at], played[first + at]) }
+}
+
+spec fn ReviewedMove.shows(self, rules: Rules, earlier: [Pit], pit: Pit) -> Bool {
+  opaque
+  board = history.board_after(rules, earlier)
+  @number == earlier.size + 1
+    and @position.shows(rules, earlier)
+    and @played.pit == pit + 1
+    and @played.shows(rules, earlier)
+    and @lead_lost == @position.value - @played.value
+    and (every choice in @choices { choice.shows(rules, earlier) })
+    and every other in 0..6 {
+      if rulebook.allows(rules, board.pits, other) {
+        any choice in @choices { choice.pit == other + 1 }
+      }
+    }
+}
+
+spec fn Position.shows(self, rules: Rules, earlier: [Pit]) -> Bool {
+  board = history.board_after(rules, earlier)
+  (own, other) = if @to_move is :south { (@south, @north) } else { (@north, @south) }
+  (@to_move is :south) == (earlier.size % 2 == 0)
+    and own.size == 6
+    and other.size == 6
+    and (every at in 0..6 {
+      own[at] == board.pits[at] and other[at] == board.pits[at + 6]
+    })
+    and endgame.is_exact(rules, board, @value)
+    and @outcome.follows_from(history.movers_lead(rules, earlier) + @value)
+}
+
+spec fn Choice.shows(self, rules: Rules, earlier: [Pit]) -> Bool {
+  step = history.board_after(rules, earlier).step(rules, @pit - 1) else return false
+  endgame.is_exact(rules, step.after, step.captured - @value)
+    and @outcome.follows_from(history.movers_lead(rules, earlier) + @value)
+}
+
+spec fn Outcome.follows_from(self, final_lead: Int) -> Bool {
+  match self {
+    :win => final_lead > 0
+    :draw => final_lead == 0
+    :loss => final_lead < 0
+  }
 }
