@@ -35,9 +35,54 @@ spec fn best_lead_from(rules: Rules, board: Board, patience: Int, left: Int, pit
 
 // A value is exact if it's what best play gives, and more patience never changes it.
 pub spec fn is_exact(rules: Rules, board: Board, value: Int) -> Bool {
-  every patience: Int {
-    if patience >= 1 << 32 { value == best_lead(rules, board, patience, patience) }
+  claim if result { -board.seeds() <= value <= board.seeds() } by {
+    prove value == best_lead(rules, board, 1 << 32, 1 << 32)
   }
+
+  every patience: Int {
+    every left: Int {
+      if patience >= 1 << 32 and left >= 1 << 32 {
+        value == best_lead(rules, board, patience, left)
+      }
+    }
+  }
+}
+
+// No move does better than its board's value.
+pub proof fn no_move_beats_value(
+  rules: Rules,
+  board: Board,
+  value: Int,
+  pit: Pit,
+  step: Step,
+  next: Int,
+) {
+  require is_exact(rules, board, value),
+    board.step(rules, pit) == step,
+    is_exact(rules, step.after, next)
+  claim step.captured - next <= value
+
+  spec long = (1 << 32) + 1
+  best_lead_is_the_best(rules, board, long, long, 0)
+  prove value == best_lead(rules, board, long, long)
+  prove next == best_lead(rules, step.after, long, long)
+    and next == best_lead(rules, step.after, long, long - 1)
+}
+
+pub spec fn is_best_move(rules: Rules, board: Board, value: Int, pit: Pit) -> Bool {
+  board.step(rules, pit) is some(step) and every next: Int {
+    if is_exact(rules, step.after, next) { step.captured - next == value }
+  }
+}
+
+// Some move does as well as its board's value.
+pub proof fn some_move_gets_value(rules: Rules, board: Board, value: Int) {
+  require is_exact(rules, board, value), board.has_move(rules)
+  claim any pit in 0..6 { is_best_move(rules, board, value, pit) }
+
+  spec long = (1 << 32) + 1
+  best_lead_is_the_best(rules, board, long, long, 0)
+  prove value == best_lead(rules, board, long, long)
 }
 
 // Copies of a table share its values.

@@ -191,3 +191,56 @@ spec fn Outcome.follows_from(self, final_lead: Int) -> Bool {
     :loss => final_lead < 0
   }
 }
+
+// A review never blames a player who had nothing better, or says that a move beat best play.
+pub proof fn blame_is_fair(move: ReviewedMove, rules: Rules, earlier: [Pit], pit: Pit) {
+  require move.shows(rules, earlier, pit)
+  claim move.lead_lost >= 0
+  claim any choice in move.choices { choice.value == move.played.value + move.lead_lost }
+
+  spec board = history.board_after(rules, earlier)
+  if board.step(rules, pit) is some(step) {
+    endgame.no_move_beats_value(
+      rules,
+      board,
+      move.position.value,
+      pit,
+      step,
+      step.captured - move.played.value,
+    )
+  }
+
+  endgame.some_move_gets_value(rules, board, move.position.value)
+  prove every choice in move.choices {
+    if endgame.is_best_move(rules, board, move.position.value, choice.pit - 1) {
+      choice.value == move.position.value
+    }
+  } by {
+    prove choice.shows(rules, earlier)
+    if board.step(rules, choice.pit - 1) is some(chosen) {
+      spec next = chosen.captured - choice.value
+      prove endgame.is_exact(rules, chosen.after, next) and -48 <= next <= 48
+    }
+  }
+
+  prove every best in 0..6 {
+    if endgame.is_best_move(rules, board, move.position.value, best) {
+      any choice in move.choices { choice.pit == best + 1 }
+    }
+  }
+}
+
+// Unless somebody resigned, a review's last outcome is the result that the players were given.
+pub proof fn agrees_with_result(last: Position, finished: Game) {
+  require finished.is_as_played(), finished.ending is some(:starved | :settled)
+  require last.shows(finished.rules, finished.moves)
+  claim (last.outcome is :win) == (finished.winner() == last.to_move)
+  claim (last.outcome is :draw) == (finished.winner() is none)
+
+  prove last.value == endgame.best_lead(
+    finished.rules,
+    history.board_after(finished.rules, finished.moves),
+    1 << 32,
+    1 << 32,
+  )
+}

@@ -122,11 +122,11 @@ proof fn checked_values_are_exact(rules: Rules, solution: Solution) {
     if entry_of(solution, board) is some(entry) { is_exact(rules, board, entry.value) }
   } by {
     prove every patience: Int {
-      if patience >= 1 << 32 { agrees(rules, solution, board, patience, patience) }
-    } by {
-      if patience >= 1 << 32 {
-        sound_values_agree(rules, solution, board, patience, patience)
+      every left: Int {
+        if patience >= 1 << 32 { agrees(rules, solution, board, patience, left) }
       }
+    } by {
+      if patience >= 1 << 32 { sound_values_agree(rules, solution, board, patience, left) }
     }
   }
 }
