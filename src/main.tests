@@ -293,6 +293,80 @@ test "copying an ending into a second match doesn't show its values early" with 
   })
 }
 
+// Starts a match and resigns it, and returns the path of its review.
+fn Pair.resigned_review(self, rules: Rules) -> Text {
+  path = @begin(json.encode(rules))
+  expect @ann.post("{path}/resign", "").status() == 200
+  "{path}/review"
+}
+
+fn is_held_back(reply: Reply) -> Bool {
+  if reply.status() == 200 { return false }
+  expect refusal(reply) == "ending_in_play"
+  true
+}
+
+test "a review waits from the move that reaches its table until that match is over" with scenarios {
+  set_time_limit(120s)
+
+  game = samples.settled_game(small)
+  sizes: List<house_rules.TableSeeds> = [2, 3, 4, 5, 6, 7]
+  with_server(() => {
+    players = pair()
+    reviews = sizes.map(table_seeds => players.resigned_review(Rules { ..small, table_seeds }))
+
+    // The live match has the smallest table, so it's each review's own that has to count.
+    live = players.begin(json.encode(Rules { ..small, table_seeds: 2 }))
+    var seeds = 48, has_met_a_limit = false
+    for made in 0..game.moves.size {
+      shown = players.play(live, game.moves, made)
+      was = replace(
+        edit seeds,
+        48 - shown.int_at("south.captured") - shown.int_at("north.captured"),
+      )
+      if seeds == was { continue }
+      is_playing = shown.text_at("status") == "playing"
+      for at, review in reviews {
+        for player in [players.ann, players.bo] {
+          expect is_held_back(player.get(review)) == (is_playing and seeds <= sizes[at])
+        }
+
+        if is_playing and seeds == sizes[at] { has_met_a_limit = true }
+      }
+    }
+
+    expect has_met_a_limit and players.ann.get(live).text_at("status") == "over"
+  })
+}
+
+test "an ending holds back only its own players and rules, through a restart, until it's resigned"
+    with scenarios {
+  set_time_limit(120s)
+  game = samples.settled_game(small)
+  with_server(() => {
+    (players, cy) = (pair(), sign_up("cy"))
+    against_cy = offer(cy, "ann", json.encode(small))
+    for action in ["accept", "resign"] { _ = players.ann.post("{against_cy}/{action}", "") }
+    by_other_rules = [
+      Rules { ..small, capture: :two_to_four },
+      Rules { ..small, chain: false },
+      Rules { ..small, grand_slam: :captures_nothing },
+      Rules { ..small, feeding: :optional },
+      Rules { ..small, leftovers: :starved },
+    ].map(rules => players.resigned_review(rules))
+    live = players.play_to_the_brink(game)
+
+    power_loss()
+    start([])
+    expect is_held_back(players.ann.get("{against_cy}/review"))
+    expect not is_held_back(cy.get("{against_cy}/review"))
+    for review in by_other_rules { expect not is_held_back(players.ann.get(review)) }
+
+    _ = players.bo.post("{live}/resign", "")
+    expect not is_held_back(players.ann.get("{against_cy}/review"))
+  })
+}
+
 // Here a customer is two members who play each other.
 fn set_up_pair(name: Str) -> Customer {
   (host, guest) = (sign_up(name), sign_up("{name}2"))

@@ -43,6 +43,10 @@ pub fn Match.game(self) -> read Game? {
   if @stage is :accepted(game) { game } else { none }
 }
 
+pub spec fn Match.is_played_by(self, member_id: Str) -> Bool {
+  member_id == @terms.south.id or member_id == @terms.north.id
+}
+
 pub fn Match.accept(edit self, side: Side) {
   claim succeeds == (old @stage is :offered and side != @terms.challenger)
   claim @terms == old @terms

@@ -16,6 +16,15 @@ data MatchIndexes {
 
 MatchIndexes is store.Indexes<Text, Match> {
   fn add_keys(edit self, _id: Text, row: Match) {
+    claim every member_id: Text {
+      @player.has(member_id) == ((old @player).has(member_id) or row.is_played_by(member_id))
+        and @playing.has(member_id)
+          == ((old @playing).has(member_id)
+            or (row.is_played_by(member_id)
+              and row.stage is :accepted(game)
+              and game.ending is none))
+    }
+
     is_under_way = row.game() is some(game) and not game.is_over()
     for side in Side.all {
       @player.add(row.terms.player(side).id)
@@ -39,7 +48,9 @@ pub data Seat { match: Match, side: Side }
 
 // Someone else's match gets 404, as if it didn't exist.
 pub fn State.seat(self, member_id: Str, id: Str) -> Seat {
+  claim succeeds == (@matches.row(id) is some(row) and row.is_played_by(member_id))
   claim if succeeds { result.match.terms.player(result.side).id == member_id }
+  claim if succeeds { @matches.row(id) == result.match }
 
   found = error.found(@matches.get(id))
   Seat { side: error.found(found.terms.side_of(member_id)), match: found }
@@ -48,6 +59,7 @@ pub fn State.seat(self, member_id: Str, id: Str) -> Seat {
 // One page of a member's matches, newest first.
 pub fn State.seats(self, member_id: Str, cursor: Str, limit: Int) -> store.Page<(Text, Seat)> {
   claim every item in result.items { item.1.match.terms.player(item.1.side).id == member_id }
+  claim every item in result.items { @matches.row(item.0) == item.1.match }
 
   @matches.all_with_key(it => it.player, member_id).reversed().page(cursor, limit, (id, found) => {
     (id, Seat { side: try found.terms.side_of(member_id), match: found })
@@ -72,7 +84,13 @@ pub fn State.change_match<E>(
 }
 
 pub fn State.game_to_review(self, member_id: Str, id: Str) -> Game {
-  claim if succeeds { result.is_over() }
+  claim if succeeds { result.is_over() and @matches.row(id)?.game() == result }
+  claim succeeds
+    == (@matches.row(id) is some(row)
+      and row.is_played_by(member_id)
+      and row.stage is :accepted(game)
+      and game.ending is not none
+      and not @has_ending_in_play(member_id, game.rules))
 
   seat = @seat(member_id, id)
   finished = seat.match.game() else fail error.conflict(code: "not_over")
@@ -87,12 +105,26 @@ pub fn State.game_to_review(self, member_id: Str, id: Str) -> Game {
 // Whether the table for these rules has the value of a position that the member is still playing.
 // They could read it by copying their moves into a second match, and resigning that one.
 fn State.is_playing_an_ending(self, member_id: Str, rules: Rules) -> Bool {
+  claim result == @has_ending_in_play(member_id, rules)
+
   for row in @matches.all_with_key(it => it.playing, member_id) {
     game = row.value().game() else panic("only started matches are in this index")
     if game.rules.has_same_values(rules) and game.board.is_in_table(rules) { return true }
   }
 
   false
+}
+
+// The same, by looking at every match and not at an index.
+pub spec fn State.has_ending_in_play(self, member_id: Str, rules: Rules) -> Bool {
+  any id: Text {
+    @matches.row(id) is some(row)
+      and row.is_played_by(member_id)
+      and row.stage is :accepted(game)
+      and game.ending is none
+      and game.rules.has_same_values(rules)
+      and game.board.pits.sum() <= rules.table_seeds
+  }
 }
 
 fn State.challenges_by(self, member_id: Str) -> Int {
