@@ -13,6 +13,7 @@ import server/slots
 import ./accounts
 import ./endgame
 import ./game
+import ./privacy
 import ./retrograde
 import ./review
 import ./routes
@@ -23,6 +24,11 @@ import ./tables { Shelf, Tables }
 // two functions' own claims say the rest.
 claim never uses endgame.Table.value except [game.Game.play, review.of_game]
 claim never uses retrograde.solve except [endgame.Table.build]
+
+// Nor can another route get at one by playing ahead in a copy of a game, or reviewing a copy.
+claim never uses game.Game.play except [routes.make_move]
+claim never uses routes.make_move except [routes.play]
+claim never uses review.of_game except [routes.show_review]
 
 fn add_routes(edit router: http.Router<Text>) {
   accounts.add_routes(edit router)

@@ -4,6 +4,7 @@ import json { Json }
 import server/http { Created, Reply, Request, Response, SignedIn }
 import server/saved_state { Tx }
 import server/verbs { Verbs }
+import ./endgame { Table }
 import ./game { Side }
 import ./house_rules { Rules }
 import ./matches { Match, Player, Terms }
@@ -62,6 +63,13 @@ fn list(caller: SignedIn<Text>, request: Request, wanted: Wanted) -> MatchList {
 }
 
 fn show(caller: SignedIn<Text>, id: Str) -> MatchView {
+  claim if succeeds {
+    last State.seat(_, member_id, asked) returned seat
+      and member_id == caller.id
+      and asked == id
+      and result.shows(seat.match)
+  }
+
   views.of_match(id, database.state().seat(caller.id, id))
 }
 
@@ -77,18 +85,22 @@ fn cancel(caller: SignedIn<Text>, request: Request, id: Str) -> Response {
   })
 }
 
-data Move is Json { number: Int, pit: PitNumber }
+pub data Move is Json { number: Int, pit: PitNumber }
 
 fn play(caller: SignedIn<Text>, request: Request, id: Str, move: Move) -> Response {
   // A table takes too long to build inside a change. If the match moves on meanwhile, the change
   // refuses this move.
-  pit = move.pit - 1
   seen = database.state().seat(caller.id, id).match
-  needs_table = seen.game() is some(current) and current.needs_table(pit)
+  needs_table = seen.game() is some(current) and current.needs_table(move.pit - 1)
   table = if needs_table { some(tables.table_for(request, seen.terms.rules)) } else { none }
 
-  database.write(request, caller, (state, tx) => {
-    change_match(edit state, tx, id, (played, side) => played.play(side, move.number, pit, table))
+  database.write(request, caller, (state, tx) => make_move(edit state, tx, id, move, table))
+}
+
+// privacy.stet proves that this gives nothing of the table away, so put any new logic here.
+pub fn make_move(edit state: State, tx: Tx, id: Str, move: Move, table: Table?) -> Response {
+  change_match(edit state, tx, id, (played, side) => {
+    played.play(side, move.number, move.pit - 1, table)
   })
 }
 
@@ -101,6 +113,14 @@ fn resign(caller: SignedIn<Text>, request: Request, id: Str) -> Response {
 data ReviewedMatch is Json { match: MatchView, review: Review }
 
 fn show_review(caller: SignedIn<Text>, request: Request, id: Str) -> ReviewedMatch {
+  // What's reviewed is the stored game, once this caller has been found to be allowed it.
+  claim before review.of_game(reviewed, _) {
+    last State.game_to_review(_, member_id, asked) returned allowed
+      and member_id == caller.id
+      and asked == id
+      and allowed == reviewed
+  }
+
   finished = database.state().game_to_review(caller.id, id)
   table = tables.table_for(request, finished.rules)
   ReviewedMatch { match: show(caller, id), review: review.of_game(finished, table) }

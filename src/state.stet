@@ -43,6 +43,8 @@ pub const database = saved_state.Database<State>.new()
 
 pub fn State.add_match(edit self, id: Str, take new: Match) { @matches.insert(id, new) }
 
+pub spec fn State.stored(self, id: Str) -> Match? { @matches.row(id) }
+
 // A match, and the side that a member has in it.
 pub data Seat { match: Match, side: Side }
 
