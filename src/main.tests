@@ -9,6 +9,7 @@ import server/scenarios {
 import ./board { Pit }
 import ./game { Game }
 import ./house_rules { Rules }
+import ./model
 import ./samples
 
 fn with_server(scenario: fn()) { scenarios.run(main, scenario) }
@@ -266,6 +267,141 @@ test "a review is for the players only, once their match is over" with scenarios
     kill()
     start([])
     expect players.bo.get("{path}/review").json_at("review") == expected
+  })
+}
+
+// A match that Ann has offered and Bo has accepted, as the plain version plays it.
+data PlainMatch {
+  id: Text,
+  created_at: Text,
+  rules: Rules,
+  game: model.Game = model.Game {},
+  moves: List<Int> = [],
+}
+
+fn PlainMatch.player(self, name: Str, side: Int) -> json.Writer {
+  pits = if side == @game.mover { @game.pits[..6] } else { @game.pits[6..] }
+  json.object().put("name", name).ints("pits", pits).put("captured", @game.captured[side])
+}
+
+// All that a player should be sent of it. Until it's over, no value has gone into this.
+fn PlainMatch.body(self, you: Str) -> Text {
+  is_over = @game.ending is not none
+  json.object()
+    .put("id", @id)
+    .put("created_at", @created_at)
+    .put("status", if is_over { "over" } else { "playing" })
+    .put("rules", @rules)
+    .put("challenger", "south")
+    .put("you", you)
+    .object("south", @player("ann", 0))
+    .object("north", @player("bo", 1))
+    .put("moves", @moves)
+    .raw("turn", if is_over { "null" } else { @turn() })
+    .raw("result", if is_over { @result() } else { "null" })
+    .finish()
+}
+
+fn PlainMatch.turn(self) -> Text {
+  json.object()
+    .put("side", ["south", "north"][@game.mover])
+    .put("number", @moves.size + 1)
+    .put("legal_pits", model.moves(@rules, @game.pits).map((pit, _) => pit + 1))
+    .put("quiet_moves", @game.quiet_moves)
+    .finish()
+}
+
+fn PlainMatch.result(self) -> Text {
+  lead = @game.captured[0] - @game.captured[1]
+  winner: Text? = if lead == 0 { none } else if lead > 0 { "south" } else { "north" }
+  ended_by = match @game.ending else "" {
+    "starved" => "starvation"
+    "settled" => "endgame_table"
+    "shared" => "even_share"
+    else => panic("the game is over")
+  }
+
+  json.object().put("winner", winner).put("ended_by", ended_by).finish()
+}
+
+// Every byte but the date is compared, so there's nowhere for a hint to go.
+fn expect_exactly(reply: Reply, status: Str, body: Str) {
+  expect reply.body == body
+  expect reply.header_text.lines().filter(line => not line.starts_with("date: ")).join("\n") == """
+    HTTP/1.1 {status}
+    content-type: application/json
+    cache-control: no-store
+    connection: close
+    x-content-type-options: nosniff
+    content-length: {body.size}
+    """
+}
+
+fn expect_bare_refusal(reply: Reply, code: Str) {
+  body = json.object().put("error", code).put("message", code).finish()
+  expect_exactly(reply, "409 Conflict", body)
+}
+
+fn Pair.expect_shown(self, path: Str, plain: PlainMatch) {
+  for (player, side) in [(@ann, "south"), (@bo, "north")] {
+    expect_exactly(player.get(path), "200 OK", plain.body(side))
+    list = `{"matches":[` + plain.body(side) + `],"next":null}`
+    expect_exactly(player.get("/matches?limit=200"), "200 OK", list)
+  }
+}
+
+// Tries each request that has to be refused while a match is in play.
+fn Pair.expect_refusals(self, path: Str, plain: PlainMatch) {
+  (mover, waiting) = if plain.game.mover == 0 { (@ann, @bo) } else { (@bo, @ann) }
+  (number, legal) = (plain.moves.size + 1, model.moves(plain.rules, plain.game.pits))
+  for pit in 1..=6 {
+    expect_bare_refusal(move(waiting, path, number, pit), "not_your_turn")
+    expect_bare_refusal(move(mover, path, number + 1, pit), "stale_move")
+    if not legal.has(pit - 1) {
+      expect_bare_refusal(move(mover, path, number, pit), "illegal_move")
+    }
+  }
+
+  for player in [mover, waiting] {
+    expect_bare_refusal(player.get("{path}/review"), "not_over")
+    expect_bare_refusal(player.post("{path}/accept", ""), "already_answered")
+    expect_bare_refusal(player.post("{path}/cancel", ""), "already_answered")
+  }
+}
+
+test "a player is sent the plain version's game and nothing more, however it ends" with scenarios {
+  set_time_limit(120s)
+  game = match each(0..3) {
+    0 => samples.settled_game(Rules { table_seeds: 5 })
+    1 => samples.game_that_ends(Rules { table_seeds: 4, leftovers: :starved }, :starved)
+    else => samples.game_that_ends(Rules { table_seeds: 2, capture: :four }, :shared)
+  }
+
+  with_server(() => {
+    players = pair()
+    path = players.begin(json.encode(game.rules))
+    begun = players.ann.get(path)
+    var plain = PlainMatch {
+      id: begun.text_at("id"),
+      created_at: begun.text_at("created_at"),
+      rules: game.rules,
+    }
+
+    for made, pit in game.moves {
+      is_last = made == game.moves.size - 1
+      if is_last or plain.game.pits.sum() <= game.rules.table_seeds {
+        players.expect_refusals(path, plain)
+      }
+
+      players.expect_shown(path, plain)
+      plain.game.play(game.rules, if is_last { model.values(game.rules) } else { Map() }, pit)
+      plain.moves.push(pit + 1)
+      mover = if made % 2 == 0 { "south" } else { "north" }
+      expect_exactly(players.play(path, game.moves, made), "200 OK", plain.body(mover))
+    }
+
+    expect plain.game.ending is not none
+    players.expect_shown(path, plain)
   })
 }
 

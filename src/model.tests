@@ -139,4 +139,8 @@ fn Game.finish(edit self, lead: Int, ending: Str) {
   @captured[@mover] += (@pits.sum() + lead) / 2
   @captured[1 - @mover] += (@pits.sum() - lead) / 2
   @ending = ending
+
+  // An odd seed stays in the first pit that had any.
+  odd_pit = if @captured.sum() < 48 { @pits.find_where(seeds => seeds > 0) } else { none }
+  @pits = List.filled_by(12, at => if odd_pit == at { 1 } else { 0 })
 }

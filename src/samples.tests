@@ -2,7 +2,7 @@
 import random
 import ./board { Pit }
 import ./endgame { Table }
-import ./game { Game }
+import ./game { Ending, Game }
 import ./house_rules { Rules }
 
 pub fn random_game(table: Table, seed: u64) -> Game {
@@ -13,6 +13,16 @@ pub fn random_game(table: Table, seed: u64) -> Game {
   }
 
   game
+}
+
+pub fn game_that_ends(rules: Rules, ending: Ending) -> Game {
+  table = Table.build(rules)
+  for seed in 0..10_000 {
+    game = random_game(table, u64(seed))
+    if game.ending == ending { return game }
+  }
+
+  panic("no such game was found")
 }
 
 // The game as it stood after its first moves.
