@@ -6,6 +6,7 @@ import server/request_search
 import server/scenarios {
   Reply, TestClient, anonymous, as_user, day, kill, power_loss, start, wait,
 }
+import server/two_worlds
 import ./board { Pit }
 import ./game { Game }
 import ./house_rules { Rules }
@@ -500,6 +501,25 @@ test "an ending holds back only its own players and rules, through a restart, un
 
     _ = players.bo.post("{live}/resign", "")
     expect not is_held_back(players.ann.get("{against_cy}/review"))
+  })
+}
+
+test "an outsider can't tell that two others have played, or that one has an ending in play"
+    with scenarios {
+  set_time_limit(120s)
+  game = samples.settled_game(small)
+  two_worlds.run(with_server, worlds => {
+    (players, cy) = (pair(), sign_up("cy"))
+    own = offer(cy, "ann", json.encode(small))
+    for action in ["accept", "resign"] { _ = players.ann.post("{own}/{action}", "") }
+
+    _ = worlds.secretly(owner: players.ann, outsiders: [cy, anonymous()], () => {
+      _ = players.resigned_review(Rules { ..small, capture: :four })
+      _ = offer(players.ann, "bo")
+      players.ann.get(players.play_to_the_brink(game))
+    })
+
+    worlds.also_get(["/matches?limit=1"])
   })
 }
 

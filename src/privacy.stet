@@ -4,8 +4,9 @@ import error
 import server/http { Response }
 import server/saved_state { Tx }
 import ./endgame { Table }
+import ./game { Game }
 import ./routes { Move }
-import ./state { State }
+import ./state { Seat, State }
 
 type Outcome<T> = replied(T) | refused(error.Error)
 
@@ -41,4 +42,34 @@ pub fn table_tells_nothing_in_play(
     informed.stored(id)?.game()?.ending is not none
       or (identical(informed_reply, blind_reply) and informed.stored(id) == blind.stored(id))
   )
+}
+
+// Each route for one match finds it through `seat`. To anyone but its players, that and the
+// functions that call it say just what they would in any `other` club that has no such match.
+pub fn outsider_learns_nothing(
+  state: State,
+  other: State,
+  tx: Tx,
+  id: Str,
+  move: Move,
+  table: Table?,
+) -> ProofOnly<Bool> fails nothing {
+  claim result
+
+  (here, there) = (ask_about(state, tx, id, move, table), ask_about(other, tx, id, move, table))
+  proof_only(
+    (state.stored(id) is some(found) and found.is_played_by(tx.user_id))
+      or other.stored(id) is not none
+      or identical(here, there)
+  )
+}
+
+data Answers { seat: Outcome<Seat>, review: Outcome<Game>, move: Outcome<Response> }
+
+fn ask_about(state: State, tx: Tx, id: Str, move: Move, table: Table?) -> Answers {
+  Answers {
+    seat: outcome(() => state.seat(tx.user_id, id)),
+    review: outcome(() => state.game_to_review(tx.user_id, id)),
+    move: after_move(copy state, tx, id, move, table).0,
+  }
 }
