@@ -39,6 +39,12 @@ fn challenge(caller: SignedIn<Text>, request: Request, offer: Challenge) -> Resp
 }
 
 fn terms_of(offer: Challenge, tx: Tx) -> Terms {
+  claim if succeeds {
+    result.rules == offer.rules
+      and result.challenger == offer.side
+      and result.player(offer.side).id == tx.user_id
+  }
+
   sender = error.found(tx.members.get(tx.user_id))
   opponent = error.check_field("opponent", tx.members.by_name(offer.opponent), "isn't a member")
   if opponent.id == sender.id { fail error.bad_request("You can't challenge yourself.") }

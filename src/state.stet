@@ -170,6 +170,7 @@ pub State is saved_state.Stored {
     proved require kept_both_accept
 
     only_goes_on = matches.all_changes(before.matches, (_, was, now) => {
+      if was?.stage is some(:canceled) { return now?.stage is some(:canceled) }
       earlier = was?.game() else return true
       now?.game() is some(later) and follows(earlier, later, was?.terms.side_of(tx.user_id))
     })

@@ -84,6 +84,7 @@ test "nothing is taken back" {
   expect not may_change("bo", after_moves([0]), accepted())
   expect not may_change("bo", after_moves([0]), after_moves([1, 0]))
   expect not may_change("ann", accepted(), canceled())
+  expect not may_change("bo", canceled(), challenge("ann", "bo"))
   expect not may_change("ann", resigned(:south), after_moves([0]))
   expect not may_change("bo", resigned(:south), resigned(:north))
 }
