@@ -65,8 +65,6 @@ pub proof fn no_move_beats_value(
   spec long = (1 << 32) + 1
   best_lead_is_the_best(rules, board, long, long, 0)
   prove value == best_lead(rules, board, long, long)
-  prove next == best_lead(rules, step.after, long, long)
-    and next == best_lead(rules, step.after, long, long - 1)
 }
 
 pub spec fn is_best_move(rules: Rules, board: Board, value: Int, pit: Pit) -> Bool {
@@ -106,9 +104,7 @@ pub fn Table.build(rules: Rules) -> Table {
 pub fn Table.value(self, board: Board) -> Int {
   require board.is_in_table(@rules)
   claim is_exact(@rules, board, result)
-  claim -board.seeds() <= result <= board.seeds() by {
-    prove result == best_lead(@rules, board, 1 << 32, 1 << 32)
-  }
+  claim -board.seeds() <= result <= board.seeds()
 
   @values[checked_number_of(board) else panic("every board has a number")]
 }

@@ -211,23 +211,6 @@ pub proof fn blame_is_fair(move: ReviewedMove, rules: Rules, earlier: [Pit], pit
   }
 
   endgame.some_move_gets_value(rules, board, move.position.value)
-  prove every choice in move.choices {
-    if endgame.is_best_move(rules, board, move.position.value, choice.pit - 1) {
-      choice.value == move.position.value
-    }
-  } by {
-    prove choice.shows(rules, earlier)
-    if board.step(rules, choice.pit - 1) is some(chosen) {
-      spec next = chosen.captured - choice.value
-      prove endgame.is_exact(rules, chosen.after, next) and -48 <= next <= 48
-    }
-  }
-
-  prove every best in 0..6 {
-    if endgame.is_best_move(rules, board, move.position.value, best) {
-      any choice in move.choices { choice.pit == best + 1 }
-    }
-  }
 }
 
 // Unless somebody resigned, a review's last outcome is the result that the players were given.

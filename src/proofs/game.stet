@@ -7,12 +7,11 @@ proof fn remembers_enough(was: Game, pit: Pit, step: Step) {
   claim history.ending_after(was.rules, was.moves + [pit]) == was.ending_with(step)
 
   spec moves = was.moves + [pit]
-  prove moves[..moves.size - 1] == was.moves
   prove history.board_after(was.rules, moves) == step.after
   prove every made in 0..=was.moves.size { moves[..made] == was.moves[..made] }
-  prove was.moves[..was.moves.size] == was.moves
+
+  // No seed comes back, so only the boards since the last capture can have as many as the new one.
   spec first = was.moves.size - was.quiet.size
-  prove history.board_after(was.rules, was.moves) == was.board
   prove step.after.pits.sum() + step.captured == was.board.pits.sum()
   prove every at in 0..was.quiet.size {
     was.quiet[at] == history.board_after(was.rules, moves[..first + at])
@@ -21,10 +20,6 @@ proof fn remembers_enough(was: Game, pit: Pit, step: Step) {
   prove every made in 0..moves.size {
     (history.board_after(was.rules, moves[..made]).pits.sum() == step.after.pits.sum())
       == (made >= first and step.captured == 0)
-  }
-
-  prove every made in first..was.moves.size {
-    was.quiet[made - first] == history.board_after(was.rules, moves[..made])
   }
 
   prove if history.is_repeated(was.rules, moves) { step.captured == 0 and was.has_seen(step.after) }
@@ -45,10 +40,5 @@ proof fn play_is_true_to_moves(was: Game, pit: Pit, step: Step, now: Game) {
   claim now.is_as_played()
 
   remembers_enough(was, pit, step)
-  prove now.moves[..now.moves.size - 1] == was.moves
   prove every made in 0..=was.moves.size { now.moves[..made] == was.moves[..made] }
-  prove was.moves[..was.moves.size] == was.moves
-  prove history.board_after(was.rules, now.moves) == step.after
-  prove history.is_playable(now.rules, now.moves)
-  prove now.is_over() or now.remembers_quiet_boards()
 }
