@@ -50,6 +50,9 @@ pub spec fn Match.is_played_by(self, member_id: Str) -> Bool {
 pub fn Match.accept(edit self, side: Side) {
   claim succeeds == (old @stage is :offered and side != @terms.challenger)
   claim @terms == old @terms
+  claim if succeeds {
+    @stage is :accepted(game) and game.moves.is_empty() and game.ending is none
+  }
 
   if @stage is not :offered { fail Refusal.already_answered }
   if side == @terms.challenger { fail Refusal.own_challenge }
