@@ -10,7 +10,8 @@
 - **How far should values be hidden?** A player could copy their moves into a second match, resign it
   and read its review. So a member's reviews under a rule set wait while any match of theirs under
   those rules is down to the table's seeds. That doesn't stop a second account, a helpful colleague,
-  a copy that's played ahead of the real match, or a solver of one's own. Those are left to honor.
+  a copy that's played ahead of the real match, a copy under other rules that make no difference to
+  that ending, or a solver of one's own. Those are left to honor.
 
 ## Rules that must always hold
 1. The seeds on the board and the seeds that we've captured always add up to 48.
@@ -19,14 +20,19 @@
 4. An endgame value is exactly what best play gives under the rules of my match.
 5. Neither of us is shown an endgame value until the match is over.
 6. An ending that circles is settled, and with few seeds I get what best play would have given me.
+7. My moves sow, capture and feed by the rules that we agreed, and my match ends only when they say so.
+8. What I'm shown of my match, and in its review, is what we really played.
+9. Only its two players can see a match. Anyone else gets 404.
 
 ## Other rules that a player would notice
 - There are no clocks. A challenge or a match waits for as long as it takes, and only resigning ends a
   match whose opponent has gone quiet.
 - Play goes on after someone has 25 seeds, so that the score and the values count every seed.
 - You may resign on either player's turn. You lose whatever the score, and the seeds stay where they are.
-- A challenge can't be edited. To propose other rules, cancel it and send a new one.
-- Only its two players can see a match. Anyone else gets 404.
+- A challenge can't be edited. To propose other rules, cancel it and send a new one. One that's
+  canceled stays so.
+- An odd seed that can't be shared stays in the first pit that had any, counting from pit 1 of the player
+  who would move next.
 - Matches and accounts are never deleted, and names and passwords can't be changed.
 - A member can send 10,000 challenges in all, and one address can try to join 60 times an hour.
 - Tables are built one at a time. A request that has waited a minute for its turn gets 503, and changes

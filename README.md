@@ -75,26 +75,57 @@ playing another match by the same rules that's down to the table's seeds, the re
 
 ## What's proved, checked and tested
 
-**Proved**
-- In every game, the seeds on the board and the seeds captured add up to 48, and no move takes back a
-  captured seed.
-- A match's game has the rules of its challenge, and accepting it succeeds only for the other side.
-- A move is made just when the game is on, it's that player's turn, the rules allow it, and any table
-  that it needs is at hand. A refused move changes nothing. Moves can't go on forever, and none
-  leaves a player on turn with nothing to play.
+**Proved of the game,** under every rule set. src/rulebook.stet and src/history.stet restate the rules
+above for these proofs.
+- A move is allowed just when the rules allow it. It leaves each pit as they say, and captures only the
+  opponent's pits with an agreed count. Nobody is stuck while both rows have seeds.
+- The seeds on the board and the seeds captured add up to 48, and no move takes back a captured seed.
+- A move is made just when the game is on, it's that player's turn, its number is right, the rules allow
+  it, and any table that it needs is at hand. A refused move changes nothing, and moves can't go on
+  forever.
+- Unless someone resigns, a game ends just when the player to move has no move, a position comes back,
+  or the limit on moves without a capture is reached. The last seeds go where the rules say, and a
+  settlement changes the lead by exactly the value. Whoever captured more wins, and whoever resigns loses.
 - A value that's read from a table is what trying every line of play would give. This rests on a check
   of the whole table that runs each time one is built. A table that failed it would never be used.
-- When play is found to circle within the table, the settlement changes the lead by exactly the value.
-- A value is only looked up by a move that ends its game, or for the review of a game that's over.
 
-**Checked on every change to the data**
-- A match keeps its players and its rules, and starts only when the opponent accepts.
-- Only its players change it, each for themselves. No move is taken back, and no result is changed.
+**Proved of the stored matches,** for every route
+- A match keeps its players and the rules of its challenge, and starts only when the opponent accepts.
+- Only its players change it, each for themselves. No move or cancellation is taken back, and no result
+  is changed.
+- A game's board, captures and ending are what its rules make of its moves. This holds of a club that
+  starts empty. Nothing checks it of data that came from elsewhere.
+
+**Proved of what a player is shown**
+- A match's rules, rows, captures, moves, turn, legal pits and result are the game's, and its seeds add
+  up to 48.
+- A value is only looked up by a move that ends its game, or for the review of a stored game that's
+  over. A move that doesn't end its match gets the same reply or refusal as it would with no table.
+- A review is allowed just when the caller played the match, it's over, and they have no ending in play
+  under its rules.
+- A review has every move that was made within the table, with the position that was really on the board,
+  and the right values, outcomes and `lead_lost`. No lead is lost unless a listed choice would have kept
+  it. Unless someone resigned, its last outcome is the match's result.
+- Looking up, moving in or reviewing someone else's match is refused just as if it didn't exist. A list
+  has only the caller's matches.
+
+**Where the proofs stop**
+- They end at the records that a reply is made from, and most begin at the functions that a handler calls.
+  Signing in, reading a request, passing it on and writing the JSON are only tested.
+- They trust the store's library, and are about calls that return. So they don't say that a table gets
+  built, or that it has every position that it should.
+- They say nothing of how long a reply takes, or of the ways to learn a value that NOTES.md leaves to honor.
+
+**Checked as it runs**
+- At each change, the first two rules on stored matches are checked too, and so is the limit on challenges.
+- A table is checked when it's built, and that it's for the match's rules is checked when it's used.
 
 **Only tested**
-- That sowing, capturing, feeding and leftovers are as described above, which the proofs of values take
-  as given, and that circling is noticed. These are compared with a separate plain version under all 72
-  rule sets.
-- That tables pass their check, that a review shows the right positions, and that it waits for an ending
-  in play.
-- That only its players see a match, and that moves survive races, crashes and a full disk.
+- That tables pass their check, and that a move or a review fetches the one that it needs.
+- That a match's replies, refusals and headers are, byte for byte, what a separate plain version gives.
+  That version knows no value until the last move. One game is played for each ending but resignation.
+- That an outsider gets the same reply from every route whether or not two others have played.
+- That a list leaves out none of your matches, and is in order.
+- That moves survive races, crashes and a full disk.
+
+Nothing tests the 503 for a request that has waited too long for a table.
