@@ -84,6 +84,21 @@ fn refusal(reply: Reply) -> Text {
   reply.text_at("error")
 }
 
+test "whoever is listed as a member can be challenged, whatever their name looks like"
+    with scenarios {
+  with_server(() => {
+    ann = sign_up("ann")
+    for name in ["Ṣọ̀lá", "Ade Bayo", "bisi@example.com", "kemi@home"] {
+      opponent = sign_up(name)
+      expect json.decode<List<Text>>(ann.get("/members").json_at("names")).has(name)
+
+      offered = ann.post("/matches", json.object().put("opponent", name).finish())
+      expect offered.status() == 201 and offered.text_at("south.name") == name
+      expect opponent.post("/matches/{offered.text_at("id")}/accept", "").status() == 200
+    }
+  })
+}
+
 test "only the opponent can accept, and only once" with scenarios {
   with_server(() => {
     (ann, bo, cy) = (sign_up("ann"), sign_up("bo"), sign_up("cy"))
