@@ -34,6 +34,7 @@
 - An odd seed that can't be shared stays in the first pit that had any, counting from pit 1 of the player
   who would move next.
 - Matches and accounts are never deleted, and names and passwords can't be changed.
+- A name belongs to whoever joins with it first. That goes for an email address too, which nothing checks.
 - A member can send 10,000 challenges in all, and one address can try to join 60 times an hour.
 - Tables are built one at a time. A request that has waited a minute for its turn gets 503, and changes
   nothing.

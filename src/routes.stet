@@ -46,7 +46,11 @@ fn terms_of(offer: Challenge, tx: Tx) -> Terms {
   }
 
   sender = error.found(tx.members.get(tx.user_id))
-  opponent = error.check_field("opponent", tx.members.by_name(offer.opponent), "isn't a member")
+
+  // The club sends no mail, so a name that looks like an address is never confirmed. It's just a
+  // name, and no more a proof of who has it than any other.
+  named = tx.members.any_by_name(offer.opponent)
+  opponent = error.check_field("opponent", named, "isn't a member")
   if opponent.id == sender.id { fail error.bad_request("You can't challenge yourself.") }
 
   me = Player { id: tx.user_id, name: sender.name }
