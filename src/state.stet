@@ -201,11 +201,15 @@ pub spec fn State.is_as_played(self) -> Bool {
 
 pub proof fn new_state_is_as_played() { claim State {}.is_as_played() }
 
+// A game has to start with nothing played, since `follows` only judges the changes after this one.
 fn starts_fairly(was: Match?, now: Match?, member_id: Str) -> Bool {
-  if now?.game() is none or was?.game() is not none { return true }
+  if was?.game() is not none { return true }
+  started = now?.game() else return true
   was is some(offer)
     and offer.stage is :offered
     and offer.terms.side_of(member_id) == offer.terms.challenger.other()
+    and started.moves.is_empty()
+    and not started.is_over()
 }
 
 // Whether one change by `actor` may take a game from `earlier` to `later`.

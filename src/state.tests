@@ -80,6 +80,11 @@ test "players act only for themselves" {
   expect not may_change("ann", accepted(), resigned(:north))
 }
 
+test "whoever accepts a match can't move or resign for the challenger as they do" {
+  expect not may_change("bo", challenge("ann", "bo"), after_moves([0]))
+  expect not may_change("bo", challenge("ann", "bo"), resigned(:south))
+}
+
 test "nothing is taken back" {
   expect not may_change("bo", after_moves([0]), accepted())
   expect not may_change("bo", after_moves([0]), after_moves([1, 0]))
