@@ -4,14 +4,21 @@
 - **Who gets the seeds that circle forever?** SPEC.md doesn't say, and every endgame value depends
   on it. Here they're shared evenly, and an odd one stays on the board.
 - **What if play circles with more seeds than the table covers?** There's no exact value to use, so
-  the seeds are shared evenly.
+  the seeds are shared evenly. That can give the match to the player whom best play would have beaten.
+  It's rare with the default table, but ends about a third of random games with a `table_seeds` of 2.
+  Should players be able to choose so small a table?
 - **Which house rules do the five families have?** SPEC.md names none, so the choices are the common
   ones.
 - **How far should values be hidden?** A player could copy their moves into a second match, resign it
   and read its review. So a member's reviews under a rule set wait while any match of theirs under
   those rules is down to the table's seeds. That doesn't stop a second account, a helpful colleague,
   a copy that's played ahead of the real match, a copy under other rules that make no difference to
-  that ending, or a solver of one's own. Those are left to honor.
+  that ending, a copy that's played until it circles and so shows a value in its score, or a solver of
+  one's own. Those are left to honor.
+- **Is that wait worth its cost?** A copy needs a second player, who can usually read its review at once.
+  Yet the wait holds back all of an honest member's reviews under those rules, and if their opponent goes
+  quiet in an ending, only resigning lifts it. It could hold back just the reviews that show the live
+  position, or be dropped.
 
 ## Rules that must always hold
 1. The seeds on the board and the seeds that we've captured always add up to 48.
@@ -34,7 +41,9 @@
 - An odd seed that can't be shared stays in the first pit that had any, counting from pit 1 of the player
   who would move next.
 - Matches and accounts are never deleted, and names and passwords can't be changed.
+- A token ends 30 days after its login, however often it's used. A password needs 8 characters, and can't
+  be a common one.
 - A name belongs to whoever joins with it first. That goes for an email address too, which nothing checks.
 - A member can send 10,000 challenges in all, and one address can try to join 60 times an hour.
 - Tables are built one at a time. A request that has waited a minute for its turn gets 503, and changes
-  nothing.
+  nothing. Every review waits for its table, even one with no closing moves.

@@ -90,7 +90,8 @@ above for these proofs.
   of the whole table that runs each time one is built. A table that failed it would never be used.
 
 **Proved of the stored matches,** for every route
-- A match keeps its players and the rules of its challenge, and starts only when the opponent accepts.
+- A match keeps its players and the rules of its challenge, and starts only when the opponent accepts,
+  with nothing played.
 - Only its players change it, each for themselves. No move or cancellation is taken back, and no result
   is changed.
 - A game's board, captures and ending are what its rules make of its moves. This holds of a club that
@@ -105,7 +106,7 @@ above for these proofs.
   under its rules.
 - A review has every move that was made within the table, with the position that was really on the board,
   and the right values, outcomes and `lead_lost`. No lead is lost unless a listed choice would have kept
-  it. Unless someone resigned, its last outcome is the match's result.
+  it. If play stopped within the table and nobody resigned, its last outcome is the match's result.
 - Looking up, moving in or reviewing someone else's match is refused just as if it didn't exist. A list
   has only the caller's matches.
 
@@ -125,6 +126,7 @@ above for these proofs.
 - That a match's replies, refusals and headers are, byte for byte, what a separate plain version gives.
   That version knows no value until the last move. One game is played for each ending but resignation.
 - That an outsider gets the same reply from every route whether or not two others have played.
+- That a challenge reaches the member whom it names.
 - That a list leaves out none of your matches, and is in order.
 - That moves survive races, crashes and a full disk.
 
