@@ -1,14 +1,6 @@
 # Notes
 
 ## Open questions
-- **Who gets the seeds that circle forever?** SPEC.md doesn't say, and every endgame value depends
-  on it. Here they're shared evenly, and an odd one stays on the board.
-- **What if play circles with more seeds than the table covers?** There's no exact value to use, so
-  the seeds are shared evenly. That can give the match to the player whom best play would have beaten.
-  It's rare with the default table, but ends about a third of random games with a `table_seeds` of 2.
-  Should players be able to choose so small a table?
-- **Which house rules do the five families have?** SPEC.md names none, so the choices are the common
-  ones.
 - **How far should values be hidden?** A player could copy their moves into a second match, resign it
   and read its review. So a member's reviews under a rule set wait while any match of theirs under
   those rules is down to the table's seeds. That doesn't stop a second account, a helpful colleague,
@@ -32,6 +24,10 @@
 9. Only its two players can see a match. Anyone else gets 404.
 
 ## Other rules that a player would notice
+- Seeds that circle forever are shared evenly, and an odd one stays on the board.
+- If play circles with more seeds than the table covers, all of them are shared evenly.
+- A table may be as small as 2 seeds, though that can change who wins, since both players accept it.
+- The house rules to choose from are the common ones, which README.md lists.
 - There are no clocks. A challenge or a match waits for as long as it takes, and only resigning ends a
   match whose opponent has gone quiet.
 - Play goes on after someone has 25 seeds, so that the score and the values count every seed.

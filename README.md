@@ -65,6 +65,10 @@ row without a capture. Whoever the value favors takes that many seeds, the rest 
 and an odd one stays on the board. With more seeds than the table covers, the limit is 1,000 moves,
 and all of them are shared evenly.
 
+**A small table can change who wins,** so look at `table_seeds` before you accept a challenge. Sharing
+evenly takes no account of who would have got the seeds, and the smaller the table, the more matches
+end that way. It's rare at 12, but ends about a third of random games at 2.
+
 A rule set's table has 2,704,156 positions. It's built when it's first needed after a start, which
 keeps that request waiting for about two seconds. Allow the server 256 MB for its tables.
 
