@@ -133,5 +133,5 @@ above for these proofs.
 - That a challenge reaches the member whom it names.
 - That a list leaves out none of your matches, and is in order.
 - That moves survive races, crashes and a full disk.
-
-Nothing tests the 503 for a request that has waited too long for a table.
+- That tables are built one at a time, and that a move or a review that has waited a minute for its turn
+  gets 503 `busy` and changes nothing. It's proved that only a request that holds a slot builds one.

@@ -25,6 +25,9 @@ import ./tables { Shelf, Tables }
 claim never uses endgame.Table.value except [game.Game.play, review.of_game]
 claim never uses retrograde.solve except [endgame.Table.build]
 
+// A table is only built while a slot is held, so not before its turn or after giving up on it.
+claim before endgame.Table.build(_) inside slots.run_when_free { true }
+
 // Nor can another route get at one by playing ahead in a copy of a game, or reviewing a copy.
 claim never uses game.Game.play except [routes.make_move]
 claim never uses routes.make_move except [routes.play]
@@ -40,8 +43,12 @@ fn sign_in(request: http.SignInRequest) -> auth.SignIn<Text> {
   members.identify_caller(request, database.members())
 }
 
-// HOSTS lists the names that the server answers to, and DATA is the folder for its data.
 fn main() {
+  with Tables = Shelf(), slots.Slots = slots.SlotTable.new() { serve() }
+}
+
+// HOSTS lists the names that the server answers to, and DATA is the folder for its data.
+fn serve() {
   system.private_file_modes()  // so that this machine's other users can't read what it saves
   host = settings.host("HOST") else "127.0.0.1"
   port = settings.port("PORT") else 8080
@@ -55,10 +62,7 @@ fn main() {
 
   // Check the settings first, since opening the data may upgrade it, and that can't be undone.
   http_config.validate(host)
-  with saved_state.Store = database.open(),
-      settings.Given = settings.give(club),
-      Tables = Shelf(),
-      slots.Slots = slots.SlotTable.new() {
+  with saved_state.Store = database.open(), settings.Given = settings.give(club) {
     cores.each(config.core_count(port), _ => {
       http.serve(
         host,

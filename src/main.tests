@@ -146,7 +146,7 @@ data Pair { ann: TestClient, bo: TestClient }
 fn pair() -> Pair { Pair { ann: sign_up("ann"), bo: sign_up("bo") } }
 
 fn Pair.begin(self, rules: Str = `{}`) -> Text {
-  path = offer(@ann, "bo", rules)
+  path = offer(@ann, @bo.name, rules)
   expect @bo.post("{path}/accept", "").status() == 200
   path
 }
@@ -283,6 +283,56 @@ test "a review is for the players only, once their match is over" with scenarios
     kill()
     start([])
     expect players.bo.get("{path}/review").json_at("review") == expected
+  })
+}
+
+// Runs the server with the test's own `Tables` and slots, where `main` would make new ones.
+fn with_shared_tables(scenario: fn()) {
+  scenarios.run(() => {
+    serve()
+    0
+  }, scenario)
+}
+
+// Takes the turn at building for as long as `meanwhile` runs, since a real build takes no simulated
+// time. It needs `with_shared_tables`.
+fn while_building(meanwhile: fn()) {
+  expect slots.run_when_free(tables.building_slot, () => 1, 1s, meanwhile) is not none
+}
+
+fn expect_busy_after_a_minute(ask: fn() -> Reply) {
+  asked_at = Clock.monotonic()
+  reply = ask()
+  expect reply.status() == 503 and reply.text_at("error") == "busy"
+  expect 60s <= Clock.monotonic() - asked_at < 61s
+}
+
+test "a request that waits a minute for its turn at a table gets 503, and changes nothing"
+    with scenarios, Tables = Shelf() {
+  set_time_limit(120s)
+  game = samples.settled_game(small)
+  with_shared_tables(() => {
+    players = pair()
+    ann = players.ann
+
+    // Cy's match is a copy of the other, so Cy is the one who can read its review at once.
+    others = Pair { ann, bo: sign_up("cy") }
+    (live, resigned) = (players.play_to_the_brink(game), others.play_to_the_brink(game))
+    _ = ann.post("{resigned}/resign", "")
+    before = ann.get(live).body
+
+    while_building(() => {
+      _ = tasks.all(
+        () => expect_busy_after_a_minute(() => players.finish(live, game)),
+        () => expect_busy_after_a_minute(() => others.bo.get("{resigned}/review")),
+      )
+    })
+
+    expect ann.get(live).body == before
+    expect Tables.keep never called
+
+    expect_settled_as(players.finish(live, game), game)
+    expect others.bo.get("{resigned}/review").contains("choices")
   })
 }
 

@@ -9,6 +9,8 @@ import ./house_rules { Rules }
 // For a route that may have to wait for a table, or build one.
 pub const slow = http.Options { time_limit: 90s, cpu: 30s }
 
+pub const building_slot = "endgame table"
+
 // All 72 rule sets' tables for twelve seeds would take 195 MB.
 const max_kept = 16
 
@@ -30,7 +32,7 @@ pub fn table_for(request: Request, rules: Rules) -> Table {
   if Tables.find(rules) is some(table) { return table }
 
   // Building one at a time bounds the memory, and lets callers who want the same table share it.
-  slots.run_when_free("endgame table", () => 1, 60s, () => {
+  slots.run_when_free(building_slot, () => 1, 60s, () => {
     if Tables.find(rules) is some(table) { return table }
     built = request.compute(() => Table.build(rules))
     Tables.keep(built)
