@@ -336,6 +336,47 @@ test "a request that waits a minute for its turn at a table gets 503, and change
   })
 }
 
+// Asks while another table is being built, and again when none is.
+fn expect_no_table_for(ask: fn() -> Reply, status: Int) {
+  asked_at = Clock.monotonic()
+  while_building(() => { expect ask().status() == status })
+  expect ask().status() == status
+  expect Clock.monotonic() - asked_at < 1s
+  expect Tables.keep never called
+}
+
+test "a review with no value to show neither builds a table nor waits for one"
+    with scenarios, Tables = Shelf() {
+  with_shared_tables(() => {
+    players = pair()
+    review = players.resigned_review(small)
+    expect_no_table_for(() => players.ann.get(review), 200)
+    expect players.ann.get(review).json_at("review")
+      == `{"lead_lost":{"south":0,"north":0},"moves":[],"last_position":null}`
+  })
+}
+
+test "a move that's refused neither builds a table nor waits for one, though it would have circled"
+    with scenarios, Tables = Shelf() {
+  set_time_limit(120s)
+  game = samples.settled_game(small)
+  (number, pit) = (game.moves.size, game.moves[game.moves.size - 1] + 1)
+  with_shared_tables(() => {
+    players = pair()
+    path = players.play_to_the_brink(game)
+    (mover, waiting) = if number % 2 == 1 {
+      (players.ann, players.bo)
+    } else {
+      (players.bo, players.ann)
+    }
+
+    expect_no_table_for(() => move(waiting, path, number, pit), 409)
+    expect_no_table_for(() => move(mover, path, number - 2, pit), 409)
+    _ = waiting.post("{path}/resign", "")
+    expect_no_table_for(() => move(mover, path, number, pit), 409)
+  })
+}
+
 // A match that Ann has offered and Bo has accepted, as the plain version plays it.
 data PlainMatch {
   id: Text,
