@@ -25,6 +25,10 @@ import ./tables { Shelf, Tables }
 claim never uses endgame.Table.value except [game.Game.play, review.of_game]
 claim never uses retrograde.solve except [endgame.Table.build]
 
+// Only two routes wait for a table or build one, and their own claims say when.
+claim never uses tables.table_for except [routes.play, routes.show_review]
+claim never uses endgame.Table.build except [tables.table_for]
+
 // A table is only built while a slot is held, so not before its turn or after giving up on it.
 claim before endgame.Table.build(_) inside slots.run_when_free { true }
 

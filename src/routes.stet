@@ -6,6 +6,7 @@ import server/saved_state { Tx }
 import server/verbs { Verbs }
 import ./endgame { Table }
 import ./game { Side }
+import ./history
 import ./house_rules { Rules }
 import ./matches { Match, Player, Terms }
 import ./review { Review }
@@ -98,6 +99,17 @@ fn cancel(caller: SignedIn<Text>, request: Request, id: Str) -> Response {
 pub data Move is Json { number: Int, pit: PitNumber }
 
 fn play(caller: SignedIn<Text>, request: Request, id: Str, move: Move) -> Response {
+  // A table is only asked for by a move that would be made, and would settle the match.
+  claim before tables.table_for(_, _) {
+    last State.seat(_, _, _) returned seat
+      and seat.match.stage is :accepted(current)
+      and current.ending is none
+      and seat.side == current.turn()
+      and move.number == current.moves.size + 1
+      and current.board.step(current.rules, move.pit - 1) is some(step)
+      and current.ending_with(step) == :settled
+  }
+
   // A table takes too long to build inside a change. If the match moves on meanwhile, the change
   // refuses this move.
   seen = database.state().seat(caller.id, id).match
@@ -129,6 +141,12 @@ fn show_review(caller: SignedIn<Text>, request: Request, id: Str) -> ReviewedMat
       and member_id == caller.id
       and asked == id
       and allowed == reviewed
+  }
+
+  // A table is only asked for by a review that's allowed, and has a value to show.
+  claim before tables.table_for(_, _) {
+    last State.game_to_review(_, _, _) returned allowed
+      and history.board_after(allowed.rules, allowed.moves).pits.sum() <= allowed.rules.table_seeds
   }
 
   finished = database.state().game_to_review(caller.id, id)
