@@ -42,4 +42,4 @@
 - A name belongs to whoever joins with it first. That goes for an email address too, which nothing checks.
 - A member can send 10,000 challenges in all, and one address can try to join 60 times an hour.
 - Tables are built one at a time. A request that has waited a minute for its turn gets 503, and changes
-  nothing. Every review waits for its table, even one with no closing moves.
+  nothing. Only a move that settles its match, or a review with a value to show, needs a table.

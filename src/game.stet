@@ -98,6 +98,24 @@ pub fn Game.row(self, side: Side) -> [u8] {
   if side == @turn() { @board.pits[..6] } else { @board.pits[6..] }
 }
 
+// The opening, and the board that each move left, before any seeds were shared out.
+pub fn Game.positions(self) -> List<Board> {
+  claim result.size == @moves.size + 1
+  claim every made, board in result { board == history.board_after(@rules, @moves[..made]) }
+
+  var boards: List<Board> = [Board.opening()]
+  for made, pit in @moves {
+    invariant boards.size == made + 1
+    invariant every at, board in boards { board == history.board_after(@rules, @moves[..at]) }
+
+    step = boards[made].step(@rules, pit) else panic("only legal moves are made")
+    prove @moves[..made + 1][..made] == @moves[..made]
+    boards.push(step.after)
+  }
+
+  boards
+}
+
 // Returns none for a draw, and until the game is over.
 pub fn Game.winner(self) -> Side? {
   claim match @ending {

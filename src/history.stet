@@ -11,6 +11,21 @@ pub spec fn board_after(rules: Rules, moves: [Pit]) -> Board {
   before.step(rules, pit)?.after else before
 }
 
+pub proof fn no_seed_comes_back(rules: Rules, moves: [Pit]) {
+  claim every made in 0..=moves.size {
+    board_after(rules, moves[..made]).pits.sum() >= board_after(rules, moves).pits.sum()
+  }
+
+  if moves.is_empty() { return }
+  spec earlier = moves[..moves.size - 1]
+  no_seed_comes_back(rules, earlier)
+  prove every made in 0..=earlier.size { earlier[..made] == moves[..made] }
+}
+
+pub spec fn reaches_table(rules: Rules, moves: [Pit]) -> Bool {
+  board_after(rules, moves).pits.sum() <= rules.table_seeds
+}
+
 // How many seeds a side's own moves captured.
 pub spec fn captured_by(rules: Rules, moves: [Pit], side: Side) -> Int {
   pit = moves.last() else return 0

@@ -68,6 +68,15 @@ pub fn Match.cancel(edit self) {
   @stage = :canceled
 }
 
+// Whether `play` would make this move, but only with a table.
+pub fn Match.needs_table(self, side: Side, number: Int, pit: Pit) -> Bool {
+  game = @game() else return false
+  not game.is_over()
+    and number == game.moves.size + 1
+    and side == game.turn()
+    and game.needs_table(pit)
+}
+
 // `number` counts both players' moves from 1. It keeps a move that arrives late, or twice, from
 // being played in a position that its player hasn't seen.
 pub fn Match.play(edit self, side: Side, number: Int, pit: Pit, table: Table? = none) {

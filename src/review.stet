@@ -38,10 +38,24 @@ pub data Review { lead_lost: LeadLost, moves: List<ReviewedMove>, last_position:
 
 pub Review is Json { writes_null = true }
 
-pub fn of_game(finished: Game, table: Table) -> Review {
+// Whether play came down to the table's seeds. If it didn't, its review has no value to show.
+pub fn has_values(finished: Game) -> Bool {
+  claim result == history.reaches_table(finished.rules, finished.moves)
+
+  finished.positions()[finished.moves.size].is_in_table(finished.rules)
+}
+
+// `fetched` may be none unless the game `has_values`.
+pub fn of_game(finished: Game, fetched: Table?) -> Review {
   proved require finished.is_over()
-  require table.rules == finished.rules
+  proved require fetched is not none or not history.reaches_table(finished.rules, finished.moves)
+  require fetched is none or fetched?.rules == finished.rules
   claim result.shows(finished.rules, finished.moves)
+
+  table = fetched else {
+    proof history.no_seed_comes_back(finished.rules, finished.moves)
+    return Review { lead_lost: LeadLost { south: 0, north: 0 }, moves: [], last_position: none }
+  }
 
   var replay = Replay {}, moves = List<ReviewedMove>()
   for made, pit in finished.moves {

@@ -57,4 +57,5 @@ test "a game that's resigned with many seeds has no closing moves" {
   finished.resign(:south)
   review = of_game(finished, Table.build(rules))
   expect review.moves.is_empty() and review.last_position is none
+  expect not has_values(finished) and of_game(finished, none) == review
 }

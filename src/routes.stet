@@ -112,8 +112,8 @@ fn play(caller: SignedIn<Text>, request: Request, id: Str, move: Move) -> Respon
 
   // A table takes too long to build inside a change. If the match moves on meanwhile, the change
   // refuses this move.
-  seen = database.state().seat(caller.id, id).match
-  needs_table = seen.game() is some(current) and current.needs_table(move.pit - 1)
+  Seat { match: seen, side } = database.state().seat(caller.id, id)
+  needs_table = seen.needs_table(side, move.number, move.pit - 1)
   table = if needs_table { some(tables.table_for(request, seen.terms.rules)) } else { none }
 
   database.write(request, caller, (state, tx) => make_move(edit state, tx, id, move, table))
@@ -146,11 +146,12 @@ fn show_review(caller: SignedIn<Text>, request: Request, id: Str) -> ReviewedMat
   // A table is only asked for by a review that's allowed, and has a value to show.
   claim before tables.table_for(_, _) {
     last State.game_to_review(_, _, _) returned allowed
-      and history.board_after(allowed.rules, allowed.moves).pits.sum() <= allowed.rules.table_seeds
+      and history.reaches_table(allowed.rules, allowed.moves)
   }
 
   finished = database.state().game_to_review(caller.id, id)
-  table = tables.table_for(request, finished.rules)
+  has_values = review.has_values(finished)
+  table = if has_values { some(tables.table_for(request, finished.rules)) } else { none }
   ReviewedMatch { match: show(caller, id), review: review.of_game(finished, table) }
 }
 
