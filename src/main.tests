@@ -286,6 +286,8 @@ test "a review is for the players only, once their match is over" with scenarios
   })
 }
 
+with Tables = Shelf()
+
 // Runs the server with the test's own `Tables` and slots, where `main` would make new ones.
 fn with_shared_tables(scenario: fn()) {
   scenarios.run(() => {
@@ -308,7 +310,7 @@ fn expect_busy_after_a_minute(ask: fn() -> Reply) {
 }
 
 test "a request that waits a minute for its turn at a table gets 503, and changes nothing"
-    with scenarios, Tables = Shelf() {
+    with scenarios {
   set_time_limit(120s)
   game = samples.settled_game(small)
   with_shared_tables(() => {
@@ -345,8 +347,7 @@ fn expect_no_table_for(ask: fn() -> Reply, status: Int) {
   expect Tables.keep never called
 }
 
-test "a review with no value to show neither builds a table nor waits for one"
-    with scenarios, Tables = Shelf() {
+test "a review with no value to show neither builds a table nor waits for one" with scenarios {
   with_shared_tables(() => {
     players = pair()
     review = players.resigned_review(small)
@@ -357,7 +358,7 @@ test "a review with no value to show neither builds a table nor waits for one"
 }
 
 test "a move that's refused neither builds a table nor waits for one, though it would have circled"
-    with scenarios, Tables = Shelf() {
+    with scenarios {
   set_time_limit(120s)
   game = samples.settled_game(small)
   (number, pit) = (game.moves.size, game.moves[game.moves.size - 1] + 1)
@@ -547,6 +548,143 @@ fn is_held_back(reply: Reply) -> Bool {
   if reply.status() == 200 { return false }
   expect refusal(reply) == "ending_in_play"
   true
+}
+
+// Three matches, as pit numbers. A is halfway after move 11, and ends with twelve seeds. B
+// has another halfway position, and ends in A's last position with the sides swapped. C is
+// unrelated.
+const match_a: List<Int> = [3, 6, 2, 5, 6, 4, 4, 3, 5, 2, 1, 1]
+const match_b: List<Int> = [5, 3, 6, 4, 4, 6, 3, 5, 3, 2, 2, 1, 1]
+const match_c: List<Int> = [6, 2, 5, 1, 4, 6, 3, 4, 2, 5, 1, 3]
+
+fn Pair.begin_with(self, pit_numbers: [Int], rules: Str = `{}`) -> Text {
+  path = @begin(rules)
+  for made, pit in pit_numbers {
+    expect move(if made % 2 == 0 { @ann } else { @bo }, path, made + 1, pit).status() == 200
+  }
+
+  path
+}
+
+// Ade is south in a live match against Bisi, and in one that Dayo has resigned.
+data TwoMatches { ade: TestClient, bisi: TestClient, dayo: TestClient, live: Text, review: Text }
+
+// Whatever happens in `check`, Dayo can read the review at once, and Ade can once Bisi has
+// resigned.
+fn with_two_matches(
+  live: [Int],
+  finished: [Int],
+  finished_rules: Str = `{}`,
+  check: fn(TwoMatches),
+) {
+  with_shared_tables(() => {
+    (ade, bisi, dayo) = (sign_up("ade"), sign_up("bisi"), sign_up("dayo"))
+    live_path = Pair { ann: ade, bo: bisi }.begin_with(live)
+    finished_path = Pair { ann: ade, bo: dayo }.begin_with(finished, finished_rules)
+    expect dayo.post("{finished_path}/resign", "").status() == 200
+    review = "{finished_path}/review"
+    shown = dayo.get(review).json_at("review")
+
+    check(TwoMatches { ade, bisi, dayo, live: live_path, review })
+
+    expect dayo.get(review).json_at("review") == shown
+    expect bisi.post("{live_path}/resign", "").status() == 200
+    expect ade.get(review).json_at("review") == shown
+  })
+}
+
+test "an unrelated ending doesn't hold a review back" with scenarios {
+  set_time_limit(120s)
+  with_two_matches(live: match_c, finished: match_a, club => {
+    shown = club.ade.get(club.review)
+    expect shown.status() == 200 and shown.json_at("review.moves") == "[]"
+    expect shown.json_at("review.last_position")
+      == `{"to_move":"south","south":[1,0,0,0,0,3],"north":[0,2,1,1,2,2],"value":4,"outcome":"win"}`
+  })
+}
+
+test "a review waits from the move that brings a live match to its halfway position"
+    with scenarios {
+  set_time_limit(120s)
+  with_two_matches(live: match_a[..10], finished: match_a, club => {
+    expect not is_held_back(club.ade.get(club.review))
+    expect move(club.ade, club.live, 11, match_a[10]).status() == 200
+    expect is_held_back(club.ade.get(club.review))
+  })
+}
+
+test "a review of a copy waits, though its rules are different" with scenarios {
+  set_time_limit(120s)
+  with_two_matches(live: match_c, finished: match_c, `{"feeding":"optional"}`, club => {
+    expect is_held_back(club.ade.get(club.review))
+    expect club.dayo.get(club.review).int_at("review.last_position.value") == -9
+  })
+}
+
+test "a review of a copy waits, though the two have parted since halfway" with scenarios {
+  set_time_limit(120s)
+  with_two_matches(live: match_a + [1, 2], finished: match_a + [6], club => {
+    expect is_held_back(club.ade.get(club.review))
+  })
+}
+
+test "a review waits only while its last position is on a live board, whoever is to move"
+    with scenarios {
+  set_time_limit(120s)
+  with_two_matches(live: match_b, finished: match_a, club => {
+    expect is_held_back(club.ade.get(club.review))
+    expect move(club.bisi, club.live, 14, 6).status() == 200
+    expect not is_held_back(club.ade.get(club.review))
+  })
+}
+
+test "a review waits if a choice that it lists leads to a live position" with scenarios {
+  set_time_limit(120s)
+  with_two_matches(live: match_b + [6], finished: match_a + [1], club => {
+    expect is_held_back(club.ade.get(club.review))
+    shown = club.dayo.get(club.review)
+    expect shown.int_at("review.moves.0.number") == 13
+      and shown.int_at("review.moves.0.lead_lost") == 6
+    for (at, pit, value) in [(0, 1, -2), (1, 6, 4)] {
+      expect shown.int_at("review.moves.0.choices.{at}.pit") == pit
+      expect shown.int_at("review.moves.0.choices.{at}.value") == value
+    }
+  })
+}
+
+test "a review with no value to show never waits, though it's of a copy" with scenarios {
+  with_two_matches(live: match_a, finished: match_a[..11], club => {
+    expect_no_table_for(() => club.ade.get(club.review), 200)
+    shown = club.ade.get(club.review)
+    expect shown.json_at("review.moves") == "[]" and shown.json_at("review.last_position") == "null"
+  })
+}
+
+test "a review is held back if a live match catches up with it while it waits for its table"
+    with scenarios {
+  set_time_limit(120s)
+  game = samples.settled_game(small)
+  with_shared_tables(() => {
+    players = pair()
+    (live, copied) = (players.begin(json.encode(small)), players.play_to_the_brink(game))
+    _ = players.bo.post("{copied}/resign", "")
+
+    (reply, _) = tasks.all(
+      () => {
+        wait(1s)
+        players.ann.get("{copied}/review")
+      },
+      () => while_building(() => {
+        wait(2s)
+        for made in 0..game.moves.size - 1 {
+          expect players.play(live, game.moves, made).status() == 200
+        }
+      }),
+    )
+
+    expect is_held_back(reply)
+    expect Tables.keep called
+  })
 }
 
 test "a review waits from the move that reaches its table until that match is over" with scenarios {
