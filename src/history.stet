@@ -26,6 +26,28 @@ pub spec fn reaches_table(rules: Rules, moves: [Pit]) -> Bool {
   board_after(rules, moves).pits.sum() <= rules.table_seeds
 }
 
+// The first board that has 24 seeds or fewer.
+pub spec fn halfway(rules: Rules, moves: [Pit]) -> Board? {
+  if moves.is_empty() { return none }
+  if halfway(rules, moves[..moves.size - 1]) is some(earlier) { return earlier }
+  board = board_after(rules, moves)
+  if board.pits.sum() <= 24 { board } else { none }
+}
+
+// Whether a review of the moves has a value for this board. Either play reached it within the
+// table, or a move that was made within the table could have left it.
+pub spec fn is_valued(rules: Rules, moves: [Pit], board: Board) -> Bool {
+  any made in 0..=moves.size { is_valued_at(rules, moves, made, board) }
+}
+
+pub spec fn is_valued_at(rules: Rules, moves: [Pit], made: Int, board: Board) -> Bool {
+  if not 0 <= made <= moves.size { return false }
+  reached = board_after(rules, moves[..made])
+  reached.pits.sum() <= rules.table_seeds
+    and (reached == board
+      or (made < moves.size and any pit in 0..6 { reached.step(rules, pit)?.after == board }))
+}
+
 // How many seeds a side's own moves captured.
 pub spec fn captured_by(rules: Rules, moves: [Pit], side: Side) -> Int {
   pit = moves.last() else return 0

@@ -107,6 +107,17 @@ fn ways_to_fill(pits: Int, seeds: Int) -> List<List<Int>> {
   ways
 }
 
+// The first position that has 24 seeds or fewer, in a game with these moves.
+pub fn halfway(rules: Rules, played: [Int]) -> List<Int>? {
+  var pits = List.filled(12, 4)
+  for pit in played {
+    pits = moves(rules, pits)[pit].after
+    if pits.sum() <= 24 { return pits }
+  }
+
+  none
+}
+
 // A whole game. Player 0 is south.
 pub data Game {
   pits: List<Int> = List.filled(12, 4),

@@ -206,6 +206,26 @@ spec fn Outcome.follows_from(self, final_lead: Int) -> Bool {
   }
 }
 
+// Whether a reader could find this board's value in the review. It goes by what's listed there.
+pub spec fn Review.gives_value_for(self, rules: Rules, board: Board) -> Bool {
+  (@last_position is some(last) and last.is_of(board))
+    or any move in @moves { move.gives_value_for(rules, board) }
+}
+
+spec fn ReviewedMove.gives_value_for(self, rules: Rules, board: Board) -> Bool {
+  @position.is_of(board) or any from: Board {
+    @position.is_of(from)
+      and any choice in @choices { from.step(rules, choice.pit - 1)?.after == board }
+  }
+}
+
+spec fn Position.is_of(self, board: Board) -> Bool {
+  (own, other) = if @to_move is :south { (@south, @north) } else { (@north, @south) }
+  own.size == 6 and other.size == 6 and every at in 0..6 {
+    own[at] == board.pits[at] and other[at] == board.pits[at + 6]
+  }
+}
+
 // A review never blames a player who had nothing better, or says that a move beat best play.
 pub proof fn blame_is_fair(move: ReviewedMove, rules: Rules, earlier: [Pit], pit: Pit) {
   require move.shows(rules, earlier, pit)

@@ -143,6 +143,19 @@ fn show_review(caller: SignedIn<Text>, request: Request, id: Str) -> ReviewedMat
       and allowed == reviewed
   }
 
+  // It has no value for the board of any match that the caller is playing, once any wait is over.
+  claim if succeeds {
+    last State.game_to_review(club, _, _) returned allowed and every live_id: Text {
+      if club.live_game(caller.id, live_id) is some(live) {
+        not result.review.gives_value_for(allowed.rules, live.board)
+      }
+    }
+  }
+
+  claim before review.of_game(_, _) {
+    after tables.table_for(_, _) returned _ { State.game_to_review returned _ }
+  }
+
   // A table is only asked for by a review that's allowed, and has a value to show.
   claim before tables.table_for(_, _) {
     last State.game_to_review(_, _, _) returned allowed

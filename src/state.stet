@@ -3,6 +3,7 @@ import error
 import server/saved_state { Tx }
 import server/store
 import ./game { Game, Side }
+import ./history
 import ./house_rules { Rules }
 import ./matches { Match }
 
@@ -92,7 +93,7 @@ pub fn State.game_to_review(self, member_id: Str, id: Str) -> Game {
       and row.is_played_by(member_id)
       and row.stage is :accepted(game)
       and game.ending is not none
-      and not @has_ending_in_play(member_id, game.rules))
+      and not @has_to_wait(member_id, game))
 
   seat = @seat(member_id, id)
   finished = seat.match.game() else fail error.conflict(code: "not_over")
@@ -102,6 +103,23 @@ pub fn State.game_to_review(self, member_id: Str, id: Str) -> Game {
   }
 
   finished
+}
+
+// The game of the match with this id, if it's in play and the member is one of its players.
+pub spec fn State.live_game(self, member_id: Str, id: Str) -> Game? {
+  row = try @matches.row(id)
+  game = try row.game()
+  if row.is_played_by(member_id) and game.ending is none { game } else { none }
+}
+
+// The wait as README.md gives it. This looks at every match, and not at an index.
+pub spec fn State.has_to_wait(self, member_id: Str, finished: Game) -> Bool {
+  history.reaches_table(finished.rules, finished.moves) and any id: Text {
+    @live_game(member_id, id) is some(live)
+      and (history.is_valued(finished.rules, finished.moves, live.board)
+        or (history.halfway(live.rules, live.moves) is some(halfway)
+          and history.halfway(finished.rules, finished.moves) == halfway))
+  }
 }
 
 // Whether the table for these rules has the value of a position that the member is still playing.

@@ -1,7 +1,12 @@
 // These tests break each rule in `State.rules` on purpose. The routes never do, so nothing else
 // would notice if a rule were weakened or removed.
+import random
 import ./board { Pit }
+import ./endgame { Table }
 import ./matches { Player, Terms }
+import ./model
+import ./review
+import ./samples
 
 fn challenge(from: Str, to: Str, rules: Rules = Rules {}) -> Match {
   (south, north) = (Player { id: from, name: from }, Player { id: to, name: to })
@@ -101,4 +106,101 @@ test "a member sends at most 10,000 challenges" {
   expect is_allowed("ann", before, after)
   after.add_match("one more", challenge("ann", "bo"))
   expect not is_allowed("ann", before, after)
+}
+
+// The stored match in which south challenged north, and these moves were made.
+fn match_of(south: Str, north: Str, rules: Rules, moves: [Pit], table: Table? = none) -> Match {
+  var played = challenge(south, north, rules)
+  played.accept(:north)
+  for made, pit in moves { played.play(game.side_after(made), made + 1, pit, table) }
+  played
+}
+
+// Every position that the review has a value for, read from the review itself.
+fn valued_positions(shown: review.Review, rules: Rules) -> Set<List<Int>> {
+  var positions = Set<List<Int>>()
+  if shown.last_position is some(last) { positions.add(pits_of(last)) }
+  for move in shown.moves {
+    pits = pits_of(move.position)
+    positions.add(pits)
+    for choice in move.choices {
+      positions.add(model.moves(rules, pits)[choice.pit - 1].after)
+    }
+  }
+
+  positions
+}
+
+fn pits_of(position: review.Position) -> List<Int> {
+  if position.to_move is :south {
+    position.south + position.north
+  } else {
+    position.north + position.south
+  }
+}
+
+fn is_held_back(state: State, member_id: Str, id: Str) -> Bool {
+  _ = state.game_to_review(member_id, id) catch refusal {
+    expect refusal.status == 409 and refusal.client_code() == "ending_in_play"
+    return true
+  }
+
+  false
+}
+
+test "a review waits just when a live match of the caller's is at one of its positions, or met it halfway" {
+  set_time_limit(120s)
+  tables = [Rules { table_seeds: 6 }, Rules { table_seeds: 3, feeding: :optional }].map(Table.build)
+  var rng = random.new(1), reasons = Set<(Bool, Bool, Bool)>()
+  for seed in 0..300 {
+    // One in three is resigned partway.
+    table = tables[seed % 2]
+    var moves = copy samples.random_game(table, u64(seed)).moves
+    if seed % 3 == 0 { moves.truncate(rng.below(moves.size)) }
+    var ended = match_of("ade", "dayo", table.rules, moves, table)
+    if seed % 3 == 0 { ended.resign(:north) }
+    var state = State {}
+    state.add_match("finished", copy ended)
+    valued =
+      valued_positions(review.of_game(state.game_to_review("ade", "finished"), table), table.rules)
+    halfway = model.halfway(table.rules, moves)
+
+    // The live match copies it for a while, by either rules, and then goes its own way.
+    for _ in 0..4 {
+      rules = tables[rng.below(2)].rules
+      copied = rng.below(moves.size + 1)
+      var live = match_of("bisi", "ade", rules, []), pits = List.filled(12, 4), played = List<Pit>()
+      while live.game() is some(now) and not now.is_over() {
+        state.matches.put("live", copy live)
+        is_valued = valued.has(pits)
+        met_halfway = halfway is not none and model.halfway(rules, played) == halfway
+        expect is_held_back(state, "ade", "finished")
+          == (not valued.is_empty() and (is_valued or met_halfway))
+        expect not is_held_back(state, "dayo", "finished")
+        reasons.add((valued.is_empty(), is_valued, met_halfway))
+
+        legal = model.moves(rules, pits)
+        pit = if played.size < copied and legal.has(moves[played.size]) {
+          Int(moves[played.size])
+        } else {
+          rng.choice(legal.keys()) else panic("the game isn't over")
+        }
+
+        live.play(
+          game.side_after(played.size),
+          played.size + 1,
+          pit,
+          tables.first_where(it => it.rules == rules),
+        )
+        pits = legal[pit].after
+        played.push(pit)
+      }
+
+      state.matches.put("live", live)
+      expect not is_held_back(state, "ade", "finished")
+    }
+  }
+
+  // Each reason came up alone, together and not at all, and so did a copy with no value to show.
+  expect reasons.size == 6
 }
