@@ -1,16 +1,7 @@
 # Notes
 
 ## Open questions
-- **How far should values be hidden?** A player could copy their moves into a second match, resign it
-  and read its review. So a member's reviews under a rule set wait while any match of theirs under
-  those rules is down to the table's seeds. That doesn't stop a second account, a helpful colleague,
-  a copy that's played ahead of the real match, a copy under other rules that make no difference to
-  that ending, a copy that's played until it circles and so shows a value in its score, or a solver of
-  one's own. Those are left to honor.
-- **Is that wait worth its cost?** A copy needs a second player, who can usually read its review at once.
-  Yet the wait holds back all of an honest member's reviews under those rules, and if their opponent goes
-  quiet in an ending, only resigning lifts it. It could hold back just the reviews that show the live
-  position, or be dropped.
+None.
 
 ## Rules that must always hold
 1. The seeds on the board and the seeds that we've captured always add up to 48.
@@ -22,12 +13,19 @@
 7. My moves sow, capture and feed by the rules that we agreed, and my match ends only when they say so.
 8. What I'm shown of my match, and in its review, is what we really played.
 9. Only its two players can see a match. Anyone else gets 404.
+10. While my match is in play, no review that I can read gives a value for the position on its board.
+11. My review gets `ending_in_play` only if it has a value to show, and a match that I'm playing is at a
+    position that it gives a value for or has the same halfway position. A match that I don't play in
+    never holds it back.
 
 ## Other rules that a player would notice
 - Seeds that circle forever are shared evenly, and an odd one stays on the board.
 - If play circles with more seeds than the table covers, all of them are shared evenly.
 - A table may be as small as 2 seeds, though that can change who wins, since both players accept it.
 - The house rules to choose from are the common ones, which README.md lists.
+- The wait on reviews isn't meant to stop a determined cheat. README.md says what's left to honor.
+- A review that has to wait for its table is judged again when the table is ready, so it can still get
+  `ending_in_play` then.
 - There are no clocks. A challenge or a match waits for as long as it takes, and only resigning ends a
   match whose opponent has gone quiet.
 - Play goes on after someone has 25 seeds, so that the score and the values count every seed.

@@ -39,7 +39,7 @@ It listens on `HOST` and `PORT` (127.0.0.1 and 8080), and saves its data in the 
 
 A refusal is a 409 whose `error` says why: `own_challenge`, `already_answered`, `not_started`,
 `stale_move`, `not_your_turn`, `illegal_move`, `game_over`, `not_over`, `ending_in_play` (see
-Reviews), or `table_not_ready` (your move crossed with your opponent's, so look and send it again).
+The wait), or `table_not_ready` (your move crossed with your opponent's, so look and send it again).
 
 ## The game
 
@@ -74,8 +74,24 @@ keeps that request waiting for about two seconds. Allow the server 256 MB for it
 
 **Reviews.** For each move that was made within the table, a review gives the position's value, the
 value of each legal pit, and the `lead_lost` by the one that was played. An `outcome` says whether best
-play from there wins the match for the mover, counting what's already been captured. While you're
-playing another match by the same rules that's down to the table's seeds, the review has to wait.
+play from there wins the match for the mover, counting what's already been captured.
+
+**The wait.** A review is held back if it would give away the ending of a match that you're playing.
+A *position* is the twelve pits as the player to move sees them, whether that's south or north, and
+whatever has been captured. A match's *halfway position* is its first with 24 seeds or fewer on the
+board. Until then it has none.
+
+A review that shows no value never waits, and needs no table. Any other gets 409 `ending_in_play` just
+when you have a match in play, under any house rules, of which one of these is true:
+- Its position now is one that the review gives a value for: a reviewed move's position, the position
+  after any listed choice, or `last_position`.
+- Its halfway position is the same as the reviewed match's.
+
+Only your own matches count, so your opponent may be able to read a review while you wait. The wait lifts
+as soon as neither is true of any of them.
+
+This can't stop a determined cheat. A second account or a helpful colleague, a copy played ahead of a
+match that isn't yet halfway, a copy played until it circles, and a solver of one's own are left to honor.
 
 ## What's proved, checked and tested
 
@@ -106,8 +122,11 @@ above for these proofs.
   up to 48.
 - A value is only looked up by a move that ends its game, or for the review of a stored game that's
   over. A move that doesn't end its match gets the same reply or refusal as it would with no table.
-- A review is allowed just when the caller played the match, it's over, and they have no ending in play
-  under its rules.
+- A review is allowed just when the caller played the match, it's over, and the wait doesn't hold it back.
+- A review gives no value for the position of any match that its reader is playing, in the stored data
+  that it was made from. That this data is read after any wait for a table is only tested.
+- Only a move that would settle its match, or a review that's allowed and has a value to show, asks for a
+  table.
 - A review has every move that was made within the table, with the position that was really on the board,
   and the right values, outcomes and `lead_lost`. No lead is lost unless a listed choice would have kept
   it. If play stopped within the table and nobody resigned, its last outcome is the match's result.
@@ -119,17 +138,19 @@ above for these proofs.
   Signing in, reading a request, passing it on and writing the JSON are only tested.
 - They trust the store's library, and are about calls that return. So they don't say that a table gets
   built, or that it has every position that it should.
-- They say nothing of how long a reply takes, or of the ways to learn a value that NOTES.md leaves to honor.
+- They say nothing of how long a reply takes, or of the ways to learn a value that are left to honor.
 
 **Checked as it runs**
 - At each change, the first two rules on stored matches are checked too, and so is the limit on challenges.
-- A table is checked when it's built, and that it's for the match's rules is checked when it's used.
+- A table is checked when it's built, and that it's for the match's rules is checked when it's used. So is
+  that a review with a value to show has been given one.
 
 **Only tested**
 - That tables pass their check, and that a move or a review fetches the one that it needs.
 - That a match's replies, refusals and headers are, byte for byte, what a separate plain version gives.
   That version knows no value until the last move. One game is played for each ending but resignation.
 - That an outsider gets the same reply from every route whether or not two others have played.
+- That a review which is held back is refused as `ending_in_play`, and not by another name.
 - That a challenge reaches the member whom it names.
 - That a list leaves out none of your matches, and is in order.
 - That moves survive races, crashes and a full disk.

@@ -116,6 +116,13 @@ pub fn Game.positions(self) -> List<Board> {
   boards
 }
 
+// The first position with half of the seeds or fewer, or none if play hasn't got that far.
+pub fn Game.halfway(self) -> Board? {
+  claim result == history.halfway(@rules, @moves)
+
+  @positions().first_where(board => board.seeds() <= all_seeds / 2)
+}
+
 // Returns none for a draw, and until the game is over.
 pub fn Game.winner(self) -> Side? {
   claim match @ending {

@@ -28,15 +28,31 @@ pub spec fn reaches_table(rules: Rules, moves: [Pit]) -> Bool {
 
 // The first board that has 24 seeds or fewer.
 pub spec fn halfway(rules: Rules, moves: [Pit]) -> Board? {
+  claim match result {
+    none => is_before_halfway(rules, moves, moves.size + 1)
+    some(board) => any made in 0..=moves.size {
+      board == board_after(rules, moves[..made])
+        and board.pits.sum() <= 24
+        and is_before_halfway(rules, moves, made)
+    }
+  }
+
   if moves.is_empty() { return none }
+  prove every made in 0..moves.size { moves[..moves.size - 1][..made] == moves[..made] }
   if halfway(rules, moves[..moves.size - 1]) is some(earlier) { return earlier }
   board = board_after(rules, moves)
   if board.pits.sum() <= 24 { board } else { none }
 }
 
+spec fn is_before_halfway(rules: Rules, moves: [Pit], count: Int) -> Bool {
+  count <= moves.size + 1
+    and every made in 0..count { board_after(rules, moves[..made]).pits.sum() > 24 }
+}
+
 // Whether a review of the moves has a value for this board. Either play reached it within the
 // table, or a move that was made within the table could have left it.
 pub spec fn is_valued(rules: Rules, moves: [Pit], board: Board) -> Bool {
+  opaque
   any made in 0..=moves.size { is_valued_at(rules, moves, made, board) }
 }
 

@@ -31,15 +31,3 @@ pub data Rules {
 }
 
 pub Rules is Json
-
-// The size of the table changes how many values are known, but not what any of them is.
-pub fn Rules.has_same_values(self, other: Rules) -> Bool {
-  claim result
-    == (@capture == other.capture
-      and @chain == other.chain
-      and @grand_slam == other.grand_slam
-      and @feeding == other.feeding
-      and @leftovers == other.leftovers)
-
-  Rules { ..self, table_seeds: other.table_seeds } == other
-}

@@ -35,7 +35,8 @@ claim before endgame.Table.build(_) inside slots.run_when_free { true }
 // Nor can another route get at one by playing ahead in a copy of a game, or reviewing a copy.
 claim never uses game.Game.play except [routes.make_move]
 claim never uses routes.make_move except [routes.play]
-claim never uses review.of_game except [routes.show_review]
+claim never uses review.of_game except [routes.make_review]
+claim never uses routes.make_review except [routes.show_review]
 
 fn add_routes(edit router: http.Router<Text>) {
   accounts.add_routes(edit router)

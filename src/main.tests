@@ -210,9 +210,9 @@ test "whatever fails, of three moves sent at once one at most is made, and it's 
 // A small table keeps these tests quick. The script in test/ uses the largest.
 const small = Rules { table_seeds: 6 }
 
-// Starts a match by the game's rules, and plays all of the game but its last move.
-fn Pair.play_to_the_brink(self, game: Game) -> Text {
-  path = @begin(json.encode(game.rules))
+// Starts a match by the game's rules or others, and plays all of the game but its last move.
+fn Pair.play_to_the_brink(self, game: Game, other_rules: Rules? = none) -> Text {
+  path = @begin(json.encode(other_rules else game.rules))
   for made in 0..game.moves.size - 1 { expect @play(path, game.moves, made).status() == 200 }
   path
 }
@@ -520,7 +520,7 @@ test "copying an ending into a second match doesn't show its values early" with 
     players = pair()
     live = players.play_to_the_brink(game)
     copied = players.play_to_the_brink(game)
-    larger = players.begin(json.encode(Rules { ..small, table_seeds: 7 }))
+    larger = players.play_to_the_brink(game, Rules { ..small, table_seeds: 7 })
     unrelated = players.begin(json.encode(Rules { ..small, capture: :four }))
     for path in [copied, larger, unrelated] { _ = players.ann.post("{path}/resign", "") }
 
@@ -687,64 +687,23 @@ test "a review is held back if a live match catches up with it while it waits fo
   })
 }
 
-test "a review waits from the move that reaches its table until that match is over" with scenarios {
-  set_time_limit(120s)
-
-  game = samples.settled_game(small)
-  sizes: List<house_rules.TableSeeds> = [2, 3, 4, 5, 6, 7]
-  with_server(() => {
-    players = pair()
-    reviews = sizes.map(table_seeds => players.resigned_review(Rules { ..small, table_seeds }))
-
-    // The live match has the smallest table, so it's each review's own that has to count.
-    live = players.begin(json.encode(Rules { ..small, table_seeds: 2 }))
-    var seeds = 48, has_met_a_limit = false
-    for made in 0..game.moves.size {
-      shown = players.play(live, game.moves, made)
-      was = replace(
-        edit seeds,
-        48 - shown.int_at("south.captured") - shown.int_at("north.captured"),
-      )
-      if seeds == was { continue }
-      is_playing = shown.text_at("status") == "playing"
-      for at, review in reviews {
-        for player in [players.ann, players.bo] {
-          expect is_held_back(player.get(review)) == (is_playing and seeds <= sizes[at])
-        }
-
-        if is_playing and seeds == sizes[at] { has_met_a_limit = true }
-      }
-    }
-
-    expect has_met_a_limit and players.ann.get(live).text_at("status") == "over"
-  })
-}
-
-test "an ending holds back only its own players and rules, through a restart, until it's resigned"
+test "a live match holds back only its own players, through a restart, until it's resigned"
     with scenarios {
   set_time_limit(120s)
   game = samples.settled_game(small)
   with_server(() => {
     (players, cy) = (pair(), sign_up("cy"))
-    against_cy = offer(cy, "ann", json.encode(small))
-    for action in ["accept", "resign"] { _ = players.ann.post("{against_cy}/{action}", "") }
-    by_other_rules = [
-      Rules { ..small, capture: :two_to_four },
-      Rules { ..small, chain: false },
-      Rules { ..small, grand_slam: :captures_nothing },
-      Rules { ..small, feeding: :optional },
-      Rules { ..small, leftovers: :starved },
-    ].map(rules => players.resigned_review(rules))
+    copied = Pair { ann: players.ann, bo: cy }.play_to_the_brink(game)
+    _ = cy.post("{copied}/resign", "")
     live = players.play_to_the_brink(game)
 
     power_loss()
     start([])
-    expect is_held_back(players.ann.get("{against_cy}/review"))
-    expect not is_held_back(cy.get("{against_cy}/review"))
-    for review in by_other_rules { expect not is_held_back(players.ann.get(review)) }
+    expect is_held_back(players.ann.get("{copied}/review"))
+    expect not is_held_back(cy.get("{copied}/review"))
 
     _ = players.bo.post("{live}/resign", "")
-    expect not is_held_back(players.ann.get("{against_cy}/review"))
+    expect not is_held_back(players.ann.get("{copied}/review"))
   })
 }
 
@@ -754,8 +713,10 @@ test "an outsider can't tell that two others have played, or that one has an end
   game = samples.settled_game(small)
   two_worlds.run(with_server, worlds => {
     (players, cy) = (pair(), sign_up("cy"))
-    own = offer(cy, "ann", json.encode(small))
-    for action in ["accept", "resign"] { _ = players.ann.post("{own}/{action}", "") }
+
+    // Cy's own match is a copy of the secret one, so Ann's review of it has to wait.
+    own = Pair { ann: cy, bo: players.ann }.play_to_the_brink(game)
+    _ = players.ann.post("{own}/resign", "")
 
     _ = worlds.secretly(owner: players.ann, outsiders: [cy, anonymous()], () => {
       _ = players.resigned_review(Rules { ..small, capture: :four })
@@ -763,7 +724,7 @@ test "an outsider can't tell that two others have played, or that one has an end
       players.ann.get(players.play_to_the_brink(game))
     })
 
-    worlds.also_get(["/matches?limit=1"])
+    worlds.also_get(["/matches?limit=1", "{own}/review"])
   })
 }
 

@@ -45,10 +45,42 @@ pub fn has_values(finished: Game) -> Bool {
   finished.positions()[finished.moves.size].is_in_table(finished.rules)
 }
 
+// Every position that the game's review gives a value for. Finding them takes no table.
+pub fn valued_positions(finished: Game) -> Set<Board> {
+  claim every board: Board {
+    result.has(board) == history.is_valued(finished.rules, finished.moves, board)
+  }
+
+  var valued = Set<Board>()
+  for made, reached in finished.positions() {
+    invariant every board: Board {
+      valued.has(board) == any done in 0..made {
+        history.is_valued_at(finished.rules, finished.moves, done, board)
+      }
+    }
+
+    if not reached.is_in_table(finished.rules) { continue }
+    valued.add(reached)
+    if made == finished.moves.size { continue }  // The last position has no choices listed.
+    spec before = valued
+    for pit in 0..6 {
+      invariant every board: Board {
+        valued.has(board)
+          == (before.has(board)
+            or any done in 0..pit { reached.step(finished.rules, done)?.after == board })
+      }
+
+      if reached.step(finished.rules, pit) is some(step) { valued.add(step.after) }
+    }
+  }
+
+  valued
+}
+
 // `fetched` may be none unless the game `has_values`.
 pub fn of_game(finished: Game, fetched: Table?) -> Review {
   proved require finished.is_over()
-  proved require fetched is not none or not history.reaches_table(finished.rules, finished.moves)
+  require fetched is not none or not has_values(finished)
   require fetched is none or fetched?.rules == finished.rules
   claim result.shows(finished.rules, finished.moves)
 
@@ -188,6 +220,7 @@ spec fn Position.shows(self, rules: Rules, earlier: [Pit]) -> Bool {
     and (every at in 0..6 {
       own[at] == board.pits[at] and other[at] == board.pits[at + 6]
     })
+    and board.pits.sum() <= rules.table_seeds
     and endgame.is_exact(rules, board, @value)
     and @outcome.follows_from(history.movers_lead(rules, earlier) + @value)
 }
@@ -224,6 +257,55 @@ spec fn Position.is_of(self, board: Board) -> Bool {
   own.size == 6 and other.size == 6 and every at in 0..6 {
     own[at] == board.pits[at] and other[at] == board.pits[at + 6]
   }
+}
+
+// What the wait takes a review to give a value for is just what it does give one for.
+pub proof fn gives_just_these_values(shown: Review, rules: Rules, played: [Pit]) {
+  require shown.shows(rules, played)
+  claim every board: Board {
+    shown.gives_value_for(rules, board)
+      == (history.reaches_table(rules, played) and history.is_valued(rules, played, board))
+  } by {
+    gives_value_if_valued(shown, rules, played, board)
+    history.no_seed_comes_back(rules, played)
+  }
+}
+
+proof fn gives_value_if_valued(shown: Review, rules: Rules, played: [Pit], board: Board) {
+  require shown.shows(rules, played)
+  claim shown.gives_value_for(rules, board) == history.is_valued(rules, played, board)
+
+  spec first = played.size - shown.moves.size
+  prove every at, move in shown.moves {
+    move.gives_value_for(rules, board) == history.is_valued_at(rules, played, first + at, board)
+  } by {
+    move_gives_value_if_valued(move, rules, played, first + at, board)
+  }
+
+  prove every made in first..played.size {
+    shown.moves[made - first].gives_value_for(rules, board)
+      == history.is_valued_at(rules, played, made, board)
+  }
+
+  prove played[..played.size] == played
+  prove (shown.last_position is some(last) and last.is_of(board))
+    == history.is_valued_at(rules, played, played.size, board)
+}
+
+proof fn move_gives_value_if_valued(
+  move: ReviewedMove,
+  rules: Rules,
+  played: [Pit],
+  made: Int,
+  board: Board,
+) {
+  require 0 <= made < played.size, move.shows(rules, played[..made], played[made])
+  claim move.gives_value_for(rules, board) == history.is_valued_at(rules, played, made, board)
+
+  spec reached = history.board_after(rules, played[..made])
+  prove move.position.shows(rules, played[..made])
+  prove every from: Board { move.position.is_of(from) == (from == reached) }
+  prove move.position.is_of(reached)
 }
 
 // A review never blames a player who had nothing better, or says that a move beat best play.

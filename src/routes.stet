@@ -5,7 +5,7 @@ import server/http { Created, Reply, Request, Response, SignedIn }
 import server/saved_state { Tx }
 import server/verbs { Verbs }
 import ./endgame { Table }
-import ./game { Side }
+import ./game { Game, Side }
 import ./history
 import ./house_rules { Rules }
 import ./matches { Match, Player, Terms }
@@ -135,37 +135,49 @@ fn resign(caller: SignedIn<Text>, request: Request, id: Str) -> Response {
 data ReviewedMatch is Json { match: MatchView, review: Review }
 
 fn show_review(caller: SignedIn<Text>, request: Request, id: Str) -> ReviewedMatch {
-  // What's reviewed is the stored game, once this caller has been found to be allowed it.
+  // A table is only asked for by a review that's allowed, and has a value to show.
+  claim before tables.table_for(_, _) {
+    last allowed_game(_, _, _) returned allowed
+      and history.reaches_table(allowed.rules, allowed.moves)
+  }
+
+  // The review is judged and made once any wait for its table is over, since the caller's other
+  // matches may move on meanwhile.
+  claim before tables.table_for(_, _) { make_review never called }
+  claim before make_review(_, member_id, asked, _) { member_id == caller.id and asked == id }
+
+  finished = allowed_game(request, caller.id, id)
+  has_values = review.has_values(finished)
+  table = if has_values { some(tables.table_for(request, finished.rules)) } else { none }
+  database.read(request, state => make_review(state, caller.id, id, table))
+}
+
+fn allowed_game(request: Request, member_id: Str, id: Str) -> Game {
+  database.read(request, state => state.game_to_review(member_id, id))
+}
+
+fn make_review(state: State, member_id: Str, id: Str, table: Table?) -> ReviewedMatch {
+  // What's reviewed is the stored game, once this member has been found to be allowed it.
   claim before review.of_game(reviewed, _) {
-    last State.game_to_review(_, member_id, asked) returned allowed
-      and member_id == caller.id
+    last State.game_to_review(_, allowed_to, asked) returned allowed
+      and allowed_to == member_id
       and asked == id
       and allowed == reviewed
   }
 
-  // It has no value for the board of any match that the caller is playing, once any wait is over.
+  // It has no value for the board of any match that the member is playing.
   claim if succeeds {
-    last State.game_to_review(club, _, _) returned allowed and every live_id: Text {
-      if club.live_game(caller.id, live_id) is some(live) {
-        not result.review.gives_value_for(allowed.rules, live.board)
+    every live_id: Text {
+      if state.live_game(member_id, live_id) is some(live) {
+        not result.review.gives_value_for(result.match.rules, live.board)
       }
     }
   }
 
-  claim before review.of_game(_, _) {
-    after tables.table_for(_, _) returned _ { State.game_to_review returned _ }
-  }
-
-  // A table is only asked for by a review that's allowed, and has a value to show.
-  claim before tables.table_for(_, _) {
-    last State.game_to_review(_, _, _) returned allowed
-      and history.reaches_table(allowed.rules, allowed.moves)
-  }
-
-  finished = database.state().game_to_review(caller.id, id)
-  has_values = review.has_values(finished)
-  table = if has_values { some(tables.table_for(request, finished.rules)) } else { none }
-  ReviewedMatch { match: show(caller, id), review: review.of_game(finished, table) }
+  finished = state.game_to_review(member_id, id)
+  shown = review.of_game(finished, table)
+  proof review.gives_just_these_values(shown, finished.rules, finished.moves)
+  ReviewedMatch { match: views.of_match(id, state.seat(member_id, id)), review: shown }
 }
 
 // Changes one of the caller's matches and replies with it. A refusal gets 409, with its name as the

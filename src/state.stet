@@ -4,8 +4,8 @@ import server/saved_state { Tx }
 import server/store
 import ./game { Game, Side }
 import ./history
-import ./house_rules { Rules }
 import ./matches { Match }
+import ./review
 
 const max_challenges = 10_000
 
@@ -98,11 +98,32 @@ pub fn State.game_to_review(self, member_id: Str, id: Str) -> Game {
   seat = @seat(member_id, id)
   finished = seat.match.game() else fail error.conflict(code: "not_over")
   if not finished.is_over() { fail error.conflict(code: "not_over") }
-  if @is_playing_an_ending(member_id, finished.rules) {
-    fail error.conflict(code: "ending_in_play")
-  }
+  if @would_give_away(member_id, finished) { fail error.conflict(code: "ending_in_play") }
 
   finished
+}
+
+// Whether the game's review would give away the ending of a match that the member is playing. A
+// shared halfway position marks a copy, even one that has run ahead or has since gone its own way.
+fn State.would_give_away(self, member_id: Str, finished: Game) -> Bool {
+  claim result == @has_to_wait(member_id, finished)
+
+  if not review.has_values(finished) { return false }
+  (valued, halfway) = (review.valued_positions(finished), finished.halfway())
+  for row in @matches.all_with_key(it => it.playing, member_id) {
+    invariant every id: Text {
+      if @live_game(member_id, id) is some(game) and gives_away(finished, game) {
+        _rest.rows_left().has(id)
+      }
+    }
+
+    live = row.value().game() else panic("only started matches are in this index")
+    is_given_away = valued.has(live.board) or (halfway is not none and live.halfway() == halfway)
+    prove is_given_away == gives_away(finished, live)
+    if is_given_away { return true }
+  }
+
+  false
 }
 
 // The game of the match with this id, if it's in play and the member is one of its players.
@@ -115,36 +136,15 @@ pub spec fn State.live_game(self, member_id: Str, id: Str) -> Game? {
 // The wait as README.md gives it. This looks at every match, and not at an index.
 pub spec fn State.has_to_wait(self, member_id: Str, finished: Game) -> Bool {
   history.reaches_table(finished.rules, finished.moves) and any id: Text {
-    @live_game(member_id, id) is some(live)
-      and (history.is_valued(finished.rules, finished.moves, live.board)
-        or (history.halfway(live.rules, live.moves) is some(halfway)
-          and history.halfway(finished.rules, finished.moves) == halfway))
+    @live_game(member_id, id) is some(live) and gives_away(finished, live)
   }
 }
 
-// Whether the table for these rules has the value of a position that the member is still playing.
-// They could read it by copying their moves into a second match, and resigning that one.
-fn State.is_playing_an_ending(self, member_id: Str, rules: Rules) -> Bool {
-  claim result == @has_ending_in_play(member_id, rules)
-
-  for row in @matches.all_with_key(it => it.playing, member_id) {
-    game = row.value().game() else panic("only started matches are in this index")
-    if game.rules.has_same_values(rules) and game.board.is_in_table(rules) { return true }
-  }
-
-  false
-}
-
-// The same, by looking at every match and not at an index.
-pub spec fn State.has_ending_in_play(self, member_id: Str, rules: Rules) -> Bool {
-  any id: Text {
-    @matches.row(id) is some(row)
-      and row.is_played_by(member_id)
-      and row.stage is :accepted(game)
-      and game.ending is none
-      and game.rules.has_same_values(rules)
-      and game.board.pits.sum() <= rules.table_seeds
-  }
+spec fn gives_away(finished: Game, live: Game) -> Bool {
+  opaque
+  history.is_valued(finished.rules, finished.moves, live.board)
+    or (history.halfway(live.rules, live.moves) is some(halfway)
+      and history.halfway(finished.rules, finished.moves) == halfway)
 }
 
 fn State.challenges_by(self, member_id: Str) -> Int {

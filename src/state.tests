@@ -3,9 +3,9 @@
 import random
 import ./board { Pit }
 import ./endgame { Table }
+import ./house_rules { Rules }
 import ./matches { Player, Terms }
 import ./model
-import ./review
 import ./samples
 
 fn challenge(from: Str, to: Str, rules: Rules = Rules {}) -> Match {
