@@ -105,11 +105,11 @@ pub fn Game.positions(self) -> List<Board> {
 
   var boards: List<Board> = [Board.opening()]
   for made, pit in @moves {
+    // Each board so far is the one that the moves before it leave.
     invariant boards.size == made + 1
     invariant every at, board in boards { board == history.board_after(@rules, @moves[..at]) }
 
     step = boards[made].step(@rules, pit) else panic("only legal moves are made")
-    prove @moves[..made + 1][..made] == @moves[..made]
     boards.push(step.after)
   }
 

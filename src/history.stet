@@ -17,9 +17,7 @@ pub proof fn no_seed_comes_back(rules: Rules, moves: [Pit]) {
   }
 
   if moves.is_empty() { return }
-  spec earlier = moves[..moves.size - 1]
-  no_seed_comes_back(rules, earlier)
-  prove every made in 0..=earlier.size { earlier[..made] == moves[..made] }
+  no_seed_comes_back(rules, moves[..moves.size - 1])
 }
 
 pub spec fn reaches_table(rules: Rules, moves: [Pit]) -> Bool {

@@ -107,7 +107,6 @@ pub fn of_game(finished: Game, fetched: Table?) -> Review {
       prove moves[moves.size - 1].shows(table.rules, earlier, pit)
     }
 
-    prove finished.moves[..made + 1][..made] == finished.moves[..made]
     replay = replay.after(table.rules, pit)
   }
 
@@ -282,12 +281,6 @@ proof fn gives_value_if_valued(shown: Review, rules: Rules, played: [Pit], board
     move_gives_value_if_valued(move, rules, played, first + at, board)
   }
 
-  prove every made in first..played.size {
-    shown.moves[made - first].gives_value_for(rules, board)
-      == history.is_valued_at(rules, played, made, board)
-  }
-
-  prove played[..played.size] == played
   prove (shown.last_position is some(last) and last.is_of(board))
     == history.is_valued_at(rules, played, played.size, board)
 }
@@ -303,9 +296,7 @@ proof fn move_gives_value_if_valued(
   claim move.gives_value_for(rules, board) == history.is_valued_at(rules, played, made, board)
 
   spec reached = history.board_after(rules, played[..made])
-  prove move.position.shows(rules, played[..made])
   prove every from: Board { move.position.is_of(from) == (from == reached) }
-  prove move.position.is_of(reached)
 }
 
 // A review never blames a player who had nothing better, or says that a move beat best play.
