@@ -125,8 +125,7 @@ above for these proofs.
 - A review is allowed just when the caller played the match, it's over, and the wait doesn't hold it back.
 - A review gives no value for the position of any match that its reader is playing, in the stored data
   that it was made from. That this data is read after any wait for a table is only tested.
-- Only a move that would settle its match, or a review that's allowed and has a value to show, asks for a
-  table.
+- Only a move that would settle its match, or a review that has a value to show, asks for a table.
 - A review has every move that was made within the table, with the position that was really on the board,
   and the right values, outcomes and `lead_lost`. No lead is lost unless a listed choice would have kept
   it. If play stopped within the table and nobody resigned, its last outcome is the match's result.
@@ -150,7 +149,7 @@ above for these proofs.
 - That a match's replies, refusals and headers are, byte for byte, what a separate plain version gives.
   That version knows no value until the last move. One game is played for each ending but resignation.
 - That an outsider gets the same reply from every route whether or not two others have played.
-- That a review which is held back is refused as `ending_in_play`, and not by another name.
+- That a review which is held back is refused as `ending_in_play`, without waiting for a table.
 - That a challenge reaches the member whom it names.
 - That a list leaves out none of your matches, and is in order.
 - That moves survive races, crashes and a full disk.

@@ -660,6 +660,17 @@ test "a review with no value to show never waits, though it's of a copy" with sc
   })
 }
 
+test "a review that's held back neither builds a table nor waits for one" with scenarios {
+  set_time_limit(120s)
+  game = samples.settled_game(small)
+  with_shared_tables(() => {
+    players = pair()
+    (_, copied) = (players.play_to_the_brink(game), players.play_to_the_brink(game))
+    _ = players.bo.post("{copied}/resign", "")
+    expect_no_table_for(() => players.ann.get("{copied}/review"), 409)
+  })
+}
+
 test "a review is held back if a live match catches up with it while it waits for its table"
     with scenarios {
   set_time_limit(120s)
