@@ -10,13 +10,19 @@ None.
 4. An endgame value is exactly what best play gives under the rules of my match.
 5. Neither of us is shown an endgame value until the match is over.
 6. An ending that circles is settled, and with few seeds I get what best play would have given me.
-7. My moves sow, capture and feed by the rules that we agreed, and my match ends only when they say so.
+7. My moves sow, capture and feed by the rules that we agreed, and my match ends only when they say so,
+   when one of us resigns, or when we both agree.
 8. What I'm shown of my match, and in its review, is what we really played.
 9. Only its two players can see a match. Anyone else gets 404.
 10. While my match is in play, no review that I can read gives a value for the position on its board.
 11. My review gets `ending_in_play` only if it has a value to show, and a match that I'm playing is at a
     position that it gives a value for or has the same halfway position. A match that I don't play in
     never holds it back.
+12. My match ends by agreement only if my opponent and I both asked for that same ending at that same move.
+13. An agreed settlement gives me just what best play would have, and nothing about a proposal hints at the
+    value before the match is over.
+14. I can't propose or agree to settle while another match that I'm playing is at the same position, or has
+    the same halfway position. A match that I don't play in never stops me.
 
 ## Other rules that a player would notice
 - Seeds that circle forever are shared evenly, and an odd one stays on the board.
@@ -28,7 +34,12 @@ None.
   `ending_in_play` then.
 - There are no clocks. A challenge or a match waits for as long as it takes, and only resigning ends a
   match whose opponent has gone quiet.
-- Play goes on after someone has 25 seeds, so that the score and the values count every seed.
+- Play goes on after someone has 25 seeds, unless `finish` is `majority`. Values count every seed either way.
+- Only what a move captures by its sowing makes a `majority`. If it's the leftovers or a share of the board
+  that take a player to 25, the match ends by `starvation`, `endgame_table` and so on, as under `played_out`.
+- A proposal stands until it's agreed to or declined, a move is made, or the match ends.
+- An agreement to settle that has to wait for its table is judged again when the table is ready, so a move or
+  a withdrawal that came first stands.
 - You may resign on either player's turn. You lose whatever the score, and the seeds stay where they are.
 - A challenge can't be edited. To propose other rules, cancel it and send a new one. One that's
   canceled stays so.
@@ -40,4 +51,5 @@ None.
 - A name belongs to whoever joins with it first. That goes for an email address too, which nothing checks.
 - A member can send 10,000 challenges in all, and one address can try to join 60 times an hour.
 - Tables are built one at a time. A request that has waited a minute for its turn gets 503, and changes
-  nothing. Only a move that settles its match, or a review with a value to show, needs a table.
+  nothing. Only a move or an agreement that settles its match, or a review with a value to show, needs a
+  table. Rules that differ only in `finish` share one.
