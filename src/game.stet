@@ -24,7 +24,10 @@ pub fn side_after(moves: Size) -> Side {
 }
 
 // Play that circles is `settled` by the endgame table, or `shared` evenly if it has too many seeds.
-pub type Ending = starved | resigned(Side) | settled | shared
+pub type Ending = starved | resigned(Side) | settled | shared | majority
+
+// Whoever has captured this many seeds can't be caught.
+const winning_seeds = all_seeds / 2 + 1
 
 // How many moves in a row may capture nothing. The table's verdict costs nobody what they could
 // have won, so it can come soon. Sharing evenly may, so that limit only bounds the size of a match.
@@ -128,7 +131,8 @@ pub fn Game.winner(self) -> Side? {
   claim match @ending {
     none => result is none
     some(:resigned(loser)) => result is some(side) and side != loser
-    some(:starved | :settled | :shared) => (result == :south) == (@south_captured > @north_captured)
+    some(:starved | :settled | :shared | :majority) => (result == :south)
+        == (@south_captured > @north_captured)
       and (result == :north) == (@north_captured > @south_captured)
   }
 
@@ -144,6 +148,8 @@ spec fn Game.has_seen(self, next: Board) -> Bool {
 
 // How the game ends with this step, or none if it goes on.
 pub spec fn Game.ending_with(self, step: Step) -> Ending? {
+  had = @captured(@turn())
+  if @rules.finish is :majority and had < 25 <= had + step.captured { return :majority }
   if not step.after.has_move(@rules) { return :starved }
   is_few = step.after.pits.sum() <= @rules.table_seeds
 
@@ -181,7 +187,7 @@ pub fn Game.needs_table(self, pit: Pit) -> Bool {
 pub spec fn Game.is_shared_fairly(self, left: Board, to_mover: Int, to_other: Int) -> Bool {
   seeds = left.pits.sum()
   match @ending {
-    none | some(:resigned(_)) => to_mover == 0 and to_other == 0 and @board == left
+    none | some(:resigned(_) | :majority) => to_mover == 0 and to_other == 0 and @board == left
     some(:starved) => if rulebook.mover_gets_leftovers(@rules, left.pits) {
       to_mover == seeds and to_other == 0
     } else {
@@ -227,6 +233,9 @@ pub fn Game.play(edit self, side: Side, pit: Pit, table: Table? = none) {
   claim @south_captured >= was.south_captured and @north_captured >= was.north_captured
   claim if succeeds { @is_over() or @board.has_move(@rules) }
 
+  // A majority only ever ends a game in favor of the player who has just moved.
+  claim if succeeds and @ending == :majority { @winner() == side }
+
   // Play can't go on for ever, since each move captures or brings the limit closer.
   claim if succeeds and not @is_over() {
     @board.seeds() < was.board.seeds() or was.quiet.size < @quiet.size < 1_000
@@ -253,8 +262,11 @@ pub fn Game.play(edit self, side: Side, pit: Pit, table: Table? = none) {
   }
 
   is_circling = @circles_with(step)
+  makes_majority = @captured(side) < winning_seeds <= @captured(side) + step.captured
   @advance(pit, step)
-  if not @board.has_move(@rules) {
+  if makes_majority and @rules.finish is :majority {
+    @ending = :majority
+  } else if not @board.has_move(@rules) {
     @share_out(@board.leftover_lead(@rules), :starved)
   } else if is_circling {
     @share_out(0, :shared)

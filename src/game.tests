@@ -1,6 +1,6 @@
 import random
 import ./board { Pits }
-import ./house_rules { Leftovers }
+import ./house_rules { Finish, Leftovers }
 import ./model
 
 // A game with south to move, in which the seeds that aren't on the board were captured evenly.
@@ -35,6 +35,13 @@ test "when a player is starved, the rules say who gets the rest" {
     expect game.ending == :starved and game.winner() == winner and game.captured(winner) == 25
     expect game.play(:north, 0) fails :game_over
   }
+}
+
+test "leftovers that take a player to 25 end the game by starvation, and not by a majority" {
+  rules = Rules { feeding: :optional, finish: :majority }
+  var game = game_at([2, 0, 0, 0, 0, 0, 0, 0, 0, 0, 0, 0], rules)
+  game.play(:south, 0)
+  expect game.ending == :starved and game.south_captured == 25
 }
 
 test "equal captures are a draw" {
@@ -94,8 +101,9 @@ fn quiet_pit(game: Game) -> Pit {
 
 test "whole games end as the plain version says, under every rule set" {
   set_time_limit(120s)
+  finish = each(Finish.all)
   var rng = random.new(2), endings = Set<Text>()
-  for rules in model.every_rule_set(4) {
+  for rules in model.every_rule_set(4).map(it => Rules { ..it, finish }) {
     (table, values) = (Table.build(rules), model.values(rules))
     for round in 0..20 {
       var game = Game(rules), plain = model.Game {}
@@ -118,5 +126,6 @@ test "whole games end as the plain version says, under every rule set" {
     }
   }
 
+  expect endings.swap_remove("majority") == (finish is :majority)
   expect endings == Set.of(["starved", "settled", "shared"])
 }

@@ -91,6 +91,8 @@ pub spec fn is_repeated(rules: Rules, moves: [Pit]) -> Bool {
 // How the last of the moves ends the game, or none if play goes on.
 pub spec fn ending_after(rules: Rules, moves: [Pit]) -> Ending? {
   opaque
+  most = max(captured_by(rules, moves, :south), captured_by(rules, moves, :north))
+  if rules.finish is :majority and most >= 25 { return :majority }
   board = board_after(rules, moves)
   if not board.has_move(rules) { return :starved }
   is_few = board.pits.sum() <= rules.table_seeds

@@ -18,6 +18,9 @@ pub type Feeding = required | optional
 // Who gets the seeds that are left when one player has none and isn't fed.
 pub type Leftovers = holder | starved
 
+// Whether play goes on once a player has captured more than half of the seeds.
+pub type Finish = played_out | majority
+
 // Each further seed about doubles the time and the memory that a table takes.
 pub type TableSeeds = Int where 2 <= it <= 12
 
@@ -28,6 +31,7 @@ pub data Rules {
   feeding: Feeding = :required,
   leftovers: Leftovers = :holder,
   table_seeds: TableSeeds = 12,  // the most seeds that a position in the endgame table has
+  finish: Finish = :played_out,
 }
 
 pub Rules is Json

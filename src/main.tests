@@ -65,6 +65,7 @@ test "a challenge needs another member, and rules that exist" with scenarios {
       `{"opponent":"bo","rules":{"capture":"five"}}`,
       `{"opponent":"bo","rules":{"feding":"optional"}}`,
       `{"opponent":"bo","rules":{"table_seeds":13}}`,
+      `{"opponent":"bo","rules":{"finish":"early"}}`,
     ] {
       expect ann.post("/matches", body).status() == 400
     }
@@ -426,6 +427,7 @@ fn PlainMatch.result(self) -> Text {
     "starved" => "starvation"
     "settled" => "endgame_table"
     "shared" => "even_share"
+    "majority" => "majority"
     else => panic("the game is over")
   }
 
@@ -479,9 +481,10 @@ fn Pair.expect_refusals(self, path: Str, plain: PlainMatch) {
 
 test "a player is sent the plain version's game and nothing more, however it ends" with scenarios {
   set_time_limit(120s)
-  game = match each(0..3) {
+  game = match each(0..4) {
     0 => samples.settled_game(Rules { table_seeds: 5 })
     1 => samples.game_that_ends(Rules { table_seeds: 4, leftovers: :starved }, :starved)
+    2 => samples.game_that_ends(Rules { table_seeds: 3, finish: :majority }, :majority)
     else => samples.game_that_ends(Rules { table_seeds: 2, capture: :four }, :shared)
   }
 
@@ -736,6 +739,56 @@ test "an outsider can't tell that two others have played, or that one has an end
     })
 
     worlds.also_get(["/matches?limit=1", "{own}/review"])
+  })
+}
+
+fn score(shown: Reply) -> (Int, Int) {
+  (shown.int_at("south.captured"), shown.int_at("north.captured"))
+}
+
+fn rows(shown: Reply) -> (Text, Text) { (shown.json_at("south.pits"), shown.json_at("north.pits")) }
+
+const by_majority = `{"finish":"majority"}`
+
+test "the move that captures a majority ends the match, if that was agreed" with scenarios {
+  set_time_limit(120s)
+  opening: List<Int> = [5, 3, 6, 4, 4, 6, 3, 5, 1, 2, 2, 1, 6]
+  with_server(() => {
+    players = pair()
+    path = players.begin_with(opening, by_majority)
+    before = players.ann.get(path)
+    expect before.int_at("north.captured") == 24 and before.text_at("status") == "playing"
+
+    ended = move(players.bo, path, 14, 6)
+    expect ended.json_at("result") == `{"winner":"north","ended_by":"majority"}`
+    expect score(ended) == (16, 27) and rows(ended) == ("[0,1,0,0,0,0]", "[1,0,1,1,1,0]")
+
+    shown = players.ann.get("{path}/review")
+    expect shown.int_at("review.moves.size") == 2
+    expect shown.int_at("review.moves.0.number") == 13
+    expect shown.int_at("review.moves.1.number") == 14
+    expect shown.int_at("review.last_position.value") == -5
+
+    going_on = players.ann.get(players.begin_with(opening + [6]))
+    expect going_on.text_at("status") == "playing"
+    expect going_on.text_at("rules.finish") == "played_out"
+  })
+}
+
+// Its last move captures north's 25th seed, and leaves south with no way to feed north.
+const starving_majority: List<Int> = [
+  3, 6, 2, 5, 6, 4, 4, 3, 5, 2, 3, 4, 2, 1, 2, 3, 1, 4, 1, 6, 6, 5, 2, 6,
+]
+
+test "a majority leaves the seeds where they are, though the opponent has no move" with scenarios {
+  with_server(() => {
+    players = pair()
+    decided = players.ann.get(players.begin_with(starving_majority, by_majority))
+    expect decided.text_at("result.ended_by") == "majority" and score(decided) == (20, 25)
+    expect decided.json_at("south.pits") == "[0,0,2,1,0,0]"
+
+    starved = players.ann.get(players.begin_with(starving_majority, `{"finish":"played_out"}`))
+    expect starved.text_at("result.ended_by") == "starvation" and score(starved) == (23, 25)
   })
 }
 

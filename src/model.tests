@@ -137,7 +137,9 @@ pub fn Game.play(edit self, rules: Rules, known: Map<List<Int>, Int>, pit: Int) 
   @mover = 1 - @mover
 
   is_repeated = @seen.has((@mover, @pits))
-  if moves(rules, @pits).is_empty() {
+  if rules.finish is :majority and @captured.any(seeds => seeds >= 25) {
+    @ending = "majority"
+  } else if moves(rules, @pits).is_empty() {
     @finish(leftovers(rules, @pits), "starved")
   } else if known.get(@pits) is some(value) {
     if is_repeated or @quiet_moves == 100 { @finish(value, "settled") }

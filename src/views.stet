@@ -26,7 +26,7 @@ pub data PlayerView { name: Text, pits: List<Int>, captured: Int }
 
 pub data TurnView { side: Side, number: Int, legal_pits: List<PitNumber>, quiet_moves: Int }
 
-pub type EndedBy = starvation | resignation | endgame_table | even_share
+pub type EndedBy = starvation | resignation | endgame_table | even_share | majority
 
 pub data ResultView { winner: Side?, ended_by: EndedBy }
 
@@ -109,6 +109,7 @@ fn of_result(game: Game) -> ResultView? {
     :resigned(_) => :resignation
     :settled => :endgame_table
     :shared => :even_share
+    :majority => :majority
   }
 
   ResultView { winner: game.winner(), ended_by }
@@ -187,5 +188,6 @@ spec fn ResultView.shows(self, game: Game) -> Bool {
     :resignation => game.ending is some(:resigned(_))
     :endgame_table => game.ending is some(:settled)
     :even_share => game.ending is some(:shared)
+    :majority => game.ending is some(:majority)
   }
 }
