@@ -101,6 +101,14 @@ pub fn Table.build(rules: Rules) -> Table {
   Table { rules, values: Frozen.of(take solution.values) }
 }
 
+// The same values as a table for `rules`, or none if those rules need a table of their own.
+pub fn Table.shared_with(self, rules: Rules) -> Table? {
+  claim if @rules.shares_table_with(rules) { result?.rules == rules } else { result is none }
+
+  if not @rules.shares_table_with(rules) { return none }
+  Table { rules, values: @values }
+}
+
 pub fn Table.value(self, board: Board) -> Int {
   require board.is_in_table(@rules)
   claim is_exact(@rules, board, result)

@@ -35,3 +35,8 @@ pub data Rules {
 }
 
 pub Rules is Json
+
+// Values count every seed, so rules that differ only in `finish` have the same ones.
+pub fn Rules.shares_table_with(self, other: Rules) -> Bool {
+  Rules { ..self, finish: other.finish } == other
+}

@@ -792,6 +792,20 @@ test "a majority leaves the seeds where they are, though the opponent has no mov
   })
 }
 
+test "rules that differ only in their finish share one table" with scenarios {
+  set_time_limit(120s)
+  with_shared_tables(() => {
+    players = pair()
+    paths = [by_majority, `{"finish":"played_out"}`].map(rules => {
+      players.begin_with(starving_majority, rules)
+    })
+
+    reviews = paths.map(path => players.ann.get("{path}/review").json_at("review"))
+    expect reviews[0] == reviews[1] and reviews[0].contains("choices")
+    expect Tables.keep.calls.size == 1
+  })
+}
+
 // Here a customer is two members who play each other.
 fn set_up_pair(name: Str) -> Customer {
   (host, guest) = (sign_up(name), sign_up("{name}2"))

@@ -21,7 +21,13 @@ pub fn Shelf.new() -> Shelf { Shelf {} }
 
 pub locked port Tables = Shelf { find, keep }
 
-fn Shelf.find(self, rules: Rules) -> Table? { @tables.first_where(table => table.rules == rules) }
+fn Shelf.find(self, rules: Rules) -> Table? {
+  for table in @tables {
+    if table.shared_with(rules) is some(found) { return found }
+  }
+
+  none
+}
 
 fn Shelf.keep(edit self, take table: Table) {
   if @tables.size >= max_kept { _ = @tables.remove(0) }
