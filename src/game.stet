@@ -23,6 +23,9 @@ pub fn side_after(moves: Size) -> Side {
   if moves % 2 == 0 { :south } else { :north }
 }
 
+// The ways in which two players can agree to end a game.
+pub type Agreement = draw | settle
+
 // Play that circles is `settled` by the endgame table, or `shared` evenly if it has too many seeds.
 pub type Ending = starved | resigned(Side) | settled | shared | majority
 
@@ -95,6 +98,8 @@ pub fn Game.captured(self, side: Side) -> Seeds {
     :north => @north_captured
   }
 }
+
+pub fn Game.is_decided(self) -> Bool { max(@south_captured, @north_captured) >= winning_seeds }
 
 // A side's own pits, in the direction of sowing.
 pub fn Game.row(self, side: Side) -> [u8] {

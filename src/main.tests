@@ -386,6 +386,7 @@ data PlainMatch {
   rules: Rules,
   game: model.Game = model.Game {},
   moves: List<Int> = [],
+  proposal: Text = "null",
 }
 
 fn PlainMatch.player(self, name: Str, side: Int) -> json.Writer {
@@ -407,6 +408,7 @@ fn PlainMatch.body(self, you: Str) -> Text {
     .object("north", @player("bo", 1))
     .put("moves", @moves)
     .raw("turn", if is_over { "null" } else { @turn() })
+    .raw("proposal", @proposal)
     .raw("result", if is_over { @result() } else { "null" })
     .finish()
 }
@@ -738,6 +740,13 @@ test "an outsider can't tell that two others have played, or that one has an end
       players.ann.get(players.play_to_the_brink(game))
     })
 
+    // Nor does a proposal to settle another copy tell Cy anything.
+    copied = Pair { ann: cy, bo: players.ann }.play_to_the_brink(game)
+    for verb in ["propose", "decline"] {
+      expect ask(cy, copied, verb, "settle", game.moves.size).status() == 200
+    }
+
+    _ = cy.post("{copied}/resign", "")
     worlds.also_get(["/matches?limit=1", "{own}/review"])
   })
 }
@@ -806,6 +815,65 @@ test "rules that differ only in their finish share one table" with scenarios {
   })
 }
 
+fn ask(player: TestClient, path: Str, verb: Str, kind: Str, number: Int) -> Reply {
+  player.post("{path}/{verb}", json.object().put("kind", kind).put("number", number).finish())
+}
+
+const proposal_verbs: List<Text> = ["propose", "decline"]
+
+test "a request about a proposal is refused as a move is, before anything else" with scenarios {
+  with_server(() => {
+    (players, cy, verb) = (pair(), sign_up("cy"), proposal_verbs[each(0..proposal_verbs.size)])
+    Pair { ann, bo } = players
+    (path, canceled) = (offer(ann, "bo"), offer(ann, "bo"))
+    _ = ann.post("{canceled}/cancel", "")
+    expect refusal(ask(ann, path, verb, "settle", 2)) == "not_started"
+    expect refusal(ask(ann, canceled, verb, "settle", 2)) == "not_started"
+
+    _ = bo.post("{path}/accept", "")
+    before = ask(ann, path, "propose", "draw", 1).body
+    for body in [`{"kind":"draw"}`, `{"number":1}`, `{"kind":"resign","number":1}`, ""] {
+      for caller in [bo, cy] { expect caller.post("{path}/{verb}", body).status() == 400 }
+    }
+
+    expect ask(cy, path, verb, "draw", 1).status() == 404
+    expect ask(anonymous(), path, verb, "draw", 1).status() == 401
+    for number in [Int.min_value(), 0, 2, Int.max_value()] {
+      expect refusal(ask(bo, path, verb, "settle", number)) == "stale_move"
+    }
+
+    expect ann.get(path).body == before
+    expect bo.post("{path}/resign", "").json_at("proposal") == "null"
+    expect refusal(ask(bo, path, verb, "settle", 2)) == "game_over"
+  })
+}
+
+test "one proposal stands at a time, until it's declined, withdrawn or overtaken by a move"
+    with scenarios {
+  with_server(() => {
+    players = pair()
+    Pair { ann, bo } = players
+    path = players.begin()
+    expect refusal(ask(ann, path, "decline", "draw", 1)) == "no_proposal"
+    for (proposer, decliner) in [(ann, bo), (bo, bo), (bo, ann)] {
+      expect ask(proposer, path, "propose", "draw", 1).text_at("proposal.kind") == "draw"
+      expect refusal(ask(ann, path, "propose", "settle", 1)) == "proposal_stands"
+      expect refusal(ask(decliner, path, "decline", "settle", 1)) == "no_proposal"
+      expect ask(decliner, path, "decline", "draw", 1).json_at("proposal") == "null"
+    }
+
+    _ = ask(bo, path, "propose", "draw", 1)
+    expect refusal(move(bo, path, 1, 1)) == "not_your_turn"
+    expect ann.get("/matches").json_at("matches.0.proposal")
+      == `{"by":"north","kind":"draw","number":1}`
+    expect move(ann, path, 1, 1).json_at("proposal") == "null"
+  })
+}
+
+// These moves leave just four seeds, so settling after them takes only a tiny table.
+const quick_ending: List<Int> = [6, 3, 5, 4, 4, 6, 3, 5, 1, 2, 2, 1, 6, 6]
+const tiny_table = `{"table_seeds":4}`
+
 // Here a customer is two members who play each other.
 fn set_up_pair(name: Str) -> Customer {
   (host, guest) = (sign_up(name), sign_up("{name}2"))
@@ -817,6 +885,12 @@ fn set_up_pair(name: Str) -> Customer {
   }
 
   _ = guest.post("{paths[1]}/resign", "")
+  ending = Pair { ann: host, bo: guest }.begin_with(quick_ending, tiny_table)
+  for verb in ["propose", "decline", "propose"] {
+    _ = ask(guest, paths[2], verb, "draw", 2)
+    _ = ask(guest, ending, verb, "settle", 15)
+  }
+
   Customer { people: [host, guest] }
 }
 

@@ -2,7 +2,7 @@
 import server/store
 import ./board { Pit }
 import ./endgame { Table }
-import ./game { Game, Side }
+import ./game { Agreement, Game, Side }
 import ./house_rules { Rules }
 import ./rulebook
 
@@ -25,15 +25,32 @@ pub fn Terms.side_of(self, member_id: Str) -> Side? {
 
 pub type Stage = offered | canceled | accepted(Game)
 
-pub type Refusal = already_answered | own_challenge | not_started | stale_move
+// A player's offer to end the match before move `number` is made.
+pub data Proposal { by: Side, kind: Agreement, number: Int }
+
+pub type Refusal =
+  | already_answered
+  | own_challenge
+  | not_started
+  | stale_move
+  | proposal_stands
+  | too_many_seeds
+  | already_won
+  | no_proposal
 
 pub type Match {
   pub readonly terms: Terms,
   pub readonly created_at: Moment,
   pub readonly stage: Stage = :offered,
+  pub readonly proposal: Proposal? = none,
 }
   // The game is played by the rules that were offered.
   claim if @stage is :accepted(game) { game.rules == @terms.rules }
+
+  // A proposal never outlasts the position that it was made in.
+  claim if @proposal is some(standing) {
+    @stage is :accepted(game) and game.ending is none and standing.number == game.moves.size + 1
+  }
 
 pub Match is store.Row, Equal
 
@@ -96,6 +113,7 @@ pub fn Match.play(edit self, side: Side, number: Int, pit: Pit, table: Table? = 
   :accepted(game) = edit @stage else fail Refusal.not_started
   if not game.is_over() and number != game.moves.size + 1 { fail Refusal.stale_move }
   game.play(side, pit, table)
+  @proposal = none
 }
 
 pub fn Match.resign(edit self, side: Side) {
@@ -104,4 +122,55 @@ pub fn Match.resign(edit self, side: Side) {
 
   :accepted(game) = edit @stage else fail Refusal.not_started
   game.resign(side)
+  @proposal = none
+}
+
+// The game, if it's in play and `number` is its next move.
+fn Match.game_at(self, number: Int) -> read Game {
+  :accepted(current) = @stage else fail Refusal.not_started
+  if current.is_over() { fail game.Refusal.game_over }
+  if number != current.moves.size + 1 { fail Refusal.stale_move }
+  current
+}
+
+// A player may propose on either player's turn.
+pub fn Match.propose(edit self, side: Side, kind: Agreement, number: Int) {
+  claim succeeds
+    == (@stage is :accepted(now)
+      and now.ending is none
+      and number == now.moves.size + 1
+      and old @proposal is none
+      and match kind {
+        :draw => now.south_captured < 25 and now.north_captured < 25
+        :settle => now.board.pits.sum() <= @terms.rules.table_seeds
+      })
+
+  claim @stage == old @stage
+  claim if succeeds { @proposal == Proposal { by: side, kind, number } } else { self == old self }
+
+  current = @game_at(number)
+  if @proposal is not none { fail Refusal.proposal_stands }
+  match kind {
+    :draw => if current.is_decided() { fail Refusal.already_won }
+    :settle => if not current.board.is_in_table(current.rules) { fail Refusal.too_many_seeds }
+  }
+
+  @proposal = Proposal { by: side, kind, number }
+}
+
+// The side whose proposal of this kind stands.
+fn Match.proposer(self, kind: Agreement, number: Int) -> Side {
+  _ = @game_at(number)
+  if @proposal is some(standing) and standing.kind == kind { return standing.by }
+  fail Refusal.no_proposal
+}
+
+// The opponent turns the proposal down, or the proposer withdraws it.
+pub fn Match.decline(edit self, kind: Agreement, number: Int) {
+  claim succeeds == (old @proposal is some(was) and was.kind == kind and was.number == number)
+  claim @stage == old @stage
+  claim if succeeds { @proposal is none } else { self == old self }
+
+  _ = @proposer(kind, number)
+  @proposal = none
 }

@@ -5,7 +5,7 @@ import server/http { Created, Reply, Request, Response, SignedIn }
 import server/saved_state { Tx }
 import server/verbs { Verbs }
 import ./endgame { Table }
-import ./game { Game, Side }
+import ./game { Agreement, Game, Side }
 import ./history
 import ./house_rules { Rules }
 import ./matches { Match, Player, Terms }
@@ -21,6 +21,8 @@ pub fn add_routes(edit router: http.Router<Text>) {
   router.write("POST /matches/:id/accept", accept)
   router.write("POST /matches/:id/cancel", cancel)
   router.write("POST /matches/:id/resign", resign)
+  router.write("POST /matches/:id/propose", propose)
+  router.write("POST /matches/:id/decline", decline)
   router.with(tables.slow, group => {
     group.write("POST /matches/:id/moves", play)
     group.read("GET /matches/:id/review", show_review)
@@ -129,6 +131,21 @@ pub fn make_move(edit state: State, tx: Tx, id: Str, move: Move, table: Table?) 
 fn resign(caller: SignedIn<Text>, request: Request, id: Str) -> Response {
   database.write(request, caller, (state, tx) => {
     change_match(edit state, tx, id, (played, side) => played.resign(side))
+  })
+}
+
+// The ending that a player proposes, agrees to or declines. `number` is as in a Move.
+pub data WayToEnd is Json { kind: Agreement, number: Int }
+
+fn propose(caller: SignedIn<Text>, request: Request, id: Str, way: WayToEnd) -> Response {
+  database.write(request, caller, (state, tx) => {
+    change_match(edit state, tx, id, (played, side) => played.propose(side, way.kind, way.number))
+  })
+}
+
+fn decline(caller: SignedIn<Text>, request: Request, id: Str, way: WayToEnd) -> Response {
+  database.write(request, caller, (state, tx) => {
+    change_match(edit state, tx, id, (played, _) => played.decline(way.kind, way.number))
   })
 }
 

@@ -197,6 +197,14 @@ pub State is saved_state.Stored {
       tx.keeps_rule("players act only for themselves, and nothing is taken back", only_goes_on)
     proved require kept_only_goes_on
 
+    own_proposal = matches.all_changes(before.matches, (_, was, now) => {
+      standing = now?.proposal else return true
+      was?.proposal == standing or now?.terms.side_of(tx.user_id) == standing.by
+    })
+
+    kept_own_proposal = tx.keeps_rule("nobody proposes for another player", own_proposal)
+    proved require kept_own_proposal
+
     tx.guard_rule(
       "a member sends at most 10,000 challenges",
       after.challenges_by(tx.user_id) <= max_challenges,

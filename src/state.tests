@@ -90,6 +90,20 @@ test "whoever accepts a match can't move or resign for the challenger as they do
   expect not may_change("bo", challenge("ann", "bo"), resigned(:south))
 }
 
+fn proposed(side: Side) -> Match {
+  var played = accepted()
+  played.propose(side, :draw, 1)
+  played
+}
+
+test "nobody proposes for another player" {
+  expect may_change("ann", accepted(), proposed(:south))
+  expect not may_change("bo", accepted(), proposed(:south))
+  expect not may_change("bo", challenge("ann", "bo"), proposed(:south))
+  expect not may_change("bo", proposed(:north), proposed(:south))
+  expect may_change("bo", proposed(:south), accepted())
+}
+
 test "nothing is taken back" {
   expect not may_change("bo", after_moves([0]), accepted())
   expect not may_change("bo", after_moves([0]), after_moves([1, 0]))

@@ -1,9 +1,9 @@
 // What a player is shown of a match.
 import json { Json }
 import ./board { Pit }
-import ./game { Game, Side }
+import ./game { Agreement, Game, Side }
 import ./house_rules { Rules }
-import ./matches { Match, Terms }
+import ./matches { Match, Proposal, Terms }
 import ./rulebook
 import ./state { Seat }
 
@@ -26,6 +26,8 @@ pub data PlayerView { name: Text, pits: List<Int>, captured: Int }
 
 pub data TurnView { side: Side, number: Int, legal_pits: List<PitNumber>, quiet_moves: Int }
 
+pub data ProposalView { by: Side, kind: Agreement, number: Int }
+
 pub type EndedBy = starvation | resignation | endgame_table | even_share | majority
 
 pub data ResultView { winner: Side?, ended_by: EndedBy }
@@ -41,6 +43,7 @@ pub data MatchView {
   north: PlayerView,
   moves: List<PitNumber>,
   turn: TurnView?,
+  proposal: ProposalView?,
   result: ResultView?,
 }
 
@@ -71,6 +74,7 @@ pub fn of_match(id: Str, seat: Seat) -> MatchView {
     north: of_player(seat.match.terms, game, :north),
     moves: game.moves.map(pit_number),
     turn: if status is :playing { of_turn(game) } else { none },
+    proposal: seat.match.proposal.map(of_proposal),
     result: of_result(game),
   }
 }
@@ -103,6 +107,10 @@ fn of_turn(game: Game) -> TurnView {
   }
 }
 
+fn of_proposal(standing: Proposal) -> ProposalView {
+  ProposalView { by: standing.by, kind: standing.kind, number: standing.number }
+}
+
 fn of_result(game: Game) -> ResultView? {
   ended_by: EndedBy = match try game.ending {
     :starved => :starvation
@@ -129,6 +137,7 @@ pub spec fn MatchView.shows(self, shown: Match) -> Bool {
     north,
     moves,
     turn,
+    proposal,
     result: ended,
   } = self
 
@@ -146,6 +155,7 @@ pub spec fn MatchView.shows(self, shown: Match) -> Bool {
       and north.shows([4; 6], 0)
       and moves.is_empty()
       and turn is none
+      and proposal is none
       and ended is none
 
   (mover, other) = (game.board.pits[..6], game.board.pits[6..])
@@ -155,6 +165,7 @@ pub spec fn MatchView.shows(self, shown: Match) -> Bool {
     and north.shows(if is_souths_turn { other } else { mover }, game.north_captured)
     and moves.size == game.moves.size
     and (every made, pit in game.moves { moves[made] == pit + 1 })
+    and (if proposal is some(standing) { standing.shows(shown) } else { shown.proposal is none })
     and if game.ending is none {
       status is :playing and ended is none and turn is some(next) and next.shows(game)
     } else {
@@ -179,6 +190,11 @@ spec fn TurnView.shows(self, game: Game) -> Bool {
     })
     // Their order can't hint at which is best.
     and every at in 1..legal_pits.size { legal_pits[at - 1] < legal_pits[at] }
+}
+
+spec fn ProposalView.shows(self, shown: Match) -> Bool {
+  ProposalView { by, kind, number } = self
+  shown.proposal == Proposal { by, kind, number }
 }
 
 spec fn ResultView.shows(self, game: Game) -> Bool {
