@@ -27,7 +27,7 @@ pub fn side_after(moves: Size) -> Side {
 pub type Agreement = draw | settle
 
 // Play that circles is `settled` by the endgame table, or `shared` evenly if it has too many seeds.
-pub type Ending = starved | resigned(Side) | settled | shared | majority
+pub type Ending = starved | resigned(Side) | settled | shared | majority | agreed(Agreement)
 
 // Whoever has captured this many seeds can't be caught.
 const winning_seeds = all_seeds / 2 + 1
@@ -59,7 +59,7 @@ pub spec fn Game.is_as_played(self) -> Bool {
   (mover, other) = (@turn(), @turn().other())
   history.is_playable(@rules, @moves)
     and history.ending_after(@rules, @moves)
-      == (if @ending is some(:resigned(_)) { none } else { @ending })
+      == (if @ending is some(:resigned(_) | :agreed(_)) { none } else { @ending })
     and @is_shared_fairly(
       history.board_after(@rules, @moves),
       to_mover: @captured(mover) - history.captured_by(@rules, @moves, mover),
@@ -136,13 +136,14 @@ pub fn Game.winner(self) -> Side? {
   claim match @ending {
     none => result is none
     some(:resigned(loser)) => result is some(side) and side != loser
-    some(:starved | :settled | :shared | :majority) => (result == :south)
+    some(:agreed(:draw)) => result is none
+    some(:starved | :settled | :shared | :majority | :agreed(:settle)) => (result == :south)
         == (@south_captured > @north_captured)
       and (result == :north) == (@north_captured > @south_captured)
   }
 
   if try @ending is :resigned(loser) { return loser.other() }
-  if @south_captured == @north_captured { return none }
+  if @ending is some(:agreed(:draw)) or @south_captured == @north_captured { return none }
   if @south_captured > @north_captured { :south } else { :north }
 }
 
@@ -192,14 +193,15 @@ pub fn Game.needs_table(self, pit: Pit) -> Bool {
 pub spec fn Game.is_shared_fairly(self, left: Board, to_mover: Int, to_other: Int) -> Bool {
   seeds = left.pits.sum()
   match @ending {
-    none | some(:resigned(_) | :majority) => to_mover == 0 and to_other == 0 and @board == left
+    none | some(:resigned(_) | :majority | :agreed(:draw)) =>
+      to_mover == 0 and to_other == 0 and @board == left
     some(:starved) => if rulebook.mover_gets_leftovers(@rules, left.pits) {
       to_mover == seeds and to_other == 0
     } else {
       to_mover == 0 and to_other == seeds
     }
     some(:shared) => to_mover == seeds / 2 and to_other == seeds / 2
-    some(:settled) => endgame.is_exact(@rules, left, to_mover - to_other)
+    some(:settled | :agreed(:settle)) => endgame.is_exact(@rules, left, to_mover - to_other)
       and to_mover >= 0
       and to_other >= 0
       and seeds - 1 <= to_mover + to_other <= seeds
@@ -300,6 +302,33 @@ pub fn Game.resign(edit self, side: Side) {
 
   if @is_over() { fail Refusal.game_over }
   @ending = :resigned(side)
+}
+
+// Ends the game as its players have agreed. `table` may be none for a draw.
+pub fn Game.end_as_agreed(edit self, kind: Agreement, table: Table?) {
+  proved require not @is_over()
+  require table is none or table?.rules == @rules
+  spec was = old self
+  claim @ending == :agreed(kind) and @rules == was.rules and @moves == was.moves
+  claim if was.is_as_played() { @is_as_played() }
+
+  // A draw moves no seed. A settlement changes the lead by just what best play would have, and
+  // takes back nothing that was captured.
+  claim match kind {
+    :draw => self == Game { ..was, ending: :agreed(:draw) } and @winner() is none
+    :settle => endgame.is_exact(@rules, was.board, @lead_of(@turn()) - was.lead_of(@turn()))
+      and @south_captured >= was.south_captured
+      and @north_captured >= was.north_captured
+      and @board.seeds() <= 1
+  }
+
+  match kind {
+    :draw => @ending = :agreed(:draw)
+    :settle => {
+      lead = (table else panic("a settlement is given its table")).value(@board)
+      @share_out(lead, :agreed(:settle))
+    }
+  }
 }
 
 // Ends the game, and shares the seeds on the board so that the player to move gets `lead` more of

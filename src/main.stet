@@ -20,21 +20,29 @@ import ./routes
 import ./state { database }
 import ./tables { Shelf, Tables }
 
-// A value is only looked up by a move that ends its game, or to review a game that's over. Those
-// two functions' own claims say the rest.
-claim never uses endgame.Table.value except [game.Game.play, review.of_game]
+// A value is only looked up by a move or an agreement that ends its game, or to review a game
+// that's over. Those functions' own claims say the rest.
+claim never uses endgame.Table.value except [
+  game.Game.play,
+  game.Game.end_as_agreed,
+  review.of_game,
+]
+
 claim never uses retrograde.solve except [endgame.Table.build]
 
-// Only two routes wait for a table or build one, and their own claims say when.
-claim never uses tables.table_for except [routes.play, routes.show_review]
+// Only three routes wait for a table or build one, and their own claims say when.
+claim never uses tables.table_for except [routes.play, routes.agree, routes.show_review]
 claim never uses endgame.Table.build except [tables.table_for]
 
 // A table is only built while a slot is held, so not before its turn or after giving up on it.
 claim before endgame.Table.build(_) inside slots.run_when_free { true }
 
-// Nor can another route get at one by playing ahead in a copy of a game, or reviewing a copy.
+// Nor can another route get at one by playing ahead in a copy of a game, or settling or reviewing a
+// copy.
 claim never uses game.Game.play except [routes.make_move]
 claim never uses routes.make_move except [routes.play]
+claim never uses game.Game.end_as_agreed except [routes.make_agreement]
+claim never uses routes.make_agreement except [routes.agree]
 claim never uses review.of_game except [routes.make_review]
 claim never uses routes.make_review except [routes.show_review]
 

@@ -562,6 +562,9 @@ const match_a: List<Int> = [3, 6, 2, 5, 6, 4, 4, 3, 5, 2, 1, 1]
 const match_b: List<Int> = [5, 3, 6, 4, 4, 6, 3, 5, 3, 2, 2, 1, 1]
 const match_c: List<Int> = [6, 2, 5, 1, 4, 6, 3, 4, 2, 5, 1, 3]
 
+const last_position_of_a =
+  `{"to_move":"south","south":[1,0,0,0,0,3],"north":[0,2,1,1,2,2],"value":4,"outcome":"win"}`
+
 fn Pair.begin_with(self, pit_numbers: [Int], rules: Str = `{}`) -> Text {
   path = @begin(rules)
   for made, pit in pit_numbers {
@@ -603,8 +606,7 @@ test "an unrelated ending doesn't hold a review back" with scenarios {
   with_two_matches(live: match_c, finished: match_a, club => {
     shown = club.ade.get(club.review)
     expect shown.status() == 200 and shown.json_at("review.moves") == "[]"
-    expect shown.json_at("review.last_position")
-      == `{"to_move":"south","south":[1,0,0,0,0,3],"north":[0,2,1,1,2,2],"value":4,"outcome":"win"}`
+    expect shown.json_at("review.last_position") == last_position_of_a
   })
 }
 
@@ -737,13 +739,14 @@ test "an outsider can't tell that two others have played, or that one has an end
     _ = worlds.secretly(owner: players.ann, outsiders: [cy, anonymous()], () => {
       _ = players.resigned_review(Rules { ..small, capture: :four })
       _ = offer(players.ann, "bo")
+      _ = ask(players.bo, players.begin_with(quick_ending, tiny_table), "propose", "settle", 15)
       players.ann.get(players.play_to_the_brink(game))
     })
 
-    // Nor does a proposal to settle another copy tell Cy anything.
-    copied = Pair { ann: cy, bo: players.ann }.play_to_the_brink(game)
-    for verb in ["propose", "decline"] {
-      expect ask(cy, copied, verb, "settle", game.moves.size).status() == 200
+    // Nor does asking to end another copy tell Cy anything.
+    copied = Pair { ann: cy, bo: players.ann }.begin_with(quick_ending, tiny_table)
+    for (verb, status) in [("propose", 200), ("agree", 409), ("decline", 200)] {
+      expect ask(cy, copied, verb, "settle", 15).status() == status
     }
 
     _ = cy.post("{copied}/resign", "")
@@ -819,7 +822,7 @@ fn ask(player: TestClient, path: Str, verb: Str, kind: Str, number: Int) -> Repl
   player.post("{path}/{verb}", json.object().put("kind", kind).put("number", number).finish())
 }
 
-const proposal_verbs: List<Text> = ["propose", "decline"]
+const proposal_verbs: List<Text> = ["propose", "agree", "decline"]
 
 test "a request about a proposal is refused as a move is, before anything else" with scenarios {
   with_server(() => {
@@ -870,6 +873,90 @@ test "one proposal stands at a time, until it's declined, withdrawn or overtaken
   })
 }
 
+test "an agreed settlement shares the board by its value, though the server has restarted"
+    with scenarios {
+  set_time_limit(120s)
+  with_shared_tables(() => {
+    (players, dayo) = (pair(), sign_up("dayo"))
+    Pair { ann, bo } = players
+    path = players.begin_with(match_a)
+    expect ask(bo, path, "propose", "settle", 13).status() == 200
+    for player in [ann, bo] {
+      expect player.get(path).json_at("proposal") == `{"by":"north","kind":"settle","number":13}`
+    }
+
+    expect refusal(ask(bo, path, "agree", "settle", 13)) == "own_proposal"
+    expect refusal(ask(ann, path, "propose", "draw", 13)) == "proposal_stands"
+    expect refusal(ask(ann, path, "agree", "draw", 13)) == "no_proposal"
+    for verb in proposal_verbs { expect ask(dayo, path, verb, "settle", 13).status() == 404 }
+    expect Tables.keep never called
+
+    power_loss()
+    start([])
+    ended = ask(ann, path, "agree", "settle", 13)
+    expect ended.json_at("result") == `{"winner":"south","ended_by":"agreed_settlement"}`
+    expect score(ended) == (26, 22) and rows(ended) == ("[0,0,0,0,0,0]", "[0,0,0,0,0,0]")
+    expect ended.json_at("proposal") == "null" and ended.int_at("moves.size") == 12
+    expect ann.get("{path}/review").json_at("review.last_position") == last_position_of_a
+  })
+}
+
+test "a move overtakes a proposal, and a later settlement leaves its odd seed" with scenarios {
+  set_time_limit(120s)
+  with_server(() => {
+    players = pair()
+    Pair { ann, bo } = players
+    path = players.begin_with(match_a)
+    expect ask(bo, path, "propose", "settle", 13).status() == 200
+    expect move(ann, path, 13, 1).json_at("proposal") == "null"
+    expect refusal(ask(ann, path, "agree", "settle", 13)) == "stale_move"
+    expect refusal(ask(ann, path, "agree", "settle", 14)) == "no_proposal"
+
+    expect move(bo, path, 14, 4).status() == 200 and move(ann, path, 15, 2).status() == 200
+    expect ask(ann, path, "propose", "settle", 16).status() == 200
+    ended = ask(bo, path, "agree", "settle", 16)
+    expect ended.json_at("result") == `{"winner":"north","ended_by":"agreed_settlement"}`
+    expect score(ended) == (22, 25) and rows(ended) == ("[0,0,0,0,0,0]", "[0,1,0,0,0,0]")
+    expect ann.get("{path}/review").int_at("review.last_position.value") == 3
+  })
+}
+
+test "an agreed draw has no winner whatever the score, and leaves the seeds" with scenarios {
+  with_server(() => {
+    players = pair()
+    Pair { ann, bo } = players
+    path = players.begin_with(match_a[..11])
+    before = ann.get(path)
+    expect refusal(ask(ann, path, "propose", "settle", 12)) == "too_many_seeds"
+    for (player, verb) in [(ann, "propose"), (bo, "decline"), (bo, "propose"), (bo, "decline")] {
+      expect ask(player, path, verb, "draw", 12).status() == 200
+    }
+
+    expect refusal(ask(ann, path, "agree", "draw", 12)) == "no_proposal"
+    expect ask(ann, path, "propose", "draw", 12).status() == 200
+    ended = ask(bo, path, "agree", "draw", 12)
+    expect ended.json_at("result") == `{"winner":null,"ended_by":"agreed_draw"}`
+    expect score(ended) == (18, 8) and rows(ended) == rows(before)
+    expect refusal(ask(ann, path, "propose", "draw", 12)) == "game_over"
+  })
+}
+
+test "a match that's already won can be settled within its table, but not drawn" with scenarios {
+  set_time_limit(120s)
+  with_server(() => {
+    players = pair()
+    Pair { ann, bo } = players
+    path = players.begin_with(match_c)
+    expect refusal(ask(ann, path, "propose", "draw", 13)) == "already_won"
+    expect ask(ann, path, "propose", "settle", 13).status() == 200
+    ended = ask(bo, path, "agree", "settle", 13)
+    expect ended.text_at("result.winner") == "north" and score(ended) == (8, 40)
+
+    second = players.begin_with(match_c, `{"table_seeds":8}`)
+    expect refusal(ask(ann, second, "propose", "settle", 13)) == "too_many_seeds"
+  })
+}
+
 // These moves leave just four seeds, so settling after them takes only a tiny table.
 const quick_ending: List<Int> = [6, 3, 5, 4, 4, 6, 3, 5, 1, 2, 2, 1, 6, 6]
 const tiny_table = `{"table_seeds":4}`
@@ -885,11 +972,20 @@ fn set_up_pair(name: Str) -> Customer {
   }
 
   _ = guest.post("{paths[1]}/resign", "")
-  ending = Pair { ann: host, bo: guest }.begin_with(quick_ending, tiny_table)
-  for verb in ["propose", "decline", "propose"] {
-    _ = ask(guest, paths[2], verb, "draw", 2)
-    _ = ask(guest, ending, verb, "settle", 15)
+
+  players = Pair { ann: host, bo: guest }
+  (drawn, settled) = (players.begin(), players.begin_with(quick_ending, tiny_table))
+  for (player, verb) in [
+    (host, "propose"),
+    (guest, "decline"),
+    (guest, "propose"),
+    (host, "agree"),
+  ] {
+    expect ask(player, drawn, verb, "draw", 1).status() == 200
+    expect ask(player, settled, verb, "settle", 15).status() == 200
   }
+
+  _ = ask(guest, paths[2], "propose", "draw", 2)
 
   Customer { people: [host, guest] }
 }
@@ -905,5 +1001,6 @@ test "each route keeps a match to its players" with scenarios {
 }
 
 test "no sequence of requests breaks a rule" (seed: request_search.Seed) with scenarios {
+  set_time_limit(120s)
   request_search.run(with_server, seed, set_up_pair)
 }

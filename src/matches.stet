@@ -37,6 +37,7 @@ pub type Refusal =
   | too_many_seeds
   | already_won
   | no_proposal
+  | own_proposal
 
 pub type Match {
   pub readonly terms: Terms,
@@ -173,4 +174,22 @@ pub fn Match.decline(edit self, kind: Agreement, number: Int) {
 
   _ = @proposer(kind, number)
   @proposal = none
+}
+
+// Fails unless the opponent has proposed just this.
+pub fn Match.check_agreement(self, side: Side, kind: Agreement, number: Int) {
+  claim succeeds == (@proposal == Proposal { by: side.other(), kind, number })
+
+  if @proposer(kind, number) == side { fail Refusal.own_proposal }
+}
+
+// `table` may be none for a draw.
+pub fn Match.agree(edit self, side: Side, kind: Agreement, number: Int, table: Table? = none) {
+  claim succeeds == (old @proposal == Proposal { by: side.other(), kind, number })
+  claim if succeeds { @game()?.ending == :agreed(kind) } else { self == old self }
+
+  @check_agreement(side, kind, number)
+  @proposal = none
+  :accepted(game) = edit @stage else panic("a proposal only stands in a match that's in play")
+  game.end_as_agreed(kind, table)
 }

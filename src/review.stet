@@ -320,9 +320,11 @@ pub proof fn blame_is_fair(move: ReviewedMove, rules: Rules, earlier: [Pit], pit
   endgame.some_move_gets_value(rules, board, move.position.value)
 }
 
-// Unless somebody resigned, a review's last outcome is the result that the players were given.
+// Unless somebody resigned or a draw was agreed, a review's last outcome is the result that the
+// players were given.
 pub proof fn agrees_with_result(last: Position, finished: Game) {
-  require finished.is_as_played(), finished.ending is some(:starved | :settled | :majority)
+  require finished.is_as_played(),
+    finished.ending is some(:starved | :settled | :majority | :agreed(:settle))
   require last.shows(finished.rules, finished.moves)
   claim (last.outcome is :win) == (finished.winner() == last.to_move)
   claim (last.outcome is :draw) == (finished.winner() is none)

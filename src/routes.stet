@@ -25,6 +25,7 @@ pub fn add_routes(edit router: http.Router<Text>) {
   router.write("POST /matches/:id/decline", decline)
   router.with(tables.slow, group => {
     group.write("POST /matches/:id/moves", play)
+    group.write("POST /matches/:id/agree", agree)
     group.read("GET /matches/:id/review", show_review)
   })
 }
@@ -149,6 +150,42 @@ fn decline(caller: SignedIn<Text>, request: Request, id: Str, way: WayToEnd) -> 
   })
 }
 
+fn agree(caller: SignedIn<Text>, request: Request, id: Str, way: WayToEnd) -> Response {
+  // Even a refusal goes through the store, which may have an earlier reply for its idempotency key.
+  rules = database.read(
+    request,
+    state => allowed_agreement(state, caller.id, id, way),
+  ) catch refusal {
+    return database.write(request, caller, (_, _) => fail refusal)
+  }
+
+  // The match may move on while this waits for a table, so the change judges it again.
+  table = if way.kind is :settle { some(tables.table_for(request, rules)) } else { none }
+  database.write(request, caller, (state, tx) => make_agreement(edit state, tx, id, way, table))
+}
+
+// Fails unless the member may agree to this, and returns the rules of their match.
+fn allowed_agreement(state: State, member_id: Str, id: Str, way: WayToEnd) -> Rules {
+  seat = state.seat(member_id, id)
+  with_conflicts(() => seat.match.check_agreement(seat.side, way.kind, way.number))
+  seat.match.terms.rules
+}
+
+pub fn make_agreement(
+  edit state: State,
+  tx: Tx,
+  id: Str,
+  way: WayToEnd,
+  table: Table?,
+) -> Response {
+  change_match(
+    edit state,
+    tx,
+    id,
+    (played, side) => played.agree(side, way.kind, way.number, table),
+  )
+}
+
 data ReviewedMatch is Json { match: MatchView, review: Review }
 
 fn show_review(caller: SignedIn<Text>, request: Request, id: Str) -> ReviewedMatch {
@@ -197,21 +234,24 @@ fn make_review(state: State, member_id: Str, id: Str, table: Table?) -> Reviewed
   ReviewedMatch { match: views.of_match(id, state.seat(member_id, id)), review: shown }
 }
 
-// Changes one of the caller's matches and replies with it. A refusal gets 409, with its name as the
-// error's code.
+// Changes one of the caller's matches and replies with it.
 fn change_match(
   edit state: State,
   tx: Tx,
   id: Str,
   change: fn(edit Match, Side) fails matches.Refusal | game.Refusal,
 ) -> Response {
-  seat = state.change_match(tx.user_id, id, change) catch failure {
+  seat = with_conflicts(() => state.change_match(tx.user_id, id, change))
+  http.json_of(200, views.of_match(id, seat))
+}
+
+// A refusal gets 409, with its name as the error's code.
+fn with_conflicts<T>(attempt: fn() -> T fails matches.Refusal | game.Refusal | error.Error) -> T {
+  attempt() catch failure {
     fail match failure {
       matches.Refusal(refusal) => error.conflict(code: "{refusal}")
       game.Refusal(refusal) => error.conflict(code: "{refusal}")
       error.Error(other) => other
     }
   }
-
-  http.json_of(200, views.of_match(id, seat))
 }

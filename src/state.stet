@@ -205,6 +205,12 @@ pub State is saved_state.Stored {
     kept_own_proposal = tx.keeps_rule("nobody proposes for another player", own_proposal)
     proved require kept_own_proposal
 
+    both_ask =
+      matches.all_changes(before.matches, (_, was, now) => ends_fairly(was, now, tx.user_id))
+    kept_both_ask =
+      tx.keeps_rule("a match ends by agreement only as the opponent proposed", both_ask)
+    proved require kept_both_ask
+
     tx.guard_rule(
       "a member sends at most 10,000 challenges",
       after.challenges_by(tx.user_id) <= max_challenges,
@@ -238,6 +244,17 @@ fn starts_fairly(was: Match?, now: Match?, member_id: Str) -> Bool {
     and not started.is_over()
 }
 
+// A player may only agree to what the other has proposed, at the move that the game stops at.
+fn ends_fairly(was: Match?, now: Match?, member_id: Str) -> Bool {
+  ended = now?.game() else return true
+  some(:agreed(kind)) = ended.ending else return true
+  if was?.game() == ended { return true }
+  was?.proposal is some(standing)
+    and standing.kind == kind
+    and standing.number == ended.moves.size + 1
+    and was?.terms.side_of(member_id) == standing.by.other()
+}
+
 // Whether one change by `actor` may take a game from `earlier` to `later`.
 fn follows(earlier: Game, later: Game, actor: Side?) -> Bool {
   if later == earlier { return true }
@@ -245,6 +262,9 @@ fn follows(earlier: Game, later: Game, actor: Side?) -> Bool {
   if later.ending is some(:resigned(loser)) {
     return actor == loser and later.moves == earlier.moves
   }
+
+  // `ends_fairly` says who may agree.
+  if later.ending is some(:agreed(_)) { return later.moves == earlier.moves }
 
   made = earlier.moves.size
   actor == earlier.turn() and later.moves.size == made + 1 and later.moves[..made] == earlier.moves

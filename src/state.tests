@@ -104,6 +104,35 @@ test "nobody proposes for another player" {
   expect may_change("bo", proposed(:south), accepted())
 }
 
+// Returns the match once south has proposed to end it, and once north has agreed.
+fn ended_by_agreement(moves: [Pit], kind: game.Agreement, table: Table) -> (Match, Match) {
+  var offered = match_of("ann", "bo", table.rules, moves)
+  offered.propose(:south, kind, moves.size + 1)
+  var ended = copy offered
+  ended.agree(:north, kind, moves.size + 1, table)
+  (offered, ended)
+}
+
+test "a match ends by agreement only as the opponent proposed" {
+  set_time_limit(120s)
+  table = Table.build(Rules {})
+
+  // These leave twelve seeds, with the captures level.
+  moves: List<Pit> = [2, 5, 1, 4, 5, 3, 3, 2, 4, 1, 0, 0]
+  (draw_offered, drawn) = ended_by_agreement(moves, :draw, table)
+  (settlement_offered, settled) = ended_by_agreement(moves, :settle, table)
+  expect may_change("bo", draw_offered, drawn) and may_change("bo", settlement_offered, settled)
+  expect not may_change("ann", draw_offered, drawn)
+  expect not may_change("bo", after_moves(moves), drawn)
+  expect not may_change("ann", after_moves(moves), settled)
+
+  // Nor may it end in another way, or at another move.
+  expect not may_change("bo", draw_offered, settled)
+  expect not may_change("bo", settlement_offered, drawn)
+  expect not may_change("bo", ended_by_agreement(moves[..11], :draw, table).0, drawn)
+  expect not may_change("bo", drawn, settled)
+}
+
 test "nothing is taken back" {
   expect not may_change("bo", after_moves([0]), accepted())
   expect not may_change("bo", after_moves([0]), after_moves([1, 0]))

@@ -28,7 +28,14 @@ pub data TurnView { side: Side, number: Int, legal_pits: List<PitNumber>, quiet_
 
 pub data ProposalView { by: Side, kind: Agreement, number: Int }
 
-pub type EndedBy = starvation | resignation | endgame_table | even_share | majority
+pub type EndedBy =
+  | starvation
+  | resignation
+  | endgame_table
+  | even_share
+  | majority
+  | agreed_draw
+  | agreed_settlement
 
 pub data ResultView { winner: Side?, ended_by: EndedBy }
 
@@ -118,6 +125,8 @@ fn of_result(game: Game) -> ResultView? {
     :settled => :endgame_table
     :shared => :even_share
     :majority => :majority
+    :agreed(:draw) => :agreed_draw
+    :agreed(:settle) => :agreed_settlement
   }
 
   ResultView { winner: game.winner(), ended_by }
@@ -205,5 +214,7 @@ spec fn ResultView.shows(self, game: Game) -> Bool {
     :endgame_table => game.ending is some(:settled)
     :even_share => game.ending is some(:shared)
     :majority => game.ending is some(:majority)
+    :agreed_draw => game.ending is some(:agreed(:draw))
+    :agreed_settlement => game.ending is some(:agreed(:settle))
   }
 }
