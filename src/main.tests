@@ -957,6 +957,64 @@ test "a match that's already won can be settled within its table, but not drawn"
   })
 }
 
+test "nobody can ask to settle a match while they have its position in play in another"
+    with scenarios {
+  set_time_limit(120s)
+  with_shared_tables(() => {
+    (ade, bisi, dayo) = (sign_up("ade"), sign_up("bisi"), sign_up("dayo"))
+    other = Pair { ann: ade, bo: bisi }.begin_with(match_b)
+    path = Pair { ann: ade, bo: dayo }.begin_with(match_a, by_majority)
+    expect refusal(ask(ade, path, "propose", "settle", 13)) == "ending_in_play"
+    expect ade.get(path).json_at("proposal") == "null"
+
+    expect ask(dayo, path, "propose", "settle", 13).status() == 200
+    expect refusal(ask(ade, path, "agree", "settle", 13)) == "ending_in_play"
+    expect_no_table_for(() => ask(ade, path, "agree", "settle", 13), 409)
+    expect ade.get(path).text_at("proposal.by") == "north"
+
+    expect move(bisi, other, 14, 6).status() == 200
+    ended = ask(ade, path, "agree", "settle", 13)
+    expect ended.text_at("result.winner") == "south" and score(ended) == (26, 22)
+  })
+}
+
+test "a copy that has parted since halfway stops a settlement, but not a draw" with scenarios {
+  set_time_limit(120s)
+  with_server(() => {
+    (ade, bisi, dayo) = (sign_up("ade"), sign_up("bisi"), sign_up("dayo"))
+    _ = Pair { ann: ade, bo: bisi }.begin_with(match_a + [1, 2])
+    path = Pair { ann: ade, bo: dayo }.begin_with(match_a)
+    expect refusal(ask(ade, path, "propose", "settle", 13)) == "ending_in_play"
+    expect ask(ade, path, "propose", "draw", 13).status() == 200
+
+    // Its review waits as any other does, and shows who was ahead.
+    expect ask(dayo, path, "agree", "draw", 13).text_at("result.ended_by") == "agreed_draw"
+    expect is_held_back(ade.get("{path}/review"))
+    expect dayo.get("{path}/review").json_at("review.last_position") == last_position_of_a
+  })
+}
+
+test "a copy is the last reason to refuse, and doesn't stop a decline" with scenarios {
+  with_server(() => {
+    players = pair()
+    Pair { ann, bo } = players
+    path = players.begin_with(match_a)
+    expect ask(bo, path, "propose", "settle", 13).status() == 200
+    copied = players.begin_with(match_a, `{"table_seeds":11}`)
+    expect refusal(ask(ann, copied, "propose", "settle", 13)) == "too_many_seeds"
+    expect refusal(ask(ann, copied, "agree", "settle", 13)) == "no_proposal"
+    expect refusal(ask(ann, path, "propose", "settle", 13)) == "proposal_stands"
+    expect refusal(ask(bo, path, "agree", "settle", 13)) == "own_proposal"
+    expect refusal(ask(ann, path, "agree", "settle", 12)) == "stale_move"
+    expect refusal(ask(ann, path, "agree", "settle", 13)) == "ending_in_play"
+    expect ask(ann, path, "decline", "settle", 13).status() == 200
+
+    // A copy that's over no longer counts.
+    _ = ann.post("{copied}/resign", "")
+    expect ask(ann, path, "propose", "settle", 13).status() == 200
+  })
+}
+
 // These moves leave just four seeds, so settling after them takes only a tiny table.
 const quick_ending: List<Int> = [6, 3, 5, 4, 4, 6, 3, 5, 1, 2, 2, 1, 6, 6]
 const tiny_table = `{"table_seeds":4}`

@@ -139,9 +139,16 @@ fn resign(caller: SignedIn<Text>, request: Request, id: Str) -> Response {
 pub data WayToEnd is Json { kind: Agreement, number: Int }
 
 fn propose(caller: SignedIn<Text>, request: Request, id: Str, way: WayToEnd) -> Response {
-  database.write(request, caller, (state, tx) => {
+  database.write(request, caller, (state, tx) => make_proposal(edit state, tx, id, way))
+}
+
+fn make_proposal(edit state: State, tx: Tx, id: Str, way: WayToEnd) -> Response {
+  reply =
     change_match(edit state, tx, id, (played, side) => played.propose(side, way.kind, way.number))
-  })
+
+  // This refusal comes after all the others, and undoes the change.
+  state.check_no_copy(tx.user_id, id, way.kind)
+  reply
 }
 
 fn decline(caller: SignedIn<Text>, request: Request, id: Str, way: WayToEnd) -> Response {
@@ -168,6 +175,7 @@ fn agree(caller: SignedIn<Text>, request: Request, id: Str, way: WayToEnd) -> Re
 fn allowed_agreement(state: State, member_id: Str, id: Str, way: WayToEnd) -> Rules {
   seat = state.seat(member_id, id)
   with_conflicts(() => seat.match.check_agreement(seat.side, way.kind, way.number))
+  state.check_no_copy(member_id, id, way.kind)
   seat.match.terms.rules
 }
 
@@ -178,6 +186,7 @@ pub fn make_agreement(
   way: WayToEnd,
   table: Table?,
 ) -> Response {
+  _ = allowed_agreement(state, tx.user_id, id, way)
   change_match(
     edit state,
     tx,

@@ -2,7 +2,7 @@
 import error
 import server/saved_state { Tx }
 import server/store
-import ./game { Game, Side }
+import ./game { Agreement, Game, Side }
 import ./history
 import ./matches { Match }
 import ./review
@@ -145,6 +145,38 @@ spec fn gives_away(finished: Game, live: Game) -> Bool {
   history.is_valued(finished.rules, finished.moves, live.board)
     or (history.halfway(live.rules, live.moves) is some(halfway)
       and history.halfway(finished.rules, finished.moves) == halfway)
+}
+
+// A settled score shows a position's value, so a member can't ask to settle one match while they're
+// playing a copy of it.
+pub fn State.check_no_copy(self, member_id: Str, id: Str, kind: Agreement) {
+  proved require @live_game(member_id, id) is not none
+  claim fails == (kind is :settle and @has_copy_in_play(member_id, id))
+
+  if kind is :draw { return }
+  own = @matches.get(id)?.game() else panic("the match is in play")
+  halfway = own.halfway()
+  for row in @matches.all_with_key(it => it.playing, member_id) {
+    if row.key() == id { continue }
+    live = row.value().game() else panic("only started matches are in this index")
+    if live.board == own.board or (halfway is not none and live.halfway() == halfway) {
+      fail error.conflict(code: "ending_in_play")
+    }
+  }
+}
+
+// The rule on copies as README.md gives it. This looks at every match, and not at an index.
+pub spec fn State.has_copy_in_play(self, member_id: Str, id: Str) -> Bool {
+  @live_game(member_id, id) is some(own) and any other_id: Text {
+    other_id != id and @live_game(member_id, other_id) is some(live) and is_copy(own, live)
+  }
+}
+
+spec fn is_copy(own: Game, live: Game) -> Bool {
+  opaque
+  live.board == own.board
+    or (history.halfway(live.rules, live.moves) is some(halfway)
+      and history.halfway(own.rules, own.moves) == halfway)
 }
 
 fn State.challenges_by(self, member_id: Str) -> Int {
