@@ -1015,6 +1015,149 @@ test "a copy is the last reason to refuse, and doesn't stop a decline" with scen
   })
 }
 
+test "an agreement that waits for its table is judged again, so whatever came first stands"
+    with scenarios {
+  set_time_limit(120s)
+  code = each("no_proposal", "stale_move", "game_over", "ending_in_play")
+  with_shared_tables(() => {
+    players = pair()
+    Pair { ann, bo } = players
+    path = players.begin_with(match_a)
+    expect ask(bo, path, "propose", "settle", 13).status() == 200
+
+    (reply, _) = tasks.all(
+      () => {
+        wait(1s)
+        ask(ann, path, "agree", "settle", 13)
+      },
+      () => while_building(() => {
+        wait(2s)
+        first = match code {
+          "no_proposal" => ask(bo, path, "decline", "settle", 13)
+          "stale_move" => move(ann, path, 13, 1)
+          "game_over" => bo.post("{path}/resign", "")
+          else => ann.get(players.begin_with(match_b))
+        }
+
+        expect first.status() == 200
+      }),
+    )
+
+    expect refusal(reply) == code
+    expect Tables.keep called
+    expect score(ann.get(path)) == (18, 18)
+    expect ann.get(path).text_at("status") == if code == "game_over" { "over" } else { "playing" }
+  })
+}
+
+test "an agreement that waits a minute for its table gets 503, and the proposal still stands"
+    with scenarios {
+  set_time_limit(120s)
+  with_shared_tables(() => {
+    players = pair()
+    path = players.begin_with(match_a)
+    before = ask(players.bo, path, "propose", "settle", 13).body
+    while_building(() => {
+      expect_busy_after_a_minute(() => ask(players.ann, path, "agree", "settle", 13))
+    })
+
+    expect players.bo.get(path).body == before
+    expect score(ask(players.ann, path, "agree", "settle", 13)) == (26, 22)
+  })
+}
+
+test "nothing else about a proposal builds a table or waits for one" with scenarios {
+  with_shared_tables(() => {
+    (players, cy) = (pair(), sign_up("cy"))
+    Pair { ann, bo } = players
+    path = players.begin_with(match_a)
+    asked_at = Clock.monotonic()
+    for (player, verb, kind, number, status) in [
+      (ann, "agree", "settle", 13, 409),
+      (bo, "propose", "settle", 13, 200),
+      (bo, "agree", "settle", 13, 409),
+      (ann, "agree", "settle", 12, 409),
+      (cy, "agree", "settle", 13, 404),
+      (ann, "decline", "settle", 13, 200),
+      (ann, "propose", "draw", 13, 200),
+      (bo, "agree", "settle", 13, 409),
+      (bo, "agree", "draw", 13, 200),
+      (bo, "agree", "settle", 13, 409),
+    ] {
+      while_building(() => {
+        expect ask(player, path, verb, kind, number).status() == status
+      })
+    }
+
+    expect Clock.monotonic() - asked_at < 1s
+    expect Tables.keep never called
+  })
+}
+
+test "an agreement that's sent again under its idempotency key gets the first reply"
+    with scenarios {
+  with_server(() => {
+    players = pair()
+    path = players.begin_with(quick_ending, tiny_table)
+    _ = ask(players.bo, path, "propose", "settle", 15)
+    ann = players.ann.with_header("idempotency-key", "my agreement")
+    first = ask(ann, path, "agree", "settle", 15)
+    expect first.status() == 200 and ask(ann, path, "agree", "settle", 15).body == first.body
+    expect refusal(ask(players.ann, path, "agree", "settle", 15)) == "game_over"
+  })
+}
+
+test "whatever fails, of an agreement, a withdrawal and a move sent at once, the first stands"
+    with scenarios {
+  set_time_limit(120s)
+  with_server(() => {
+    players = pair()
+    Pair { ann, bo } = players
+    path = players.begin_with(quick_ending, tiny_table)
+    before = ask(bo, path, "propose", "settle", 15)
+    (agreed, withdrawn, moved) = simulate(() => {
+      tasks.all(
+        () => ask(ann, path, "agree", "settle", 15).end is :status(200),
+        () => ask(bo, path, "decline", "settle", 15).end is :status(200),
+        () => move(ann, path, 15, 2).end is :status(200),
+      )
+    })
+
+    saved = bo.get(path)
+    if saved.text_at("status") == "over" {
+      expect saved.text_at("result.ended_by") == "agreed_settlement"
+      expect saved.int_at("moves.size") == 14 and not withdrawn and not moved
+    } else {
+      expect not agreed and score(saved) == score(before)
+    }
+
+    if moved { expect saved.int_at("moves.size") == 15 }
+    if agreed or withdrawn or moved { expect saved.json_at("proposal") == "null" }
+  })
+}
+
+test "an agreement that crosses with its proposal either ends the match or finds none"
+    with scenarios {
+  set_time_limit(120s)
+  with_server(() => {
+    players = pair()
+    path = players.begin_with(quick_ending, tiny_table)
+    (proposed, agreed) = simulate(only: [], () => {
+      tasks.all(
+        () => ask(players.bo, path, "propose", "settle", 15),
+        () => ask(players.ann, path, "agree", "settle", 15),
+      )
+    })
+
+    expect proposed.status() == 200
+    if players.ann.get(path).text_at("status") == "over" {
+      expect agreed.status() == 200
+    } else {
+      expect refusal(agreed) == "no_proposal"
+    }
+  })
+}
+
 // These moves leave just four seeds, so settling after them takes only a tiny table.
 const quick_ending: List<Int> = [6, 3, 5, 4, 4, 6, 3, 5, 1, 2, 2, 1, 6, 6]
 const tiny_table = `{"table_seeds":4}`
