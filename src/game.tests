@@ -129,3 +129,31 @@ test "whole games end as the plain version says, under every rule set" {
   expect endings.swap_remove("majority") == (finish is :majority)
   expect endings == Set.of(["starved", "settled", "shared"])
 }
+
+test "an agreed settlement is the plain version's, wherever a game stops within its table" {
+  set_time_limit(120s)
+  rules = Rules { table_seeds: 5, finish: each(Finish.all) }
+  (table, values) = (Table.build(rules), model.values(rules))
+  var rng = random.new(3), winners = Set<Side?>(), left = Set<Int>()
+  for _ in 0..1_000 {
+    var game = Game(rules), plain = model.Game {}
+    while not game.is_over() {
+      if game.board.is_in_table(rules) {
+        var settled = copy game, expected = copy plain
+        settled.end_as_agreed(:settle, table)
+        expected.agree(values, "settle")
+        expect [settled.south_captured, settled.north_captured] == expected.captured
+        expect settled.board.pits.map(seeds => Int(seeds)) == expected.pits
+        winners.add(settled.winner())
+        left.add(settled.board.seeds())
+      }
+
+      pit = random_pit(edit rng, game)
+      game.play(game.turn(), pit, table)
+      plain.play(rules, values, pit)
+    }
+  }
+
+  // Wins for both sides came up, and draws, and boards with and without an odd seed.
+  expect winners.size == 3 and left.size == 2
+}

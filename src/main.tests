@@ -424,12 +424,15 @@ fn PlainMatch.turn(self) -> Text {
 
 fn PlainMatch.result(self) -> Text {
   lead = @game.captured[0] - @game.captured[1]
-  winner: Text? = if lead == 0 { none } else if lead > 0 { "south" } else { "north" }
+  is_drawn = lead == 0 or @game.ending == "agreed_draw"
+  winner: Text? = if is_drawn { none } else if lead > 0 { "south" } else { "north" }
   ended_by = match @game.ending else "" {
     "starved" => "starvation"
     "settled" => "endgame_table"
     "shared" => "even_share"
     "majority" => "majority"
+    "agreed_draw" => "agreed_draw"
+    "agreed_settlement" => "agreed_settlement"
     else => panic("the game is over")
   }
 
@@ -1155,6 +1158,69 @@ test "an agreement that crosses with its proposal either ends the match or finds
     } else {
       expect refusal(agreed) == "no_proposal"
     }
+  })
+}
+
+// What the plain version says to a proposal when none stands, or none if it's made.
+fn PlainMatch.refusal_of(self, kind: Str) -> Str? {
+  if kind == "settle" and @game.pits.sum() > @rules.table_seeds { return "too_many_seeds" }
+  if kind == "draw" and @game.captured.any(seeds => seeds >= 25) { return "already_won" }
+  none
+}
+
+// Bo proposes, and each request that has to be refused meanwhile is tried.
+fn Pair.expect_proposed(self, path: Str, edit plain: PlainMatch, kind: Str) {
+  number = plain.moves.size + 1
+  plain.proposal = json.object().put("by", "north").put("kind", kind).put("number", number).finish()
+  expect_exactly(ask(@bo, path, "propose", kind, number), "200 OK", plain.body("north"))
+
+  other_kind = if kind == "draw" { "settle" } else { "draw" }
+  expect_bare_refusal(ask(@ann, path, "propose", other_kind, number), "proposal_stands")
+  expect_bare_refusal(ask(@ann, path, "agree", other_kind, number), "no_proposal")
+  expect_bare_refusal(ask(@ann, path, "agree", kind, number + 1), "stale_move")
+  expect_bare_refusal(ask(@bo, path, "agree", kind, number), "own_proposal")
+  @expect_shown(path, plain)
+}
+
+test "a proposal shows the plain version's game and nothing more, until it's agreed to"
+    with scenarios {
+  set_time_limit(120s)
+  rules = Rules { table_seeds: 4 }
+  (last_kind, pits) =
+    each(("draw", match_a), ("settle", quick_ending), ("settle", quick_ending + [2]))
+  with_server(() => {
+    players = pair()
+    path = players.begin(json.encode(rules))
+    begun = players.ann.get(path)
+    var plain = PlainMatch {
+      id: begun.text_at("id"),
+      created_at: begun.text_at("created_at"),
+      rules,
+    }
+
+    for made, pit in pits {
+      expect move([players.ann, players.bo][made % 2], path, made + 1, pit).status() == 200
+      plain.game.play(rules, Map(), pit - 1)
+      plain.moves.push(pit)
+      for kind in ["draw", "settle"] {
+        if plain.refusal_of(kind) is some(code) {
+          expect_bare_refusal(ask(players.bo, path, "propose", kind, made + 2), code)
+          continue
+        }
+
+        players.expect_proposed(path, edit plain, kind)
+        plain.proposal = "null"
+        declined = ask(players.ann, path, "decline", kind, made + 2)
+        expect_exactly(declined, "200 OK", plain.body("south"))
+      }
+    }
+
+    players.expect_proposed(path, edit plain, last_kind)
+    plain.game.agree(model.values(rules), last_kind)
+    plain.proposal = "null"
+    ended = ask(players.ann, path, "agree", last_kind, pits.size + 1)
+    expect_exactly(ended, "200 OK", plain.body("south"))
+    players.expect_shown(path, plain)
   })
 }
 

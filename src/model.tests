@@ -148,6 +148,11 @@ pub fn Game.play(edit self, rules: Rules, known: Map<List<Int>, Int>, pit: Int) 
   }
 }
 
+// Both players have asked for this `kind` of ending.
+pub fn Game.agree(edit self, known: Map<List<Int>, Int>, kind: Str) {
+  if kind == "draw" { @ending = "agreed_draw" } else { @finish(known[@pits], "agreed_settlement") }
+}
+
 fn Game.finish(edit self, lead: Int, ending: Str) {
   @captured[@mover] += (@pits.sum() + lead) / 2
   @captured[1 - @mover] += (@pits.sum() - lead) / 2
