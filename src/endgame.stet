@@ -106,6 +106,7 @@ pub fn Table.shared_with(self, rules: Rules) -> Table? {
   claim if @rules.shares_table_with(rules) { result?.rules == rules } else { result is none }
 
   if not @rules.shares_table_with(rules) { return none }
+  proof finish_changes_no_value(@rules, rules)
   Table { rules, values: @values }
 }
 

@@ -130,3 +130,66 @@ proof fn checked_values_are_exact(rules: Rules, solution: Solution) {
     }
   }
 }
+
+proof fn finish_changes_no_move(rules: Rules, other: Rules, board: Board) {
+  require rules.shares_table_with(other)
+  claim every pit in 0..6 { board.step(rules, pit) == board.step(other, pit) }
+}
+
+proof fn finish_changes_no_lead(
+  rules: Rules,
+  other: Rules,
+  board: Board,
+  patience: Int,
+  left: Int,
+) {
+  require rules.shares_table_with(other)
+  decreases (board.seeds(), max(left, 0), 7)
+  claim best_lead(rules, board, patience, left) == best_lead(other, board, patience, left)
+
+  finish_changes_no_move(rules, other, board)
+  if left > 0 {
+    finish_changes_no_lead_from(rules, other, board, patience, left, 0)
+  }
+}
+
+proof fn finish_changes_no_lead_from(
+  rules: Rules,
+  other: Rules,
+  board: Board,
+  patience: Int,
+  left: Int,
+  pit: Int,
+) {
+  require rules.shares_table_with(other), left > 0, 0 <= pit <= 6
+  decreases (board.seeds(), left, 6 - pit)
+  claim best_lead_from(rules, board, patience, left, pit)
+    == best_lead_from(other, board, patience, left, pit)
+
+  if pit == 6 { return }
+  finish_changes_no_move(rules, other, board)
+  finish_changes_no_lead_from(rules, other, board, patience, left, pit + 1)
+  if board.step(rules, pit) is some(step) {
+    finish_changes_no_lead(
+      rules,
+      other,
+      step.after,
+      patience,
+      if step.captured > 0 { patience } else { left - 1 },
+    )
+  }
+}
+
+// Why rules that differ only in `finish` can share a table.
+proof fn finish_changes_no_value(rules: Rules, other: Rules) {
+  require rules.shares_table_with(other)
+  claim every board: Board {
+    every patience: Int {
+      every left: Int {
+        best_lead(rules, board, patience, left) == best_lead(other, board, patience, left)
+      }
+    }
+  } by {
+    finish_changes_no_lead(rules, other, board, patience, left)
+  }
+}
