@@ -13,6 +13,7 @@ import server/slots
 import ./accounts
 import ./endgame
 import ./game
+import ./matches
 import ./privacy
 import ./retrograde
 import ./review
@@ -45,6 +46,9 @@ claim never uses game.Game.end_as_agreed except [routes.make_agreement]
 claim never uses routes.make_agreement except [routes.agree]
 claim never uses review.of_game except [routes.make_review]
 claim never uses routes.make_review except [routes.show_review]
+
+// No proposal gets round the rule on copies.
+claim never uses matches.Match.propose except [routes.make_proposal]
 
 fn add_routes(edit router: http.Router<Text>) {
   accounts.add_routes(edit router)

@@ -111,6 +111,8 @@ pub fn Match.play(edit self, side: Side, number: Int, pit: Pit, table: Table? = 
     self == old self
   }
 
+  claim if succeeds { @proposal is none }
+
   :accepted(game) = edit @stage else fail Refusal.not_started
   if not game.is_over() and number != game.moves.size + 1 { fail Refusal.stale_move }
   game.play(side, pit, table)
@@ -134,18 +136,20 @@ fn Match.game_at(self, number: Int) -> read Game {
   current
 }
 
+pub spec fn Match.allows_proposal(self, kind: Agreement, number: Int) -> Bool {
+  @stage is :accepted(now)
+    and now.ending is none
+    and number == now.moves.size + 1
+    and @proposal is none
+    and match kind {
+      :draw => now.south_captured < 25 and now.north_captured < 25
+      :settle => now.board.pits.sum() <= @terms.rules.table_seeds
+    }
+}
+
 // A player may propose on either player's turn.
 pub fn Match.propose(edit self, side: Side, kind: Agreement, number: Int) {
-  claim succeeds
-    == (@stage is :accepted(now)
-      and now.ending is none
-      and number == now.moves.size + 1
-      and old @proposal is none
-      and match kind {
-        :draw => now.south_captured < 25 and now.north_captured < 25
-        :settle => now.board.pits.sum() <= @terms.rules.table_seeds
-      })
-
+  claim succeeds == (old self).allows_proposal(kind, number)
   claim @stage == old @stage
   claim if succeeds { @proposal == Proposal { by: side, kind, number } } else { self == old self }
 

@@ -5,7 +5,7 @@ import server/http { Response }
 import server/saved_state { Tx }
 import ./endgame { Table }
 import ./game { Game }
-import ./routes { Move }
+import ./routes { Move, WayToEnd }
 import ./state { Seat, State }
 
 type Outcome<T> = replied(T) | refused(error.Error)
@@ -25,8 +25,25 @@ fn after_move(
   (reply, state)
 }
 
-// A move is the only change that's handed a table. Unless the stored match is then over, the reply
-// or refusal, and the match that's saved, are just what they would be with no table at all.
+fn after_proposal(take state: State, tx: Tx, id: Str, way: WayToEnd) -> (Outcome<Response>, State) {
+  reply = outcome(() => routes.make_proposal(edit state, tx, id, way))
+  (reply, state)
+}
+
+fn after_agreement(
+  take state: State,
+  tx: Tx,
+  id: Str,
+  way: WayToEnd,
+  table: Table?,
+) -> (Outcome<Response>, State) {
+  reply = outcome(() => routes.make_agreement(edit state, tx, id, way, table))
+  (reply, state)
+}
+
+// A move and an agreement are the only changes that are handed a table. Unless the stored match is
+// then over, the reply or refusal, and the match that's saved, are just what they would be with no
+// table at all.
 pub fn table_tells_nothing_in_play(
   state: State,
   tx: Tx,
@@ -44,6 +61,23 @@ pub fn table_tells_nothing_in_play(
   )
 }
 
+pub fn agreement_tells_nothing_in_play(
+  state: State,
+  tx: Tx,
+  id: Str,
+  way: WayToEnd,
+  table: Table,
+) -> ProofOnly<Bool> fails nothing {
+  claim result
+
+  (informed_reply, informed) = after_agreement(copy state, tx, id, way, table)
+  (blind_reply, blind) = after_agreement(copy state, tx, id, way, none)
+  proof_only(
+    informed.stored(id)?.game()?.ending is not none
+      or (identical(informed_reply, blind_reply) and informed.stored(id) == blind.stored(id))
+  )
+}
+
 // Each route for one match finds it through `seat`. To anyone but its players, that and the
 // functions that call it say just what they would in any `other` club that has no such match.
 pub fn outsider_learns_nothing(
@@ -52,11 +86,13 @@ pub fn outsider_learns_nothing(
   tx: Tx,
   id: Str,
   move: Move,
+  way: WayToEnd,
   table: Table?,
 ) -> ProofOnly<Bool> fails nothing {
   claim result
 
-  (here, there) = (ask_about(state, tx, id, move, table), ask_about(other, tx, id, move, table))
+  (here, there) =
+    (ask_about(state, tx, id, move, way, table), ask_about(other, tx, id, move, way, table))
   proof_only(
     (state.stored(id) is some(found) and found.is_played_by(tx.user_id))
       or other.stored(id) is not none
@@ -64,12 +100,20 @@ pub fn outsider_learns_nothing(
   )
 }
 
-data Answers { seat: Outcome<Seat>, review: Outcome<Game>, move: Outcome<Response> }
+data Answers {
+  seat: Outcome<Seat>,
+  review: Outcome<Game>,
+  move: Outcome<Response>,
+  proposal: Outcome<Response>,
+  agreement: Outcome<Response>,
+}
 
-fn ask_about(state: State, tx: Tx, id: Str, move: Move, table: Table?) -> Answers {
+fn ask_about(state: State, tx: Tx, id: Str, move: Move, way: WayToEnd, table: Table?) -> Answers {
   Answers {
     seat: outcome(() => state.seat(tx.user_id, id)),
     review: outcome(() => state.game_to_review(tx.user_id, id)),
     move: after_move(copy state, tx, id, move, table).0,
+    proposal: after_proposal(copy state, tx, id, way).0,
+    agreement: after_agreement(copy state, tx, id, way, table).0,
   }
 }

@@ -8,7 +8,7 @@ import ./endgame { Table }
 import ./game { Agreement, Game, Side }
 import ./history
 import ./house_rules { Rules }
-import ./matches { Match, Player, Terms }
+import ./matches { Match, Player, Proposal, Terms }
 import ./review { Review }
 import ./state { database, Seat, State }
 import ./tables
@@ -139,10 +139,25 @@ fn resign(caller: SignedIn<Text>, request: Request, id: Str) -> Response {
 pub data WayToEnd is Json { kind: Agreement, number: Int }
 
 fn propose(caller: SignedIn<Text>, request: Request, id: Str, way: WayToEnd) -> Response {
+  claim before make_proposal(_, _, asked, sent) { asked == id and sent == way }
+
   database.write(request, caller, (state, tx) => make_proposal(edit state, tx, id, way))
 }
 
-fn make_proposal(edit state: State, tx: Tx, id: Str, way: WayToEnd) -> Response {
+pub fn make_proposal(edit state: State, tx: Tx, id: Str, way: WayToEnd) -> Response {
+  claim succeeds
+    == ((old state).stored(id) is some(was)
+      and was.is_played_by(tx.user_id)
+      and was.allows_proposal(way.kind, way.number)
+      and not (way.kind is :settle and (old state).has_copy_in_play(tx.user_id, id)))
+
+  // What's stored is just what was asked for.
+  claim if succeeds {
+    state.stored(id)?.proposal is some(standing)
+      and standing.kind == way.kind
+      and standing.number == way.number
+  }
+
   reply =
     change_match(edit state, tx, id, (played, side) => played.propose(side, way.kind, way.number))
 
@@ -158,11 +173,19 @@ fn decline(caller: SignedIn<Text>, request: Request, id: Str, way: WayToEnd) -> 
 }
 
 fn agree(caller: SignedIn<Text>, request: Request, id: Str, way: WayToEnd) -> Response {
+  // A table is only asked for by an agreement to settle that would be made.
+  claim before tables.table_for(_, _) {
+    way.kind is :settle
+      and last rules_if_allowed(_, member_id, asked, sent) returned _
+      and member_id == caller.id
+      and asked == id
+      and sent == way
+  }
+
+  claim before make_agreement(_, _, asked, sent, _) { asked == id and sent == way }
+
   // Even a refusal goes through the store, which may have an earlier reply for its idempotency key.
-  rules = database.read(
-    request,
-    state => allowed_agreement(state, caller.id, id, way),
-  ) catch refusal {
+  rules = rules_if_allowed(request, caller.id, id, way) catch refusal {
     return database.write(request, caller, (_, _) => fail refusal)
   }
 
@@ -171,8 +194,22 @@ fn agree(caller: SignedIn<Text>, request: Request, id: Str, way: WayToEnd) -> Re
   database.write(request, caller, (state, tx) => make_agreement(edit state, tx, id, way, table))
 }
 
+fn rules_if_allowed(request: Request, member_id: Str, id: Str, way: WayToEnd) -> Rules {
+  database.read(request, state => allowed_agreement(state, member_id, id, way))
+}
+
+// Whether the member's opponent has proposed just this, and no copy stands in the way.
+spec fn may_agree(state: State, member_id: Str, id: Str, way: WayToEnd) -> Bool {
+  state.stored(id) is some(found)
+    and found.terms.side_of(member_id) is some(side)
+    and found.proposal == Proposal { by: side.other(), kind: way.kind, number: way.number }
+    and not (way.kind is :settle and state.has_copy_in_play(member_id, id))
+}
+
 // Fails unless the member may agree to this, and returns the rules of their match.
 fn allowed_agreement(state: State, member_id: Str, id: Str, way: WayToEnd) -> Rules {
+  claim succeeds == may_agree(state, member_id, id, way)
+
   seat = state.seat(member_id, id)
   with_conflicts(() => seat.match.check_agreement(seat.side, way.kind, way.number))
   state.check_no_copy(member_id, id, way.kind)
@@ -186,6 +223,9 @@ pub fn make_agreement(
   way: WayToEnd,
   table: Table?,
 ) -> Response {
+  claim succeeds == may_agree(old state, tx.user_id, id, way)
+  claim if succeeds { state.stored(id)?.game()?.ending == :agreed(way.kind) }
+
   _ = allowed_agreement(state, tx.user_id, id, way)
   change_match(
     edit state,
