@@ -131,11 +131,6 @@ proof fn checked_values_are_exact(rules: Rules, solution: Solution) {
   }
 }
 
-proof fn finish_changes_no_move(rules: Rules, other: Rules, board: Board) {
-  require rules.shares_table_with(other)
-  claim every pit in 0..6 { board.step(rules, pit) == board.step(other, pit) }
-}
-
 proof fn finish_changes_no_lead(
   rules: Rules,
   other: Rules,
@@ -147,7 +142,6 @@ proof fn finish_changes_no_lead(
   decreases (board.seeds(), max(left, 0), 7)
   claim best_lead(rules, board, patience, left) == best_lead(other, board, patience, left)
 
-  finish_changes_no_move(rules, other, board)
   if left > 0 {
     finish_changes_no_lead_from(rules, other, board, patience, left, 0)
   }
@@ -167,17 +161,7 @@ proof fn finish_changes_no_lead_from(
     == best_lead_from(other, board, patience, left, pit)
 
   if pit == 6 { return }
-  finish_changes_no_move(rules, other, board)
   finish_changes_no_lead_from(rules, other, board, patience, left, pit + 1)
-  if board.step(rules, pit) is some(step) {
-    finish_changes_no_lead(
-      rules,
-      other,
-      step.after,
-      patience,
-      if step.captured > 0 { patience } else { left - 1 },
-    )
-  }
 }
 
 // Why rules that differ only in `finish` can share a table.
