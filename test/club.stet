@@ -1,5 +1,6 @@
 // Runs the built server with the largest endgame tables. Five colleagues each play the next, all at
-// once and by different rules, and their reviews have to read the same after a kill.
+// once and by different rules, and their reviews have to read the same after a kill. A proposal
+// has to outlast the kill too, and be settled by the table.
 import exec
 import json { Json }
 import random
@@ -71,6 +72,26 @@ fn play_until_settled(clients: [web.Client], host: Size) -> Text {
   panic("no match circled")
 }
 
+const settle_at_13 = `{"kind":"settle","number":13}`
+
+// Plays down to twelve seeds that are worth 4 to south, has north propose to settle, and returns
+// the match's id.
+fn propose_to_settle(south: web.Client, north: web.Client) -> Text {
+  offer = json.object()
+    .put("opponent", names[0])
+    .object("rules", json.object().put("finish", "majority"))
+    .finish()
+  id = north.post_json<Match>("/matches", offer).id
+  _ = south.post_json<Match>("/matches/{id}/accept", `{}`)
+  for made, pit in [3, 6, 2, 5, 6, 4, 4, 3, 5, 2, 1, 1] {
+    move = json.encode(Move { number: made + 1, pit })
+    _ = (if made % 2 == 0 { south } else { north }).post_json<Match>("/matches/{id}/moves", move)
+  }
+
+  _ = north.post_json<Match>("/matches/{id}/propose", settle_at_13)
+  id
+}
+
 fn reviews(clients: [web.Client], ids: [Text]) -> List<Text> {
   tasks.map_index(ids.size, host => {
     json.encode(clients[host].get_json<Reviewed>("/matches/{ids[host]}/review"))
@@ -83,9 +104,15 @@ fn main() {
   ids = tasks.map_index(names.size, host => play_until_settled(clients, host))
   before = reviews(clients, ids)
   if not before.all(review => review.contains("choices")) { panic("a review has no moves") }
+  proposed = propose_to_settle(south: clients[0], north: clients[1])
 
   _ = exec.stop(server, :kill, 0s)
   server = start()
+  settled = clients[0].post_json<Match>("/matches/{proposed}/agree", settle_at_13)
+  if (settled.south.captured, settled.north.captured) != (26, 22) {
+    panic("the settlement is wrong")
+  }
+
   if reviews(clients, ids) != before { panic("a review has changed") }
   if exec.stop(server, :term, 10s) is not :exited(0) { panic("the server didn't stop cleanly") }
 }
