@@ -1,8 +1,9 @@
 # Ayo Between Colleagues
 
 A correspondence club for ayo, the Yoruba seed-sowing game, as an HTTP service. Two members agree on
-house rules, and move when they have a moment. An ending that circles is settled by an exact endgame
-table for those rules, and the same table reviews the closing moves once the match is over.
+house rules, and move when they have a moment. An ending that circles, or that both agree to settle, is
+settled by an exact endgame table for those rules, and the same table reviews the closing moves once the
+match is over.
 
 ## Running it
 
@@ -30,16 +31,20 @@ It listens on `HOST` and `PORT` (127.0.0.1 and 8080), and saves its data in the 
 | `GET /members` | Lists the members' names. |
 | `POST /matches` | Challenges `opponent` under `rules`. `side` is your own, north by default. South moves first. |
 | `GET /matches` | Lists your matches, newest first, up to `?limit=` (50, at most 200). Pass a list's `next` as `?from=` to go on. |
-| `GET /matches/:id` | Shows the rules, the pits, the captures, the moves, and the `turn` or the `result`. |
+| `GET /matches/:id` | Shows the rules, the pits, the captures, the moves, any `proposal`, and the `turn` or the `result`. |
 | `POST /matches/:id/accept` | The opponent accepts the rules, and play begins. |
 | `POST /matches/:id/cancel` | Declines or withdraws a challenge. |
 | `POST /matches/:id/moves` | Sows your `pit`, 1 to 6. `number` is the one in the match's `turn`, so a late or repeated move is refused. |
 | `POST /matches/:id/resign` | Gives the match to your opponent. |
+| `POST /matches/:id/propose` | Proposes to end the match. `kind` is `draw` or `settle`, and `number` is the one in the match's `turn`. |
+| `POST /matches/:id/agree` | Accepts your opponent's proposal, named by its `kind` and `number`, and ends the match. |
+| `POST /matches/:id/decline` | Turns down your opponent's proposal or withdraws your own, named in the same way. |
 | `GET /matches/:id/review` | Reviews the closing moves of a match that's over. |
 
 A refusal is a 409 whose `error` says why: `own_challenge`, `already_answered`, `not_started`,
 `stale_move`, `not_your_turn`, `illegal_move`, `game_over`, `not_over`, `ending_in_play` (see
 The wait), or `table_not_ready` (your move crossed with your opponent's, so look and send it again).
+Proposals have more, which are listed under Ending by agreement.
 
 ## The game
 
@@ -57,6 +62,11 @@ has captured more wins.
 | `feeding` | Sowing into your opponent's row when it's empty is `required` or `optional`. If it's required and you can't, you have no move. |
 | `leftovers` | The seeds that are left when there's no move go to their `holder`, or to the `starved` player. |
 | `table_seeds` | The endgame table covers positions of up to this many seeds: 12, or as few as 2. |
+| `finish` | The match is `played_out`, or ends as soon as a player has captured a `majority` of the seeds. |
+
+**A majority.** Under `finish: majority`, the move that brings your captures to 25 or more wins, with
+`ended_by: majority`. The seeds stay where they are, even if your opponent is left with no move. Values,
+outcomes and `lead_lost` still count every seed, as if play went on.
 
 **Endings that circle.** A position's *value* is how many more of the board's seeds the player to move
 gets than the other, if both play as well as they can and seeds that circle forever count for nobody.
@@ -70,11 +80,33 @@ evenly takes no account of who would have got the seeds, and the smaller the tab
 end that way. It's rare at 12, but ends about a third of random games at 2.
 
 A rule set's table has 2,704,156 positions. It's built when it's first needed after a start, which
-keeps that request waiting for about two seconds. Allow the server 256 MB for its tables.
+keeps that request waiting for about two seconds. Rules that differ only in `finish` share one. Allow
+the server 256 MB for its tables.
+
+**Ending by agreement.** In a match that's in play, either player may propose one of these, on either
+player's turn:
+- `draw`: nobody wins, whatever the score, and the seeds stay where they are. `ended_by` is `agreed_draw`.
+- `settle`: the seeds on the board are shared by the position's value, just as when an ending circles, and
+  whoever then has more wins. `ended_by` is `agreed_settlement`.
+
+A match's `proposal` is null, or has `by` (a side), `kind` and `number`. One stands at a time. It doesn't
+stop play or count as a move, and any move or any end of the match clears it. A refusal changes nothing,
+and is the first of these that applies:
+1. `not_started`, `game_over` or `stale_move`, as for a move.
+2. To propose: `proposal_stands` if there is one already, `too_many_seeds` to settle with more on the board
+   than `table_seeds`, or `already_won` for a draw when someone has captured 25 or more.
+3. To agree or decline: `no_proposal` unless one of that kind stands. To agree: `own_proposal` if it's yours.
+4. To propose or agree to settle: `ending_in_play` if you have a *copy* in play, since a settled score shows
+   the value. That's another match of yours, under any house rules, that's at the same position or has the
+   same halfway position (see The wait).
+
+An agreement to settle may have to wait for its table, and can get 503 `busy` as a move can. It's judged
+again after the wait, so a move or a withdrawal that came first stands.
 
 **Reviews.** For each move that was made within the table, a review gives the position's value, the
 value of each legal pit, and the `lead_lost` by the one that was played. An `outcome` says whether best
-play from there wins the match for the mover, counting what's already been captured.
+play from there wins the match for the mover, counting what's already been captured. `last_position` is
+where play stopped, before any sharing, so after an agreed draw its outcome may differ from the result.
 
 **The wait.** A review is held back if it would give away the ending of a match that you're playing.
 A *position* is the twelve pits as the player to move sees them, whether that's south or north, and
@@ -92,6 +124,8 @@ as soon as neither is true of any of them.
 
 This can't stop a determined cheat. A second account or a helpful colleague, a copy played ahead of a
 match that isn't yet halfway, a copy played until it circles, and a solver of one's own are left to honor.
+So is a proposer's other match that catches up later, since only the matches of the player who agrees to
+settle are looked at then.
 
 ## What's proved, checked and tested
 
@@ -103,34 +137,44 @@ above for these proofs.
 - A move is made just when the game is on, it's that player's turn, its number is right, the rules allow
   it, and any table that it needs is at hand. A refused move changes nothing, and moves can't go on
   forever.
-- Unless someone resigns, a game ends just when the player to move has no move, a position comes back,
-  or the limit on moves without a capture is reached. The last seeds go where the rules say, and a
-  settlement changes the lead by exactly the value. Whoever captured more wins, and whoever resigns loses.
+- Unless someone resigns or both agree, a game ends just when a move captures a majority under that rule,
+  the player to move has no move, a position comes back, or the limit on moves without a capture is
+  reached. The last seeds go where the rules say, and a settlement, agreed or not, changes the lead by
+  exactly the value. Whoever captured more wins, except that whoever resigns loses and an agreed draw has
+  no winner.
 - A value that's read from a table is what trying every line of play would give. This rests on a check
   of the whole table that runs each time one is built. A table that failed it would never be used.
+  No value depends on `finish`.
 
 **Proved of the stored matches,** for every route
 - A match keeps its players and the rules of its challenge, and starts only when the opponent accepts,
   with nothing played.
 - Only its players change it, each for themselves. No move or cancellation is taken back, and no result
   is changed.
-- A game's board, captures and ending are what its rules make of its moves. This holds of a club that
-  starts empty. Nothing checks it of data that came from elsewhere.
+- A match ends by agreement only when one player agrees to what the other proposed, with the same kind and
+  at the same move. Nobody proposes for another, and no proposal outlasts a move or the end of its match.
+- A proposal or an agreement is made just when none of the refusals above applies, including the one for
+  a copy. Which refusal is given is only tested.
+- A game's board, captures and ending are what its rules make of its moves, and of any resignation or
+  agreement. This holds of a club that starts empty. Nothing checks it of data that came from elsewhere.
 
 **Proved of what a player is shown**
-- A match's rules, rows, captures, moves, turn, legal pits and result are the game's, and its seeds add
-  up to 48.
-- A value is only looked up by a move that ends its game, or for the review of a stored game that's
-  over. A move that doesn't end its match gets the same reply or refusal as it would with no table.
+- A match's rules, rows, captures, moves, turn, legal pits, proposal and result are the stored ones, and
+  its seeds add up to 48.
+- A value is only looked up by a move or an agreement that ends its game, or for the review of a stored
+  game that's over. A move or an agreement that doesn't end its match gets the same reply or refusal as it
+  would with no table.
 - A review is allowed just when the caller played the match, it's over, and the wait doesn't hold it back.
 - A review gives no value for the position of any match that its reader is playing, in the stored data
   that it was made from. That this data is read after any wait for a table is only tested.
-- Only a move that would settle its match, or a review that has a value to show, asks for a table.
+- Only a move that would settle its match, an agreement to settle that has passed its first check, or a
+  review that has a value to show, asks for a table.
 - A review has every move that was made within the table, with the position that was really on the board,
   and the right values, outcomes and `lead_lost`. No lead is lost unless a listed choice would have kept
-  it. If play stopped within the table and nobody resigned, its last outcome is the match's result.
-- Looking up, moving in or reviewing someone else's match is refused just as if it didn't exist. A list
-  has only the caller's matches.
+  it. If play stopped within the table, and not by a resignation or an agreed draw, its last outcome is the
+  match's result.
+- Looking up, moving in, proposing or agreeing to end, or reviewing someone else's match is refused just as
+  if it didn't exist. A list has only the caller's matches.
 
 **Where the proofs stop**
 - They end at the records that a reply is made from, and most begin at the functions that a handler calls.
@@ -140,18 +184,21 @@ above for these proofs.
 - They say nothing of how long a reply takes, or of the ways to learn a value that are left to honor.
 
 **Checked as it runs**
-- At each change, the first two rules on stored matches are checked too, and so is the limit on challenges.
+- At each change, the first two rules on stored matches are checked too, and so are who may propose or
+  agree, and the limit on challenges.
 - A table is checked when it's built, and that it's for the match's rules is checked when it's used. So is
-  that a review with a value to show has been given one.
+  that a review with a value to show, or an agreement to settle, has been given one.
 
 **Only tested**
-- That tables pass their check, and that a move or a review fetches the one that it needs.
+- That tables pass their check, that a move, an agreement or a review fetches the one that it needs, and
+  that rules which differ only in `finish` build just one.
 - That a match's replies, refusals and headers are, byte for byte, what a separate plain version gives.
-  That version knows no value until the last move. One game is played for each ending but resignation.
+  That version knows no value until the match ends. One game is played for each ending but resignation.
 - That an outsider gets the same reply from every route whether or not two others have played.
 - That a review which is held back is refused as `ending_in_play`, without waiting for a table.
+- That an agreement which is refused doesn't wait for a table, and that a refused proposal is undone.
 - That a challenge reaches the member whom it names.
 - That a list leaves out none of your matches, and is in order.
-- That moves survive races, crashes and a full disk.
-- That tables are built one at a time, and that a move or a review that has waited a minute for its turn
+- That moves and agreements survive races, crashes and a full disk.
+- That tables are built one at a time, and that a request that has waited a minute for its turn
   gets 503 `busy` and changes nothing. It's proved that only a request that holds a slot builds one.
