@@ -1,7 +1,10 @@
 # Notes
 
 ## Open questions
-None.
+- A record's best play shows a value, and its ticket doesn't say what happens while the wait holds that
+  match's review back. For now the record is still given, with `Best play: none`, for just as long as the
+  review waits (rules 5 and 16). That goes even for a settled match, whose `Score` already tells as much.
+  Is that what you want?
 
 ## Rules that must always hold
 1. The seeds on the board and the seeds that we've captured always add up to 48.
@@ -12,7 +15,8 @@ None.
 6. An ending that circles is settled, and with few seeds I get what best play would have given me.
 7. My moves sow, capture and feed by the rules that we agreed, and my match ends only when they say so,
    when one of us resigns, or when we both agree.
-8. What I'm shown of my match, and in its review, is what we really played.
+8. What I'm shown of my match, in its review and in its record, is what we really played. Asking for a record
+   changes nothing.
 9. Only its two players can see a match. Anyone else gets 404.
 10. While my match is in play, no review that I can read gives a value for the position on its board.
 11. My review gets `ending_in_play` only if it has a value to show, and a match that I'm playing is at a
@@ -23,6 +27,9 @@ None.
     value before the match is over.
 14. I can't propose or agree to settle while another match that I'm playing is at the same position, or has
     the same halfway position. A match that I don't play in never stops me.
+15. A score that's given as best play is exactly that, under the rules of my match.
+16. A record gives me a best play just when I could read that position's value in the match's review. So it
+    gives none while its match is in play, and none that would give away another match that I'm playing.
 
 ## Other rules that a player would notice
 - Seeds that circle forever are shared evenly, and an odd one stays on the board.
@@ -31,7 +38,7 @@ None.
 - The house rules to choose from are the common ones, which README.md lists.
 - The wait on reviews isn't meant to stop a determined cheat. README.md says what's left to honor.
 - A review that has to wait for its table is judged again when the table is ready, so it can still get
-  `ending_in_play` then.
+  `ending_in_play` then. So is a record, which then has `Best play: none`.
 - There are no clocks. A challenge or a match waits for as long as it takes, and only resigning ends a
   match whose opponent has gone quiet.
 - Play goes on after someone has 25 seeds, unless `finish` is `majority`. Values count every seed either way.
@@ -51,5 +58,5 @@ None.
 - A name belongs to whoever joins with it first. That goes for an email address too, which nothing checks.
 - A member can send 10,000 challenges in all, and one address can try to join 60 times an hour.
 - Tables are built one at a time. A request that has waited a minute for its turn gets 503, and changes
-  nothing. Only a move or an agreement that settles its match, or a review with a value to show, needs a
-  table. Rules that differ only in `finish` share one.
+  nothing. Only a move or an agreement that settles its match, a review with a value to show, or a record
+  with a best play to show, needs a table. Rules that differ only in `finish` share one.
