@@ -40,6 +40,7 @@ It listens on `HOST` and `PORT` (127.0.0.1 and 8080), and saves its data in the 
 | `POST /matches/:id/agree` | Accepts your opponent's proposal, named by its `kind` and `number`, and ends the match. |
 | `POST /matches/:id/decline` | Turns down your opponent's proposal or withdraws your own, named in the same way. |
 | `GET /matches/:id/review` | Reviews the closing moves of a match that's over. |
+| `GET /matches/:id/record` | Gives a match that has started as seven lines of plain text, to paste into a chat. |
 
 A refusal is a 409 whose `error` says why: `own_challenge`, `already_answered`, `not_started`,
 `stale_move`, `not_your_turn`, `illegal_move`, `game_over`, `not_over`, `ending_in_play` (see

@@ -1224,6 +1224,110 @@ test "a proposal shows the plain version's game and nothing more, until it's agr
   })
 }
 
+// Ade plays south, and Bisi plays north.
+fn ade_and_bisi() -> Pair { Pair { ann: sign_up("ade"), bo: sign_up("bisi") } }
+
+fn record_of(player: TestClient, path: Str) -> Text {
+  reply = player.get("{path}/record")
+  expect reply.status() == 200 and reply.header("content-type") == "text/plain; charset=utf-8"
+  reply.body
+}
+
+test "a record starts when the challenge is accepted, and follows the moves" with scenarios {
+  with_server(() => {
+    Pair { ann: ade, bo: bisi } = ade_and_bisi()
+    body = `{"opponent":"ade","rules":{"chain":false,"feeding":"required","capture":"two_to_four"}}`
+    path = "/matches/{bisi.post("/matches", body).text_at("id")}"
+    for player in [ade, bisi] {
+      expect_bare_refusal(player.get("{path}/record"), "not_started")
+    }
+
+    _ = ade.post("{path}/accept", "")
+    begun = """
+      South: ade
+      North: bisi
+      Rules: capture=two_to_four chain=false
+      Moves: none
+      Score: 0 to 0
+      Result: in play
+      Best play: none
+
+      """
+    expect record_of(bisi, path) == begun
+
+    _ = [move(ade, path, 1, 3), move(bisi, path, 2, 6), move(ade, path, 3, 2)]
+    expect record_of(ade, path) == begun.replace("Moves: none", "Moves: 3 6 2")
+  })
+}
+
+test "a canceled challenge has no record, and a name is given as it's spelled" with scenarios {
+  is_accepted = each(false, true)
+  with_server(() => {
+    (ade, bisi, dayo) = (sign_up("Adé Ọlá"), sign_up("bisi"), sign_up("dayo"))
+    path = offer(ade, "bisi")
+    if is_accepted {
+      _ = bisi.post("{path}/accept", "")
+      expect record_of(ade, path).starts_with("South: Adé Ọlá\nNorth: bisi\n")
+    } else {
+      _ = ade.post("{path}/cancel", "")
+      expect_bare_refusal(ade.get("{path}/record"), "not_started")
+    }
+
+    expect dayo.get("{path}/record").status() == 404
+    expect anonymous().get("{path}/record").status() == 401
+  })
+}
+
+test "nobody can join under a name that would add a line to a record" with scenarios {
+  with_server(() => {
+    for line_break in ["\n", "\r", "\u{b}", "\u{c}", "\u{85}", "\u{2028}", "\u{2029}"] {
+      form = json.object().put("name", "ade{line_break}Score").put("password", "a long password")
+      expect anonymous().post("/join", form.finish()).text_at("error") == "bad_name"
+    }
+  })
+}
+
+test "a record lists the rules that aren't the defaults, in README.md's order" with scenarios {
+  with_server(() => {
+    players = pair()
+    expect record_of(players.ann, players.begin()).lines()[2] == "Rules: default"
+
+    unusual = Rules {
+      capture: :four,
+      chain: false,
+      grand_slam: :captures_all,
+      feeding: :optional,
+      leftovers: :starved,
+      table_seeds: 2,
+      finish: :majority,
+    }
+
+    expect record_of(players.ann, players.begin(json.encode(unusual))).lines()[2]
+      == "Rules: capture=four chain=false grand_slam=captures_all feeding=optional "
+        + "leftovers=starved table_seeds=2 finish=majority"
+  })
+}
+
+test "a record has no best play with more seeds than the table, and builds no table"
+    with scenarios {
+  with_shared_tables(() => {
+    players = ade_and_bisi()
+    path = players.begin_with(match_c, `{"table_seeds":8}`)
+    _ = players.ann.post("{path}/resign", "")
+    expect record_of(players.ann, path) == """
+      South: ade
+      North: bisi
+      Rules: table_seeds=8
+      Moves: 6 2 5 1 4 6 3 4 2 5 1 3
+      Score: 8 to 31
+      Result: north wins by resignation
+      Best play: none
+
+      """
+    expect_no_table_for(() => players.ann.get("{path}/record"), 200)
+  })
+}
+
 // These moves leave just four seeds, so settling after them takes only a tiny table.
 const quick_ending: List<Int> = [6, 3, 5, 4, 4, 6, 3, 5, 1, 2, 2, 1, 6, 6]
 const tiny_table = `{"table_seeds":4}`

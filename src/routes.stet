@@ -9,6 +9,7 @@ import ./game { Agreement, Game, Side }
 import ./history
 import ./house_rules { Rules }
 import ./matches { Match, Player, Proposal, Terms }
+import ./record { Record }
 import ./review { Review }
 import ./state { database, Seat, State }
 import ./tables
@@ -18,6 +19,7 @@ pub fn add_routes(edit router: http.Router<Text>) {
   router.write("POST /matches", challenge)
   router.read("GET /matches", list)
   router.read("GET /matches/:id", show)
+  router.read("GET /matches/:id/record", show_record)
   router.write("POST /matches/:id/accept", accept)
   router.write("POST /matches/:id/cancel", cancel)
   router.write("POST /matches/:id/resign", resign)
@@ -281,6 +283,16 @@ fn make_review(state: State, member_id: Str, id: Str, table: Table?) -> Reviewed
   shown = review.of_game(finished, table)
   proof review.gives_just_these_values(shown, finished.rules, finished.moves)
   ReviewedMatch { match: views.of_match(id, state.seat(member_id, id)), review: shown }
+}
+
+fn show_record(caller: SignedIn<Text>, id: Str) -> Response {
+  http.text(200, make_record(database.state(), caller.id, id).text())
+}
+
+fn make_record(state: State, member_id: Str, id: Str) -> Record {
+  seat = state.seat(member_id, id)
+  if seat.match.game() is none { fail error.conflict(code: "not_started") }
+  Record { match: views.of_match(id, seat) }
 }
 
 // Changes one of the caller's matches and replies with it.
