@@ -21,18 +21,25 @@ import ./routes
 import ./state { database }
 import ./tables { Shelf, Tables }
 
-// A value is only looked up by a move or an agreement that ends its game, or to review a game
-// that's over. Those functions' own claims say the rest.
+// A value is only looked up by a move or an agreement that ends its game, or for the review or the
+// record of a game that's over. Those functions' own claims say the rest.
 claim never uses endgame.Table.value except [
   game.Game.play,
   game.Game.end_as_agreed,
   review.of_game,
+  review.best_play,
 ]
 
 claim never uses retrograde.solve except [endgame.Table.build]
 
-// Only three routes wait for a table or build one, and their own claims say when.
-claim never uses tables.table_for except [routes.play, routes.agree, routes.show_review]
+// Only four routes wait for a table or build one, and their own claims say when.
+claim never uses tables.table_for except [
+  routes.play,
+  routes.agree,
+  routes.show_review,
+  routes.show_record,
+]
+
 claim never uses endgame.Table.build except [tables.table_for]
 
 // A table is only built while a slot is held, so not before its turn or after giving up on it.
@@ -46,6 +53,8 @@ claim never uses game.Game.end_as_agreed except [routes.make_agreement]
 claim never uses routes.make_agreement except [routes.agree]
 claim never uses review.of_game except [routes.make_review]
 claim never uses routes.make_review except [routes.show_review]
+claim never uses review.best_play except [routes.make_record]
+claim never uses routes.make_record except [routes.show_record]
 
 // No proposal gets round the rule on copies.
 claim never uses matches.Match.propose except [routes.make_proposal]

@@ -1328,6 +1328,100 @@ test "a record has no best play with more seeds than the table, and builds no ta
   })
 }
 
+test "both players get the same record, byte for byte, and again after a restart" with scenarios {
+  set_time_limit(120s)
+  expected = """
+    South: ade
+    North: bisi
+    Rules: default
+    Moves: 3 6 2 5 6 4 4 3 5 2 1 1
+    Score: 18 to 18
+    Result: north wins by resignation
+    Best play: 26 to 22
+
+    """
+  with_server(() => {
+    (players, dayo) = (ade_and_bisi(), sign_up("dayo"))
+    path = players.begin_with(match_a)
+    resigned = players.ann.post("{path}/resign", "").body
+    for player in [players.ann, players.bo] { expect record_of(player, path) == expected }
+    expect dayo.get("{path}/record").status() == 404
+
+    kill()
+    start([])
+    for player in [players.ann, players.bo] { expect record_of(player, path) == expected }
+    expect players.ann.get(path).body == resigned
+  })
+}
+
+fn Pair.agree_to(self, path: Str, kind: Str, number: Int) {
+  expect ask(@ann, path, "propose", kind, number).status() == 200
+  expect ask(@bo, path, "agree", kind, number).status() == 200
+}
+
+test "a drawn match's record says who would have won, and gives an odd seed to nobody"
+    with scenarios {
+  set_time_limit(120s)
+  with_server(() => {
+    players = ade_and_bisi()
+    path = players.begin_with(match_a + [1, 4, 2])
+    players.agree_to(path, "draw", 16)
+    expect record_of(players.ann, path).lines()[3..] == [
+      "Moves: 3 6 2 5 6 4 4 3 5 2 1 1 1 4 2",
+      "Score: 18 to 18",
+      "Result: drawn by agreed_draw",
+      "Best play: 22 to 25",
+    ]
+  })
+}
+
+test "a settled match's best play is its score" with scenarios {
+  set_time_limit(120s)
+  with_server(() => {
+    players = ade_and_bisi()
+    path = players.begin_with(match_a)
+    players.agree_to(path, "settle", 13)
+    expect record_of(players.ann, path).lines()[4..]
+      == ["Score: 26 to 22", "Result: south wins by agreed_settlement", "Best play: 26 to 22"]
+  })
+}
+
+test "best play counts the seeds that a majority leaves on the board" with scenarios {
+  set_time_limit(120s)
+  with_server(() => {
+    players = ade_and_bisi()
+    path = players.begin_with([5, 3, 6, 4, 4, 6, 3, 5, 1, 2, 2, 1, 6, 6], by_majority)
+    lines = record_of(players.ann, path).lines()
+    expect lines[2] == "Rules: finish=majority"
+    expect lines[4..]
+      == ["Score: 16 to 27", "Result: north wins by majority", "Best play: 16 to 32"]
+  })
+}
+
+test "best play counts a starved match's leftovers once" with scenarios {
+  set_time_limit(120s)
+  with_server(() => {
+    players = ade_and_bisi()
+    path = players.begin_with(starving_majority)
+    expect record_of(players.ann, path).lines()[4..]
+      == ["Score: 23 to 25", "Result: north wins by starvation", "Best play: 23 to 25"]
+  })
+}
+
+test "a match in play has no best play, though it's within a table that's been built"
+    with scenarios {
+  with_shared_tables(() => {
+    players = ade_and_bisi()
+    path = players.begin_with(quick_ending, tiny_table)
+    expect_no_table_for(() => players.ann.get("{path}/record"), 200)
+
+    Tables.keep(endgame.Table.build(Rules { table_seeds: 4 }))
+    for player in [players.ann, players.bo] {
+      expect record_of(player, path).lines()[5..] == ["Result: in play", "Best play: none"]
+    }
+  })
+}
+
 // These moves leave just four seeds, so settling after them takes only a tiny table.
 const quick_ending: List<Int> = [6, 3, 5, 4, 4, 6, 3, 5, 1, 2, 2, 1, 6, 6]
 const tiny_table = `{"table_seeds":4}`

@@ -1,8 +1,9 @@
 // A match as seven lines of text, to paste into a chat.
 import ./house_rules { Rules }
+import ./review { Score }
 import ./views { MatchView }
 
-pub data Record { match: MatchView }
+pub data Record { match: MatchView, best_play: Score? }
 
 // A name can't add a line, since nobody can join under one that has a line break.
 pub fn Record.text(self) -> Text {
@@ -12,9 +13,9 @@ pub fn Record.text(self) -> Text {
     North: {north.name}
     Rules: {spaced(changed_rules(rules), if_empty: "default")}
     Moves: {spaced(moves.map(pit => "{pit}"), if_empty: "none")}
-    Score: {south.captured} to {north.captured}
+    Score: {score_text(Score { south: south.captured, north: north.captured })}
     Result: {result_text(ended)}
-    Best play: none
+    Best play: {@best_play.map(score_text) else "none"}
 
     """
 }
@@ -41,6 +42,8 @@ fn spell_out(rules: Rules) -> List<Text> {
     "finish={finish}",
   ]
 }
+
+fn score_text(score: Score) -> Text { "{score.south} to {score.north}" }
 
 fn result_text(ended: views.ResultView?) -> Text {
   views.ResultView { winner, ended_by } = ended else return "in play"

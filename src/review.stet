@@ -1,7 +1,8 @@
 // Goes over the closing moves of a finished game, which are those made with few enough seeds for
-// the table. This is the only place where a player is shown an endgame value.
+// the table. Every endgame value that a player is shown, in a review or in a record, comes from
+// here.
 import json { Json }
-import ./board { Board, Pit, Step }
+import ./board { all_seeds, Board, Pit, Step }
 import ./endgame { Table }
 import ./game { Game, Side }
 import ./history
@@ -119,6 +120,22 @@ pub fn of_game(finished: Game, fetched: Table?) -> Review {
 
 fn lead_lost_by(moves: [ReviewedMove], side: Side) -> Int {
   moves.sum(move => if move.position.to_move == side { move.lead_lost } else { 0 })
+}
+
+pub data Score { south: Int, north: Int }
+
+// The final score that settling would give where play stopped. The game has to have values.
+pub fn best_play(finished: Game, table: Table) -> Score {
+  proved require finished.is_over()
+  require table.rules == finished.rules
+
+  var replay = Replay {}
+  for pit in finished.moves { replay = replay.after(table.rules, pit) }
+  movers_lead = replay.lead + table.value(replay.board)
+  souths_lead = if replay.mover is :south { movers_lead } else { -movers_lead }
+
+  // Both halves round down, so an odd seed counts for nobody.
+  Score { south: (all_seeds + souths_lead) / 2, north: (all_seeds - souths_lead) / 2 }
 }
 
 // A point in the game. `lead` is how many more seeds the mover has captured than the opponent.

@@ -19,7 +19,6 @@ pub fn add_routes(edit router: http.Router<Text>) {
   router.write("POST /matches", challenge)
   router.read("GET /matches", list)
   router.read("GET /matches/:id", show)
-  router.read("GET /matches/:id/record", show_record)
   router.write("POST /matches/:id/accept", accept)
   router.write("POST /matches/:id/cancel", cancel)
   router.write("POST /matches/:id/resign", resign)
@@ -29,6 +28,7 @@ pub fn add_routes(edit router: http.Router<Text>) {
     group.write("POST /matches/:id/moves", play)
     group.write("POST /matches/:id/agree", agree)
     group.read("GET /matches/:id/review", show_review)
+    group.read("GET /matches/:id/record", show_record)
   })
 }
 
@@ -285,14 +285,34 @@ fn make_review(state: State, member_id: Str, id: Str, table: Table?) -> Reviewed
   ReviewedMatch { match: views.of_match(id, state.seat(member_id, id)), review: shown }
 }
 
-fn show_record(caller: SignedIn<Text>, id: Str) -> Response {
-  http.text(200, make_record(database.state(), caller.id, id).text())
+fn show_record(caller: SignedIn<Text>, request: Request, id: Str) -> Response {
+  // A record that needs a table is tried once more with it. That judges it again, since the
+  // caller's other matches may move on during the wait.
+  var table: Table? = none
+  loop {
+    match try_record(request, caller.id, id, table) {
+      :made(shown) => return http.text(200, shown.text())
+      :needs_table(rules) => table = tables.table_for(request, rules)
+    }
+  }
 }
 
-fn make_record(state: State, member_id: Str, id: Str) -> Record {
+type RecordAttempt = made(Record) | needs_table(Rules)
+
+fn try_record(request: Request, member_id: Str, id: Str, table: Table?) -> RecordAttempt {
+  database.read(request, state => make_record(state, member_id, id, table))
+}
+
+fn make_record(state: State, member_id: Str, id: Str, table: Table?) -> RecordAttempt {
   seat = state.seat(member_id, id)
-  if seat.match.game() is none { fail error.conflict(code: "not_started") }
-  Record { match: views.of_match(id, seat) }
+  played = seat.match.game() else fail error.conflict(code: "not_started")
+  best_play = if state.gives_best_play(member_id, played) {
+    some(review.best_play(played, table else return :needs_table(played.rules)))
+  } else {
+    none
+  }
+
+  :made(Record { match: views.of_match(id, seat), best_play })
 }
 
 // Changes one of the caller's matches and replies with it.

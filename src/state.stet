@@ -103,6 +103,12 @@ pub fn State.game_to_review(self, member_id: Str, id: Str) -> Game {
   finished
 }
 
+// Whether the member may be shown the game's best play. That tells a value from its review, so it
+// follows the same wait.
+pub fn State.gives_best_play(self, member_id: Str, played: Game) -> Bool {
+  played.is_over() and review.has_values(played) and not @would_give_away(member_id, played)
+}
+
 // Whether the game's review would give away the ending of a match that the member is playing. A
 // shared halfway position marks a copy, even one that has run ahead or has since gone its own way.
 fn State.would_give_away(self, member_id: Str, finished: Game) -> Bool {
