@@ -753,7 +753,7 @@ test "an outsider can't tell that two others have played, or that one has an end
     }
 
     _ = cy.post("{copied}/resign", "")
-    worlds.also_get(["/matches?limit=1", "{own}/review"])
+    worlds.also_get(["/matches?limit=1", "{own}/review", "{own}/record"])
   })
 }
 
@@ -1419,6 +1419,108 @@ test "a match in play has no best play, though it's within a table that's been b
     for player in [players.ann, players.bo] {
       expect record_of(player, path).lines()[5..] == ["Result: in play", "Best play: none"]
     }
+  })
+}
+
+fn best_play_of(player: TestClient, path: Str) -> Text { record_of(player, path).lines()[6] }
+
+test "a record has no best play for just as long as its review is held back" with scenarios {
+  set_time_limit(120s)
+  with_server(() => {
+    (ade, bisi, dayo) = (sign_up("ade"), sign_up("bisi"), sign_up("dayo"))
+    for (live_moves, finished_moves, best_play, is_hidden) in [
+      (match_a, match_a, "26 to 22", true),        // an exact copy
+      (match_b, match_a, "26 to 22", true),        // the same position, with the sides swapped
+      (match_b, match_a + [1], "23 to 25", true),  // one of the live position's choices
+      (match_a[..11], match_a, "26 to 22", true),  // a copy that has run ahead since halfway
+      (match_a[..10], match_a, "26 to 22", false),
+      (match_b + [6], match_a, "26 to 22", false),
+      (match_c, match_a, "26 to 22", false),
+    ] {
+      live = Pair { ann: ade, bo: bisi }.begin_with(live_moves)
+      path = Pair { ann: ade, bo: dayo }.begin_with(finished_moves)
+      _ = dayo.post("{path}/resign", "")
+      whole = record_of(dayo, path)
+      expect whole.ends_with("Best play: {best_play}\n")
+      expect is_held_back(ade.get("{path}/review")) == is_hidden
+      expect record_of(ade, path)
+        == if is_hidden { whole.replace("play: {best_play}", "play: none") } else { whole }
+
+      _ = bisi.post("{live}/resign", "")
+      expect record_of(ade, path) == whole
+    }
+  })
+}
+
+// Returns the path of a match that's over, and whose best play takes only a tiny table.
+fn Pair.resigned_quick_ending(self) -> Text {
+  path = @begin_with(quick_ending, tiny_table)
+  expect @ann.post("{path}/resign", "").status() == 200
+  path
+}
+
+test "a record that's refused, or whose best play is held back, neither builds a table nor waits"
+    with scenarios {
+  with_shared_tables(() => {
+    (players, cy) = (pair(), sign_up("cy"))
+    (path, offered) = (players.resigned_quick_ending(), offer(players.ann, "bo"))
+    expect_no_table_for(() => cy.get("{path}/record"), 404)
+    expect_no_table_for(() => players.ann.get("{offered}/record"), 409)
+
+    expect players.ann.get(players.begin_with(quick_ending)).text_at("status") == "playing"
+    expect_no_table_for(() => players.ann.get("{path}/record"), 200)
+    expect best_play_of(players.ann, path) == "Best play: none"
+  })
+}
+
+test "a record that waits a minute for its table gets 503, and changes nothing" with scenarios {
+  with_shared_tables(() => {
+    players = pair()
+    path = players.resigned_quick_ending()
+    before = players.ann.get(path).body
+    while_building(() => expect_busy_after_a_minute(() => players.ann.get("{path}/record")))
+    expect Tables.keep never called
+
+    records = tasks.all(() => record_of(players.ann, path), () => record_of(players.bo, path))
+    expect records.0 == records.1 and not records.0.contains("none")
+    expect Tables.keep.calls.size == 1 and players.ann.get(path).body == before
+  })
+}
+
+test "a record has no best play if a live match catches up with it while it waits for its table"
+    with scenarios {
+  with_shared_tables(() => {
+    players = pair()
+    path = players.resigned_quick_ending()
+    (line, _) = tasks.all(
+      () => {
+        wait(1s)
+        best_play_of(players.ann, path)
+      },
+      () => while_building(() => {
+        wait(2s)
+        _ = players.begin_with(quick_ending)
+      }),
+    )
+
+    expect line == "Best play: none"
+    expect Tables.keep called
+  })
+}
+
+test "a record that crosses with a resignation is from before it or after it, and never a mix"
+    with scenarios {
+  set_time_limit(120s)
+  with_server(() => {
+    players = pair()
+    path = players.begin_with(quick_ending, tiny_table)
+    before = record_of(players.ann, path)
+    (crossed, _) = simulate(only: [], () => {
+      tasks.all(() => record_of(players.ann, path), () => players.bo.post("{path}/resign", ""))
+    })
+
+    after = record_of(players.ann, path)
+    expect not after.contains("none") and (crossed == before or crossed == after)
   })
 }
 
