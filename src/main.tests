@@ -439,12 +439,43 @@ fn PlainMatch.result(self) -> Text {
   json.object().put("winner", winner).put("ended_by", ended_by).finish()
 }
 
+// `known` has the values, and is empty until the match is over.
+fn PlainMatch.record(self, known: Map<List<Int>, Int>) -> Text {
+  usual = json.encode(Rules {}).trim_chars(braces).split(',').list()
+  changed = json.encode(@rules).trim_chars(braces).split(',').filter(rule => not usual.has(rule))
+  rules = changed.join(" ").replace(`"`, "").replace(":", "=")
+  moves = @moves.map(pit => "{pit}").join(" ")
+  best = model.best_play(@rules, known, @moves.map(pit => pit - 1))
+  [
+    "South: ann",
+    "North: bo",
+    "Rules: " + if rules.is_empty() { "default" } else { rules },
+    "Moves: " + if moves.is_empty() { "none" } else { moves },
+    "Score: {@game.captured[0]} to {@game.captured[1]}",
+    "Result: " + if @game.ending is none { "in play" } else { @result_in_words() },
+    "Best play: " + if best is some(seeds) { "{seeds[0]} to {seeds[1]}" } else { "none" },
+    "",
+  ].join("\n")
+}
+
+const braces = ascii_set(`{}`)
+
+fn PlainMatch.result_in_words(self) -> Text {
+  ended = json.parse(@result())
+  how = ended.at("ended_by").text()
+  if ended.at("winner").opt_text() is some(side) {
+    "{side} wins by {how}"
+  } else {
+    "drawn by {how}"
+  }
+}
+
 // Every byte but the date is compared, so there's nowhere for a hint to go.
-fn expect_exactly(reply: Reply, status: Str, body: Str) {
+fn expect_exactly(reply: Reply, status: Str, body: Str, content_type: Str = "application/json") {
   expect reply.body == body
   expect reply.header_text.lines().filter(line => not line.starts_with("date: ")).join("\n") == """
     HTTP/1.1 {status}
-    content-type: application/json
+    content-type: {content_type}
     cache-control: no-store
     connection: close
     x-content-type-options: nosniff
@@ -458,10 +489,12 @@ fn expect_bare_refusal(reply: Reply, code: Str) {
 }
 
 fn Pair.expect_shown(self, path: Str, plain: PlainMatch) {
+  record = plain.record(if plain.game.ending is none { Map() } else { model.values(plain.rules) })
   for (player, side) in [(@ann, "south"), (@bo, "north")] {
     expect_exactly(player.get(path), "200 OK", plain.body(side))
     list = `{"matches":[` + plain.body(side) + `],"next":null}`
     expect_exactly(player.get("/matches?limit=200"), "200 OK", list)
+    expect_exactly(player.get("{path}/record"), "200 OK", record, "text/plain; charset=utf-8")
   }
 }
 

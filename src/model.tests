@@ -118,6 +118,20 @@ pub fn halfway(rules: Rules, played: [Int]) -> List<Int>? {
   none
 }
 
+// South's and north's seeds if they settled after these moves, or none if the table is too small.
+pub fn best_play(rules: Rules, known: Map<List<Int>, Int>, played: [Int]) -> List<Int>? {
+  var stopped = Game {}
+  for pit in played {
+    step = moves(rules, stopped.pits)[pit]
+    stopped.captured[stopped.mover] += step.captured
+    stopped.pits = step.after
+    stopped.mover = 1 - stopped.mover
+  }
+
+  stopped.finish(try known.get(stopped.pits), "agreed_settlement")
+  stopped.captured
+}
+
 // A whole game. Player 0 is south.
 pub data Game {
   pits: List<Int> = List.filled(12, 4),
