@@ -75,6 +75,16 @@ pub spec fn captured_by(rules: Rules, moves: [Pit], side: Side) -> Int {
     }
 }
 
+pub proof fn no_seed_is_lost(rules: Rules, moves: [Pit]) {
+  claim board_after(rules, moves).pits.sum()
+      + captured_by(rules, moves, :south)
+      + captured_by(rules, moves, :north)
+    == 48
+
+  if moves.is_empty() { return }
+  no_seed_is_lost(rules, moves[..moves.size - 1])
+}
+
 // How many more seeds the player who moves next has captured than the other.
 pub spec fn movers_lead(rules: Rules, moves: [Pit]) -> Int {
   souths_lead = captured_by(rules, moves, :south) - captured_by(rules, moves, :north)

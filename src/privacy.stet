@@ -5,7 +5,7 @@ import server/http { Response }
 import server/saved_state { Tx }
 import ./endgame { Table }
 import ./game { Game }
-import ./routes { Move, WayToEnd }
+import ./routes { Move, RecordAttempt, WayToEnd }
 import ./state { Seat, State }
 
 type Outcome<T> = replied(T) | refused(error.Error)
@@ -103,6 +103,7 @@ pub fn outsider_learns_nothing(
 data Answers {
   seat: Outcome<Seat>,
   review: Outcome<Game>,
+  record: Outcome<RecordAttempt>,
   move: Outcome<Response>,
   proposal: Outcome<Response>,
   agreement: Outcome<Response>,
@@ -112,6 +113,7 @@ fn ask_about(state: State, tx: Tx, id: Str, move: Move, way: WayToEnd, table: Ta
   Answers {
     seat: outcome(() => state.seat(tx.user_id, id)),
     review: outcome(() => state.game_to_review(tx.user_id, id)),
+    record: outcome(() => routes.make_record(state, tx.user_id, id, table)),
     move: after_move(copy state, tx, id, move, table).0,
     proposal: after_proposal(copy state, tx, id, way).0,
     agreement: after_agreement(copy state, tx, id, way, table).0,

@@ -286,6 +286,20 @@ fn make_review(state: State, member_id: Str, id: Str, table: Table?) -> Reviewed
 }
 
 fn show_record(caller: SignedIn<Text>, request: Request, id: Str) -> Response {
+  claim before make_record(_, member_id, asked, _) { member_id == caller.id and asked == id }
+
+  // A table is only asked for by a record that has a best play to show.
+  claim before tables.table_for(_, wanted) {
+    last try_record(_, _, _, _) returned attempt
+      and attempt is :needs_table(rules)
+      and rules == wanted
+  }
+
+  // What's sent comes from the latest try, and not from before a wait.
+  claim before Record.text(sent) {
+    last try_record(_, _, _, _) returned attempt and attempt is :made(shown) and shown == sent
+  }
+
   // A record that needs a table is tried once more with it. That judges it again, since the
   // caller's other matches may move on during the wait.
   var table: Table? = none
@@ -297,13 +311,48 @@ fn show_record(caller: SignedIn<Text>, request: Request, id: Str) -> Response {
   }
 }
 
-type RecordAttempt = made(Record) | needs_table(Rules)
+pub type RecordAttempt = made(Record) | needs_table(Rules)
 
 fn try_record(request: Request, member_id: Str, id: Str, table: Table?) -> RecordAttempt {
   database.read(request, state => make_record(state, member_id, id, table))
 }
 
-fn make_record(state: State, member_id: Str, id: Str, table: Table?) -> RecordAttempt {
+// Whether the member could read a value for the match's last position in its review.
+spec fn has_best_play(state: State, member_id: Str, id: Str) -> Bool {
+  state.stored(id)?.game() is some(played)
+    and played.ending is not none
+    and history.reaches_table(played.rules, played.moves)
+    and not state.has_to_wait(member_id, played)
+}
+
+pub fn make_record(state: State, member_id: Str, id: Str, table: Table?) -> RecordAttempt {
+  claim succeeds
+    == (state.stored(id) is some(found)
+      and found.is_played_by(member_id)
+      and found.stage is :accepted(_))
+
+  // It shows the stored match, and has a best play just when it may.
+  claim if succeeds and state.stored(id) is some(found) and found.stage is :accepted(played) {
+    match result {
+      :made(shown) => shown.match.shows(found)
+        and (shown.best_play is not none) == has_best_play(state, member_id, id)
+        and if shown.best_play is some(best) { best.is_best_play(found.terms.rules, played.moves) }
+      :needs_table(rules) =>
+        table is none and rules == found.terms.rules and has_best_play(state, member_id, id)
+    }
+  }
+
+  // A best play is never of this match while it's in play, or of the board of any other that the
+  // member is playing.
+  claim if succeeds and result is :made(shown) and shown.best_play is not none {
+    shown.match.result is not none and every live_id: Text {
+      if state.live_game(member_id, live_id) is some(live)
+          and state.stored(id)?.game() is some(played) {
+        live.board != history.board_after(played.rules, played.moves)
+      }
+    }
+  }
+
   seat = state.seat(member_id, id)
   played = seat.match.game() else fail error.conflict(code: "not_started")
   best_play = if state.gives_best_play(member_id, played) {
