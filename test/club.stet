@@ -1,6 +1,6 @@
 // Runs the built server with the largest endgame tables. Five colleagues each play the next, all at
-// once and by different rules, and their reviews have to read the same after a kill. A proposal
-// has to outlast the kill too, and be settled by the table.
+// once and by different rules, and their reviews and records have to read the same after a kill.
+// A proposal has to outlast the kill too, and be settled by the table.
 import exec
 import json { Json }
 import random
@@ -98,12 +98,24 @@ fn reviews(clients: [web.Client], ids: [Text]) -> List<Text> {
   })
 }
 
+// These matches were settled by the table, so each one's best play has to be its score.
+fn records(clients: [web.Client], ids: [Text]) -> List<Text> {
+  tasks.map_index(ids.size, host => {
+    record = clients[host].get("/matches/{ids[host]}/record").body.utf8()
+      else panic("a record isn't UTF-8")
+    [_, _, _, _, score, _, best_play] = record.lines() else panic("a record isn't seven lines")
+    if best_play != score.replace("Score", "Best play") { panic("a best play is wrong") }
+    record
+  })
+}
+
 fn main() {
   var server = start()
   clients = names.map(join)
   ids = tasks.map_index(names.size, host => play_until_settled(clients, host))
   before = reviews(clients, ids)
   if not before.all(review => review.contains("choices")) { panic("a review has no moves") }
+  records_before = records(clients, ids)
   proposed = propose_to_settle(south: clients[0], north: clients[1])
 
   _ = exec.stop(server, :kill, 0s)
@@ -113,6 +125,7 @@ fn main() {
     panic("the settlement is wrong")
   }
 
+  if records(clients, ids) != records_before { panic("a record has changed") }
   if reviews(clients, ids) != before { panic("a review has changed") }
   if exec.stop(server, :term, 10s) is not :exited(0) { panic("the server didn't stop cleanly") }
 }
