@@ -23,6 +23,7 @@ It listens on `HOST` and `PORT` (127.0.0.1 and 8080), and saves its data in the 
     curl $club/matches/$id/moves --oauth2-bearer $bisi --json '{"number":1,"pit":3}'
     curl $club/matches/$id/resign --oauth2-bearer $ade -X POST
     curl $club/matches/$id/review --oauth2-bearer $bisi
+    curl $club/matches/$id/record --oauth2-bearer $bisi
 
 | Route | What it does |
 |-|-|
@@ -109,6 +110,27 @@ value of each legal pit, and the `lead_lost` by the one that was played. An `out
 play from there wins the match for the mover, counting what's already been captured. `last_position` is
 where play stopped, before any sharing, so after an agreed draw its outcome may differ from the result.
 
+**Records.** A match that has started has a record, which is plain UTF-8 text. A challenge that's
+unanswered or canceled gets `not_started`, and refusals are JSON as elsewhere.
+
+    South: ade
+    North: bisi
+    Rules: default
+    Moves: 3 6 2 5 6 4 4 3 5 2 1 1
+    Score: 18 to 18
+    Result: north wins by resignation
+    Best play: 26 to 22
+
+- `Rules` lists those that aren't the defaults, in the order of the table above, as in
+  `chain=false finish=majority`. `Moves` is the pits that were sown, or `none`.
+- `Score` is the captures as the match shows them. Scores give south first.
+- `Result` is `in play`, or `south wins by`, `north wins by` or `drawn by` and then the match's `ended_by`.
+- `Best play` is the final score that settling would give at the position that the last move left, before
+  any sharing. An odd seed counts for nobody. It's `none` if that position has more seeds than
+  `table_seeds`, while the match is in play, and while the wait holds back your review of it.
+
+A record with a best play to show may wait for its table, and can get 503 `busy` as a review can.
+
 **The wait.** A review is held back if it would give away the ending of a match that you're playing.
 A *position* is the twelve pits as the player to move sees them, whether that's south or north, and
 whatever has been captured. A match's *halfway position* is its first with 24 seeds or fewer on the
@@ -121,7 +143,8 @@ when you have a match in play, under any house rules, of which one of these is t
 - Its halfway position is the same as the reviewed match's.
 
 Only your own matches count, so your opponent may be able to read a review while you wait. The wait lifts
-as soon as neither is true of any of them.
+as soon as neither is true of any of them. Until then you can still get the match's record, but it has
+`Best play: none`.
 
 This can't stop a determined cheat. A second account or a helpful colleague, a copy played ahead of a
 match that isn't yet halfway, a copy played until it circles, and a solver of one's own are left to honor.
@@ -162,24 +185,31 @@ above for these proofs.
 **Proved of what a player is shown**
 - A match's rules, rows, captures, moves, turn, legal pits, proposal and result are the stored ones, and
   its seeds add up to 48.
-- A value is only looked up by a move or an agreement that ends its game, or for the review of a stored
-  game that's over. A move or an agreement that doesn't end its match gets the same reply or refusal as it
-  would with no table.
+- A value is only looked up by a move or an agreement that ends its game, or for the review or the record of
+  a stored game that's over. A move or an agreement that doesn't end its match gets the same reply or
+  refusal as it would with no table.
 - A review is allowed just when the caller played the match, it's over, and the wait doesn't hold it back.
 - A review gives no value for the position of any match that its reader is playing, in the stored data
   that it was made from. That this data is read after any wait for a table is only tested.
-- Only a move that would settle its match, an agreement to settle that has passed its first check, or a
-  review that has a value to show, asks for a table.
+- Only a move that would settle its match, an agreement to settle that has passed its first check, a
+  review that has a value to show, or a record that has a best play to show, asks for a table.
 - A review has every move that was made within the table, with the position that was really on the board,
   and the right values, outcomes and `lead_lost`. No lead is lost unless a listed choice would have kept
   it. If play stopped within the table, and not by a resignation or an agreed draw, its last outcome is the
   match's result.
-- Looking up, moving in, proposing or agreeing to end, or reviewing someone else's match is refused just as
-  if it didn't exist. A list has only the caller's matches.
+- A record is made just for a player of a match that has started, from the stored names, rules, moves,
+  captures and result. Asking for one saves nothing. Writing it out as seven lines is only tested.
+- A record has a best play just when its match is over, play stopped within the table, and the wait doesn't
+  hold back the reader's review. So it has none for the position of a match that its reader is playing, in
+  the stored data that it was made from.
+- A best play is what each player's moves captured, with the last board shared by its exact value under the
+  match's rules. If the match was settled by the table or ended by starvation, that's its score.
+- Looking up, moving in, proposing or agreeing to end, reviewing, or asking for the record of someone else's
+  match is refused just as if it didn't exist. A list has only the caller's matches.
 
 **Where the proofs stop**
-- They end at the records that a reply is made from, and most begin at the functions that a handler calls.
-  Signing in, reading a request, passing it on and writing the JSON are only tested.
+- They end at the data that a reply is made from, and most begin at the functions that a handler calls.
+  Signing in, reading a request, passing it on and writing the JSON or the text are only tested.
 - They trust the store's library, and are about calls that return. So they don't say that a table gets
   built, or that it has every position that it should.
 - They say nothing of how long a reply takes, or of the ways to learn a value that are left to honor.
@@ -191,12 +221,15 @@ above for these proofs.
   that a review with a value to show, or an agreement to settle, has been given one.
 
 **Only tested**
-- That tables pass their check, that a move, an agreement or a review fetches the one that it needs, and
-  that rules which differ only in `finish` build just one.
-- That a match's replies, refusals and headers are, byte for byte, what a separate plain version gives.
-  That version knows no value until the match ends. One game is played for each ending but resignation.
+- That tables pass their check, that a move, an agreement, a review or a record fetches the one that it
+  needs, and that rules which differ only in `finish` build just one.
+- That a match's replies, record, refusals and headers are, byte for byte, what a separate plain version
+  gives. That version knows no value until the match ends. One game is played for each ending but
+  resignation.
 - That an outsider gets the same reply from every route whether or not two others have played.
 - That a review which is held back is refused as `ending_in_play`, without waiting for a table.
+- That a record which waited for its table is judged by the matches as they are after the wait, and that
+  no name can add a line to a record.
 - That an agreement which is refused doesn't wait for a table, and that a refused proposal is undone.
 - That a challenge reaches the member whom it names.
 - That a list leaves out none of your matches, and is in order.
