@@ -158,17 +158,17 @@ above for these proofs.
 - A move is allowed just when the rules allow it. It leaves each pit as they say, and captures only the
   opponent's pits with an agreed count. Nobody is stuck while both rows have seeds.
 - The seeds on the board and the seeds captured add up to 48, and no move takes back a captured seed.
-- A move is made just when the game is on, it's that player's turn, its number is right, the rules allow
-  it, and any table that it needs is at hand. A refused move changes nothing, and moves can't go on
+- A move is made just when the match is in play, it's that player's turn, its number is right, the rules
+  allow it, and any table that it needs is ready. A refused move changes nothing, and moves can't go on
   forever.
-- Unless someone resigns or both agree, a game ends just when a move captures a majority under that rule,
-  the player to move has no move, a position comes back, or the limit on moves without a capture is
-  reached. The last seeds go where the rules say, and a settlement, agreed or not, changes the lead by
-  exactly the value. Whoever captured more wins, except that whoever resigns loses and an agreed draw has
-  no winner.
-- A value that's read from a table is what trying every line of play would give. This rests on a check
-  of the whole table that runs each time one is built. A table that failed it would never be used.
-  No value depends on `finish`.
+- Unless someone resigns or both agree, a match ends just when the player to move has no move, a position
+  comes back, the limit on moves without a capture is reached, or a player has captured 25 under
+  `finish: majority`.
+- The last seeds go to the players as the rules say. Settling by the table, agreed or not, changes the lead
+  by exactly the position's value.
+- Whoever captured more wins, except that whoever resigns loses and an agreed draw has no winner.
+- A table that passes its check is exact: each value is what trying every line of play would give. Every
+  table is checked when it's built, and one that failed would never be used. No value depends on `finish`.
 
 **Proved of the stored matches,** for every route
 - A match keeps its players and the rules of its challenge, and starts only when the opponent accepts,
@@ -177,48 +177,51 @@ above for these proofs.
   is changed.
 - A match ends by agreement only when one player agrees to what the other proposed, with the same kind and
   at the same move. Nobody proposes for another, and no proposal outlasts a move or the end of its match.
-- A proposal or an agreement is made just when none of the refusals above applies, including the one for
-  a copy. Which refusal is given is only tested.
-- A game's board, captures and ending are what its rules make of its moves, and of any resignation or
+- A proposal or an agreement is made just when none of the refusals under Ending by agreement applies.
+  Which refusal is given is only tested.
+- A match's board, captures and ending are what its rules make of its moves, and of any resignation or
   agreement. This holds of a club that starts empty. Nothing checks it of data that came from elsewhere.
 
 **Proved of what a player is shown**
 - A match's rules, rows, captures, moves, turn, legal pits, proposal and result are the stored ones, and
   its seeds add up to 48.
-- A value is only looked up by a move or an agreement that ends its game, or for the review or the record of
-  a stored game that's over. A move or an agreement that doesn't end its match gets the same reply or
-  refusal as it would with no table.
+- A value is only looked up by a move or an agreement that ends its match, or for the review or the record
+  of a match that's over. The reply to any other move or agreement doesn't depend on the table.
 - A review is allowed just when the caller played the match, it's over, and the wait doesn't hold it back.
-- A review gives no value for the position of any match that its reader is playing, in the stored data
-  that it was made from. That this data is read after any wait for a table is only tested.
-- Only a move that would settle its match, an agreement to settle that has passed its first check, a
-  review that has a value to show, or a record that has a best play to show, asks for a table.
 - A review has every move that was made within the table, with the position that was really on the board,
   and the right values, outcomes and `lead_lost`. No lead is lost unless a listed choice would have kept
   it. If play stopped within the table, and not by a resignation or an agreed draw, its last outcome is the
   match's result.
-- A record is made just for a player of a match that has started, from the stored names, rules, moves,
-  captures and result. Asking for one saves nothing. Writing it out as seven lines is only tested.
+- Either player can get the record of a match that has started, and nobody else can. It's made from the
+  stored names, rules, moves, captures and result, and asking for it saves nothing.
 - A record has a best play just when its match is over, play stopped within the table, and the wait doesn't
-  hold back the reader's review. So it has none for the position of a match that its reader is playing, in
-  the stored data that it was made from.
-- A best play is what each player's moves captured, with the last board shared by its exact value under the
-  match's rules. If the match was settled by the table or ended by starvation, that's its score.
+  hold back the reader's review.
+- A best play is what each player's moves captured, plus their share of the last board by its exact value
+  under the match's rules. It equals the final score if the match was settled by the table or ended by
+  starvation.
+- No review and no best play gives a value for the current position of a match that its reader is playing.
+- A table is only asked for by a move or an agreement that would settle its match as it then stands, a
+  review with a value to show, or a record with a best play to show.
 - Looking up, moving in, proposing or agreeing to end, reviewing, or asking for the record of someone else's
   match is refused just as if it didn't exist. A list has only the caller's matches.
 
 **Where the proofs stop**
 - They end at the data that a reply is made from, and most begin at the functions that a handler calls.
-  Signing in, reading a request, passing it on and writing the JSON or the text are only tested.
+  Signing in, reading a request, passing it on and writing the JSON or a record's seven lines are only
+  tested.
 - They trust the store's library, and are about calls that return. So they don't say that a table gets
   built, or that it has every position that it should.
-- They say nothing of how long a reply takes, or of the ways to learn a value that are left to honor.
+- They say nothing of how long a reply takes, or of what another member can read and pass on.
+- A request that waits for its table is judged again afterwards. That it then sees the matches as they
+  are after the wait is only tested.
+- A settled match's score shows a value too, and the wait never hides a score. So a settled copy can still
+  tell you the value of a match that you're playing, in the ways that The wait leaves to honor.
 
 **Checked as it runs**
-- At each change, the first two rules on stored matches are checked too, and so are who may propose or
-  agree, and the limit on challenges.
-- A table is checked when it's built, and that it's for the match's rules is checked when it's used. So is
-  that a review with a value to show, or an agreement to settle, has been given one.
+- A change isn't saved if it would alter a match's players or rules, start it unaccepted, act for another
+  player, take anything back, or pass the limit on challenges.
+- A table is checked in full when it's built. A request that needs one fails unless it has the table for
+  its match's rules.
 
 **Only tested**
 - That tables pass their check, that a move, an agreement, a review or a record fetches the one that it
@@ -228,11 +231,10 @@ above for these proofs.
   resignation.
 - That an outsider gets the same reply from every route whether or not two others have played.
 - That a review which is held back is refused as `ending_in_play`, without waiting for a table.
-- That a record which waited for its table is judged by the matches as they are after the wait, and that
-  no name can add a line to a record.
+- That no name can add a line to a record.
 - That an agreement which is refused doesn't wait for a table, and that a refused proposal is undone.
 - That a challenge reaches the member whom it names.
 - That a list leaves out none of your matches, and is in order.
 - That moves and agreements survive races, crashes and a full disk.
 - That tables are built one at a time, and that a request that has waited a minute for its turn
-  gets 503 `busy` and changes nothing. It's proved that only a request that holds a slot builds one.
+  gets 503 `busy` and changes nothing. It's proved that no request builds one before its turn.
