@@ -1,11 +1,5 @@
 # Notes
 
-## Open questions
-- A record's best play shows a value, and its ticket doesn't say what happens while the wait holds that
-  match's review back. For now the record is still given, with `Best play: none`, for just as long as the
-  review waits (rules 5 and 16). That goes even for a settled match, whose `Score` already tells as much.
-  Is that what you want?
-
 ## Rules that must always hold
 1. The seeds on the board and the seeds that we've captured always add up to 48.
 2. My match starts only when both of us have accepted its rules, and it keeps those rules.
@@ -39,6 +33,8 @@
 - The wait on reviews isn't meant to stop a determined cheat. README.md says what's left to honor.
 - A review that has to wait for its table is judged again when the table is ready, so it can still get
   `ending_in_play` then. So is a record, which then has `Best play: none`.
+- While a review waits, its record has `Best play: none` even if the match was settled, and its `Score` tells
+  as much.
 - There are no clocks. A challenge or a match waits for as long as it takes, and only resigning ends a
   match whose opponent has gone quiet.
 - Play goes on after someone has 25 seeds, unless `finish` is `majority`. Values count every seed either way.
