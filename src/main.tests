@@ -35,6 +35,23 @@ test "a club with a code only admits those who know it, and limits guesses" with
   })
 }
 
+fn has_data_folder() -> Bool {
+  scenarios.main_host().edit_disk(disk => disk.is_folder("data"))
+}
+
+test "an empty club code stops the service before it has any data, and with none anyone may join"
+    with scenarios {
+  scenarios.run(main, autostart: false, () => {
+    stopped = scenarios.start_command("CLUB_CODE= PORT=8090 DATA=data")
+    expect stopped.wait_for_exit(10s) == 2 and stopped.stderr().contains("CLUB_CODE")
+    expect not has_data_folder()
+
+    start([])
+    expect has_data_folder()
+    expect anonymous().post("/join", `{"name":"ade","password":"ade password"}`).status() == 201
+  })
+}
+
 test "members see each other's names while they're logged in" with scenarios {
   with_server(() => {
     _ = pair()
