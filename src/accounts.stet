@@ -39,6 +39,10 @@ JoinAttempts is http.Limit { rate = rate.Rate { name: "join", n: 60, per: 1h, bu
 data Application is Json { name: Text, password: account.Password, code: Text = "" }
 
 fn join(_: Anyone<JoinAttempts>, request: Request, form: Application) -> Response {
+  claim before members.sign_up_and_log_in(_, _, _, _) {
+    last Club.admits(_, code) returned true and code == form.code
+  }
+
   if not settings.Given<Club>.get().admits(form.code) { fail error.forbidden(code: "wrong_code") }
   login = members.Login(form.name, form.password)
   members.sign_up_and_log_in(

@@ -59,6 +59,9 @@ claim never uses routes.make_record except [routes.show_record]
 // No proposal gets round the rule on copies.
 claim never uses matches.Match.propose except [routes.make_proposal]
 
+// Nor does a sign-up get round the club's code.
+claim never uses members.sign_up_and_log_in except [accounts.join]
+
 fn add_routes(edit router: http.Router<Text>) {
   accounts.add_routes(edit router)
   routes.add_routes(edit router)

@@ -52,6 +52,25 @@ test "an empty club code stops the service before it has any data, and with none
   })
 }
 
+test "whatever the club code is set to, nobody joins without it" with scenarios {
+  code = each("", " ", "\t", "0", "false", "kola nut", " kola nut ", "ọ̀pẹ")
+  scenarios.run(main, autostart: false, settings: ["CLUB_CODE={code}"], () => {
+    server = scenarios.start_command("PORT=8090 DATA=data")
+    if server.wait_for_exit(10s) is some(exit_code) {
+      expect exit_code == 2 and code.is_empty()
+      return
+    }
+
+    for guess in ["", "wrong", code.trim(), code.upper_ascii(), "{code} ", code.repeat(2)] {
+      if guess == code { continue }
+      reply = anonymous().post("/join", application("ann", guess))
+      expect reply.status() == 403 and reply.text_at("error") == "wrong_code"
+    }
+
+    expect anonymous().post("/join", application("ann", code)).status() == 201
+  })
+}
+
 test "members see each other's names while they're logged in" with scenarios {
   with_server(() => {
     _ = pair()
