@@ -24,6 +24,7 @@
 15. A score that's given as best play is exactly that, under the rules of my match.
 16. A record gives me a best play just when I could read that position's value in the match's review. So it
     gives none while its match is in play, and none that would give away another match that I'm playing.
+17. When `CLUB_CODE` is set, nobody joins without that code.
 
 ## Other rules that a player would notice
 - Seeds that circle forever are shared evenly, and an odd one stays on the board.

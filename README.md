@@ -11,6 +11,7 @@ match is over.
 
 It listens on `HOST` and `PORT` (127.0.0.1 and 8080), and saves its data in the folder `DATA`
 (data/). If you set `CLUB_CODE`, joining takes that code. Otherwise anyone who can reach it may join.
+If it's set but empty, the service exits with 2 before it touches any data.
 
     club=127.0.0.1:8080
     field() { sed "s/.*\"$1\":\"\([^\"]*\)\".*/\1/"; }

@@ -3,6 +3,7 @@ import error
 import json { Json }
 import settings
 import sha256
+import system
 import server/account
 import server/http { Anyone, NoLimit, Request, Response, SignedIn }
 import server/members
@@ -14,7 +15,14 @@ import ./state { database }
 pub type Club { code_hash: [u8; 32]? }
 
 pub fn Club.from_settings() -> Club {
-  Club { code_hash: settings.secret("CLUB_CODE").map(code => sha256.sha256(code.expose())) }
+  code = settings.secret("CLUB_CODE")
+
+  // `settings` reads an empty variable as one that isn't set, which would let anyone in.
+  if code is none and Env.names().has("CLUB_CODE") {
+    fail settings.invalid("CLUB_CODE", "is empty. Give it a code, or unset it to let anyone join")
+  }
+
+  Club { code_hash: code.map(secret => sha256.sha256(secret.expose())) }
 }
 
 fn Club.admits(self, code: Str) -> Bool {

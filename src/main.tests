@@ -36,17 +36,17 @@ test "a club with a code only admits those who know it, and limits guesses" with
 }
 
 fn has_data_folder() -> Bool {
-  scenarios.main_host().edit_disk(disk => disk.is_folder("data"))
+  scenarios.main_host().edit_disk(disk => disk.is_folder("club"))
 }
 
 test "an empty club code stops the service before it has any data, and with none anyone may join"
     with scenarios {
   scenarios.run(main, autostart: false, () => {
-    stopped = scenarios.start_command("CLUB_CODE= PORT=8090 DATA=data")
+    stopped = scenarios.start_command("CLUB_CODE= PORT=8090 DATA=club")
     expect stopped.wait_for_exit(10s) == 2 and stopped.stderr().contains("CLUB_CODE")
     expect not has_data_folder()
 
-    start([])
+    start(["DATA=club"])
     expect has_data_folder()
     expect anonymous().post("/join", `{"name":"ade","password":"ade password"}`).status() == 201
   })
@@ -54,8 +54,8 @@ test "an empty club code stops the service before it has any data, and with none
 
 test "whatever the club code is set to, nobody joins without it" with scenarios {
   code = each("", " ", "\t", "0", "false", "kola nut", " kola nut ", "ọ̀pẹ")
-  scenarios.run(main, autostart: false, settings: ["CLUB_CODE={code}"], () => {
-    server = scenarios.start_command("PORT=8090 DATA=data")
+  scenarios.run(main, autostart: false, () => {
+    server = scenarios.start_command("CLUB_CODE='{code}' PORT=8090 DATA=data")
     if server.wait_for_exit(10s) is some(exit_code) {
       expect exit_code == 2 and code.is_empty()
       return
