@@ -71,6 +71,20 @@ test "whatever the club code is set to, nobody joins without it" with scenarios 
   })
 }
 
+test "a club code's marks may be joined or separate, but they count, as case and spaces do"
+    with scenarios {
+  (joined, separate) = ("ob\u{ec} \u{e0}b\u{e0}t\u{e0}", "obi\u{300} a\u{300}ba\u{300}ta\u{300}")
+  (setting, typed) = (each(joined, separate), each(joined, separate))
+  scenarios.run(main, settings: ["CLUB_CODE={setting}"], () => {
+    for wrong in ["obi abata", "Obì àbàtà", "obí àbàtà", "obìàbàtà", "obì\u{a0}àbàtà"] {
+      reply = anonymous().post("/join", application("ade", wrong))
+      expect reply.status() == 403 and reply.text_at("error") == "wrong_code"
+    }
+
+    expect anonymous().post("/join", application("ade", typed)).status() == 201
+  })
+}
+
 test "members see each other's names while they're logged in" with scenarios {
   with_server(() => {
     _ = pair()
