@@ -11,7 +11,8 @@ match is over.
 
 It listens on `HOST` and `PORT` (127.0.0.1 and 8080), and saves its data in the folder `DATA`
 (data/). If you set `CLUB_CODE`, joining takes that code. Otherwise anyone who can reach it may join.
-If it's set but empty, the service exits with 2 before it touches any data.
+If it's set but empty, the service exits with 2 before it touches any data. A code's marks may be joined
+to their letters or separate, but case, spaces and the marks themselves count.
 
     club=127.0.0.1:8080
     field() { sed "s/.*\"$1\":\"\([^\"]*\)\".*/\1/"; }

@@ -4,6 +4,7 @@ import json { Json }
 import settings
 import sha256
 import system
+import unicode
 import server/account
 import server/http { Anyone, NoLimit, Request, Response, SignedIn }
 import server/members
@@ -22,12 +23,15 @@ pub fn Club.from_settings() -> Club {
     fail settings.invalid("CLUB_CODE", "is empty. Give it a code, or unset it to let anyone join")
   }
 
-  Club { code_hash: code.map(secret => sha256.sha256(secret.expose())) }
+  Club { code_hash: code.map(secret => hash_of(secret.expose())) }
 }
 
 fn Club.admits(self, code: Str) -> Bool {
-  sha256.constant_time_eq(sha256.sha256(code), @code_hash else return true)
+  sha256.constant_time_eq(hash_of(code), @code_hash else return true)
 }
+
+// Keyboards differ on whether a mark is joined to its letter, and on the order of two marks.
+fn hash_of(code: Str) -> [u8; 32] { sha256.sha256(unicode.nfc(code)) }
 
 pub fn add_routes(edit router: http.Router<Text>) {
   router.write("POST /logout", log_out)
