@@ -1570,6 +1570,35 @@ test "a record that waits a minute for its table gets 503, and changes nothing" 
   })
 }
 
+test "a request that waits is answered once its table is kept, though others are still being built"
+    with scenarios {
+  with_shared_tables(() => {
+    players = pair()
+    path = players.resigned_quick_ending()
+    other = players.begin_with(quick_ending, `{"table_seeds":5}`)
+    _ = players.ann.post("{other}/resign", "")
+
+    asked_at = Clock.monotonic()
+    while_building(() => {
+      _ = tasks.all(
+        () => {
+          expect best_play_of(players.ann, path) != "Best play: none"
+          expect Clock.monotonic() - asked_at < 5s
+        },
+        () => tasks.all(
+          () => expect_busy_after_a_minute(() => players.bo.get("{other}/record")),
+          () => {
+            wait(2s)
+            Tables.keep(endgame.Table.build(Rules { table_seeds: 4 }))
+          },
+        ),
+      )
+    })
+
+    expect Tables.keep.calls.size == 1
+  })
+}
+
 test "a record has no best play if a live match catches up with it while it waits for its table"
     with scenarios {
   with_shared_tables(() => {

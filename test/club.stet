@@ -1,6 +1,8 @@
 // Runs the built server with the largest endgame tables. Five colleagues each play the next, all at
 // once and by different rules, and their reviews and records have to read the same after a kill.
-// A proposal has to outlast the kill too, and be settled by the table.
+// A proposal has to outlast the kill too, and be settled by the table. And a caller who keeps
+// hanging up has to get a record in the end, which no scene can show, since a build takes no time
+// there.
 import exec
 import json { Json }
 import random
@@ -74,9 +76,8 @@ fn play_until_settled(clients: [web.Client], host: Size) -> Text {
 
 const settle_at_13 = `{"kind":"settle","number":13}`
 
-// Plays down to twelve seeds that are worth 4 to south, has north propose to settle, and returns
-// the match's id.
-fn propose_to_settle(south: web.Client, north: web.Client) -> Text {
+// Plays down to twelve seeds that are worth 4 to south, and returns the match's id.
+fn play_to_twelve_seeds(south: web.Client, north: web.Client) -> Text {
   offer = json.object()
     .put("opponent", names[0])
     .object("rules", json.object().put("finish", "majority"))
@@ -88,7 +89,6 @@ fn propose_to_settle(south: web.Client, north: web.Client) -> Text {
     _ = (if made % 2 == 0 { south } else { north }).post_json<Match>("/matches/{id}/moves", move)
   }
 
-  _ = north.post_json<Match>("/matches/{id}/propose", settle_at_13)
   id
 }
 
@@ -109,6 +109,23 @@ fn records(clients: [web.Client], ids: [Text]) -> List<Text> {
   })
 }
 
+// Each try is far too short to build a table in, so only one that was kept can answer it.
+fn impatient_record(client: web.Client, id: Str, pause: Duration) -> Text {
+  impatient = web.Client { ..client, timeout: 250ms }
+  began_at = Clock.monotonic()
+  while Clock.monotonic() - began_at < 45s {
+    reply = impatient.get("/matches/{id}/record") catch failure {
+      if failure.cause is not :timed_out { fail failure }
+      _ = tasks.sleep(pause)
+      continue
+    }
+
+    return reply.body.utf8() else panic("a record isn't UTF-8")
+  }
+
+  panic("a caller who hangs up never got a record")
+}
+
 fn main() {
   var server = start()
   clients = names.map(join)
@@ -116,7 +133,8 @@ fn main() {
   before = reviews(clients, ids)
   if not before.all(review => review.contains("choices")) { panic("a review has no moves") }
   records_before = records(clients, ids)
-  proposed = propose_to_settle(south: clients[0], north: clients[1])
+  proposed = play_to_twelve_seeds(south: clients[0], north: clients[1])
+  _ = clients[1].post_json<Match>("/matches/{proposed}/propose", settle_at_13)
 
   _ = exec.stop(server, :kill, 0s)
   server = start()
@@ -127,5 +145,16 @@ fn main() {
 
   if records(clients, ids) != records_before { panic("a record has changed") }
   if reviews(clients, ids) != before { panic("a review has changed") }
+
+  resigned = play_to_twelve_seeds(south: clients[0], north: clients[1])
+  _ = clients[0].post_json<Match>("/matches/{resigned}/resign", `{}`)
+  for pause in [5s, 0s] {
+    _ = exec.stop(server, :kill, 0s)
+    server = start()
+    if not impatient_record(clients[0], resigned, pause).ends_with("Best play: 26 to 22\n") {
+      panic("the best play is wrong")
+    }
+  }
+
   if exec.stop(server, :term, 10s) is not :exited(0) { panic("the server didn't stop cleanly") }
 }
