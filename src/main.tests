@@ -1,5 +1,6 @@
 // These tests run the real server on a simulated network, disk and clock.
 import json
+import sim
 import tasks
 import server/access_test { Customer }
 import server/request_search
@@ -1567,6 +1568,108 @@ test "a record that waits a minute for its table gets 503, and changes nothing" 
     records = tasks.all(() => record_of(players.ann, path), () => record_of(players.bo, path))
     expect records.0 == records.1 and not records.0.contains("none")
     expect Tables.keep.calls.size == 1 and players.ann.get(path).body == before
+  })
+}
+
+// The first table that's built shows how often a request looks at the shelf before it builds.
+type CountingShelf { tables: List<endgame.Table> = [], looks: Int = 0, looks_each: Int? = none }
+
+locked port Counted = CountingShelf { look, put }
+
+// Also says whether this is the last look before the second table is built.
+fn CountingShelf.look(edit self, rules: Rules) -> (endgame.Table?, Bool) {
+  @looks += 1
+  (
+    @tables.first_where(table => table.rules == rules),
+    @looks_each.map(looks => 2 * looks) == @looks,
+  )
+}
+
+fn CountingShelf.put(edit self, take table: endgame.Table) {
+  if @looks_each is none { @looks_each = @looks }
+  @tables.push(table)
+}
+
+// A build takes no time in a scene, so this hangs up for the caller just as the second one begins.
+type HangUpShelf {}
+
+HangUpShelf is Tables {
+  fn find(self, rules: Rules) -> endgame.Table? {
+    (found, is_last_look) = Counted.look(rules)
+    if is_last_look { Sim.disconnect(Sim.caller()) }
+    found
+  }
+
+  fn keep(self, take table: endgame.Table) { Counted.put(table) }
+}
+
+// Leaves a match so that the request for this route needs the game's table, and returns its path.
+fn Pair.prepare_for(self, route: Str, game: Game) -> Text {
+  path = @play_to_the_brink(game)
+  if route == "agree" { _ = ask(@bo, path, "propose", "settle", game.moves.size) }
+  if route is "review" | "record" { _ = @bo.post("{path}/resign", "") }
+  path
+}
+
+fn Pair.call_route(self, route: Str, path: Str, game: Game) -> Reply {
+  match route {
+    "moves" => @finish(path, game)
+    "agree" => ask(@ann, path, "agree", "settle", game.moves.size)
+    else => @ann.get("{path}/{route}")
+  }
+}
+
+// The match has to be as it was, or else settled in full. Asking again mustn't wait for a turn.
+fn Pair.expect_whole(self, route: Str, path: Str, game: Game, before: Str) {
+  while_building(() => {
+    if @ann.get(path).body == before { expect @call_route(route, path, game).status() == 200 }
+    expect @ann.get("{path}/review").status() == 200
+  })
+
+  if route is "moves" | "agree" {
+    (south, north) = score(@ann.get(path))
+    expect south + north >= 47 and best_play_of(@ann, path) == "Best play: {south} to {north}"
+  }
+}
+
+test "whichever request begins a table, it's kept though the caller hangs up"
+    with scenarios, Counted = CountingShelf {}, Tables = HangUpShelf {} {
+  set_time_limit(120s)
+  (route, game) = (each("review", "record", "moves", "agree"), samples.settled_game(small))
+  with_shared_tables(() => {
+    players = pair()
+    _ = record_of(players.ann, players.resigned_quick_ending())
+    path = players.prepare_for(route, game)
+    before = players.ann.get(path).body
+
+    _ = players.call_route(route, path, game)
+    expect Counted.look returned (_, true)
+    players.expect_whole(route, path, game, before)
+    expect Tables.keep.calls.size == 2
+  })
+}
+
+test "a reader who hangs up before their turn builds no table, and a change is made whole"
+    with scenarios {
+  set_time_limit(120s)
+  (route, game) = (each("review", "record", "moves", "agree"), samples.settled_game(small))
+  with_shared_tables(() => {
+    players = pair()
+    path = players.prepare_for(route, game)
+    before = players.ann.get(path).body
+
+    impatient = Pair { ann: players.ann.with_timeout(1s), bo: players.bo.with_timeout(1s) }
+    while_building(() => {
+      expect impatient.call_route(route, path, game).end is :gave_up
+      wait(1s)
+    })
+
+    wait(5s)
+    if route is "review" | "record" {
+      expect Tables.keep never called
+    } else {
+      players.expect_whole(route, path, game, before)
+    }
   })
 }
 
