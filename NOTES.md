@@ -57,3 +57,6 @@
 - Tables are built one at a time. A request that has waited a minute for its turn gets 503, and changes
   nothing. Only a move or an agreement that settles its match, a review with a value to show, or a record
   with a best play to show, needs a table. Rules that differ only in `finish` share one.
+- A review or a record whose caller hangs up before its turn begins no table. A move or an agreement keeps its
+  place, and is made when its table is ready.
+- The 16 tables that were built last are kept, until the service stops. Any other is built again when needed.

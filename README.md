@@ -84,8 +84,9 @@ evenly takes no account of who would have got the seeds, and the smaller the tab
 end that way. It's rare at 12, but ends about a third of random games at 2.
 
 A rule set's table has 2,704,156 positions. It's built when it's first needed after a start, which
-keeps that request waiting for about two seconds. Rules that differ only in `finish` share one. Allow
-the server 256 MB for its tables.
+keeps that request waiting for about two seconds. Once begun, it's finished and kept even if everyone who
+asked has hung up, so a caller who can't wait can ask again. Rules that differ only in `finish` share one.
+Allow the server 256 MB for its tables.
 
 **Ending by agreement.** In a match that's in play, either player may propose one of these, on either
 player's turn:
@@ -238,5 +239,7 @@ above for these proofs.
 - That a challenge reaches the member whom it names.
 - That a list leaves out none of your matches, and is in order.
 - That moves and agreements survive races, crashes and a full disk.
+- That a table is finished and kept though its caller hangs up, that those who wait for it share it, and that
+  a move or an agreement whose caller hangs up is made whole or not at all.
 - That tables are built one at a time, and that a request that has waited a minute for its turn
   gets 503 `busy` and changes nothing. It's proved that no request builds one before its turn.

@@ -1,6 +1,7 @@
 // Builds each rule set's endgame table when it's first needed, and keeps it in memory. A table
 // follows from its rules alone, so it isn't saved.
 import error
+import tasks
 import server/http { Request }
 import server/slots
 import ./endgame { Table }
@@ -37,11 +38,24 @@ fn Shelf.keep(edit self, take table: Table) {
 pub fn table_for(request: Request, rules: Rules) -> Table {
   if Tables.find(rules) is some(table) { return table }
 
-  // Building one at a time bounds the memory, and lets callers who want the same table share it.
-  slots.run_when_free(building_slot, () => 1, 60s, () => {
-    if Tables.find(rules) is some(table) { return table }
+  // Building one at a time bounds the memory. A caller leaves the queue once someone else has built
+  // their table, so as not to wait behind any others.
+  built = slots.run_when_free(
+    building_slot,
+    () => if Tables.find(rules) is none { 1 } else { none },
+    60s,
+    () => Tables.find(rules) else build_and_keep(request, rules),
+  )
+
+  built else Tables.find(rules) else fail error.unavailable(code: "busy")
+}
+
+// This outlasts a hang-up, or a caller who can't wait would never get a table. The route's CPU
+// limit still applies.
+fn build_and_keep(request: Request, rules: Rules) -> Table {
+  tasks.uncanceled(forever, () => {
     built = request.compute(() => Table.build(rules))
     Tables.keep(built)
     built
-  }) else fail error.unavailable(code: "busy")
+  })
 }
