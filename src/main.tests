@@ -1536,6 +1536,81 @@ test "a record has no best play for just as long as its review is held back" wit
   })
 }
 
+// Two matches with different halfway positions. The only legal move after F captures 6, and leaves
+// G's last position.
+const match_f: List<Int> = [
+  6, 6, 3, 5, 3, 6, 6, 3, 4, 2, 3, 1, 5, 1, 3, 2, 1, 2, 6, 6, 1, 3, 3, 2, 2, 6, 3, 1, 4, 1, 1, 2, 6,
+  6, 5, 3, 3, 6, 4, 4, 6, 5, 5,
+]
+
+const match_g: List<Int> = [
+  6, 5, 4, 4, 3, 5, 4, 3, 3, 6, 1, 2, 2, 1, 1, 4, 4, 4, 2, 2, 3, 6, 1, 1, 6, 4, 2, 3, 2, 5, 1, 2, 6,
+  5, 2, 6, 3, 3, 4, 4, 6, 5, 5, 6,
+]
+
+test "a review waits, and builds no table, if a live match's only move leads into it"
+    with scenarios {
+  set_time_limit(120s)
+  with_shared_tables(() => {
+    (ade, bisi, dayo) = (sign_up("ade"), sign_up("bisi"), sign_up("dayo"))
+    live = Pair { ann: ade, bo: bisi }.begin_with(match_f)
+    path = Pair { ann: ade, bo: dayo }.begin_with(match_g)
+    _ = dayo.post("{path}/resign", "")
+    expect is_held_back(ade.get("{path}/review"))
+    expect best_play_of(ade, path) == "Best play: none"
+    expect Tables.keep never called
+    expect not is_held_back(dayo.get("{path}/review"))
+
+    _ = bisi.post("{live}/resign", "")
+    expect not is_held_back(ade.get("{path}/review"))
+    expect best_play_of(ade, path) == "Best play: 32 to 16"
+  })
+}
+
+test "a review waits whichever way the forced moves go, and however many there are" with scenarios {
+  (live, finished): (List<Int>, List<Int>) = each(
+    (match_g, match_f),        // from the review to the live position
+    (match_g[..43], match_f),  // from both to a third position
+    (
+      [2, 6, 4, 3, 6, 4, 5, 1, 3, 2, 1, 3, 4, 5, 6, 6, 5, 1],  // three moves on from the review
+      [3, 5, 3, 6, 6, 4, 5, 3, 4, 2, 2, 1, 1, 6, 1, 1, 5, 1, 6],
+    ),
+  )
+
+  with_server(() => {
+    (ade, bisi, dayo) = (sign_up("ade"), sign_up("bisi"), sign_up("dayo"))
+    _ = Pair { ann: ade, bo: bisi }.begin_with(live)
+    path = Pair { ann: ade, bo: dayo }.begin_with(finished)
+    _ = dayo.post("{path}/resign", "")
+    expect is_held_back(ade.get("{path}/review"))
+    expect best_play_of(ade, path) == "Best play: none"
+  })
+}
+
+test "a forced line stops at a choice, and when it circles" with scenarios {
+  set_time_limit(120s)
+  circling: List<Int> = [5, 6, 6, 5, 4, 4, 3, 3, 2, 2, 1, 1, 6, 6, 4, 5]
+  (live, finished, best_play) =
+    each((match_f[..42], match_g[..], "32 to 16"), (circling[..], match_a[..], "26 to 22"))
+  with_two_matches(live, finished, club => {
+    expect not is_held_back(club.ade.get(club.review))
+    expect best_play_of(club.ade, club.review.trim_suffix("/review")) == "Best play: {best_play}"
+  })
+}
+
+test "nobody can ask to settle a match while a forced move links it to another of theirs"
+    with scenarios {
+  with_server(() => {
+    (ade, bisi, dayo) = (sign_up("ade"), sign_up("bisi"), sign_up("dayo"))
+    with_bisi = Pair { ann: ade, bo: bisi }.begin_with(match_f)
+    with_dayo = Pair { ann: ade, bo: dayo }.begin_with(match_g)
+    expect refusal(ask(ade, with_bisi, "propose", "settle", 44)) == "ending_in_play"
+    expect refusal(ask(ade, with_dayo, "propose", "settle", 45)) == "ending_in_play"
+    expect ask(bisi, with_bisi, "propose", "settle", 44).status() == 200
+    expect refusal(ask(ade, with_bisi, "agree", "settle", 44)) == "ending_in_play"
+  })
+}
+
 // Returns the path of a match that's over, and whose best play takes only a tiny table.
 fn Pair.resigned_quick_ending(self) -> Text {
   path = @begin_with(quick_ending, tiny_table)
