@@ -118,6 +118,16 @@ pub fn halfway(rules: Rules, played: [Int]) -> List<Int>? {
   none
 }
 
+// The position, and each that follows while there's just one legal move, up to a repeat.
+pub fn forced_line(rules: Rules, pits: [Int]) -> List<List<Int>> {
+  var line: List<List<Int>> = [copy pits]
+  loop {
+    [only] = moves(rules, line[line.size - 1]).values() else return line
+    if line.has(only.after) { return line }
+    line.push(only.after)
+  }
+}
+
 // South's and north's seeds if they settled after these moves, or none if the table is too small.
 pub fn best_play(rules: Rules, known: Map<List<Int>, Int>, played: [Int]) -> List<Int>? {
   var stopped = Game {}

@@ -2,6 +2,8 @@
 import error
 import server/saved_state { Tx }
 import server/store
+import ./board { Board }
+import ./forced
 import ./game { Agreement, Game, Side }
 import ./history
 import ./matches { Match }
@@ -148,7 +150,10 @@ pub spec fn State.has_to_wait(self, member_id: Str, finished: Game) -> Bool {
 
 spec fn gives_away(finished: Game, live: Game) -> Bool {
   opaque
-  history.is_valued(finished.rules, finished.moves, live.board)
+  (any valued: Board {
+    history.is_valued(finished.rules, finished.moves, valued)
+      and forced.are_linked(finished.rules, valued, live.rules, live.board)
+  })
     or (history.halfway(live.rules, live.moves) is some(halfway)
       and history.halfway(finished.rules, finished.moves) == halfway)
 }
@@ -180,7 +185,7 @@ pub spec fn State.has_copy_in_play(self, member_id: Str, id: Str) -> Bool {
 
 spec fn is_copy(own: Game, live: Game) -> Bool {
   opaque
-  live.board == own.board
+  forced.are_linked(own.rules, own.board, live.rules, live.board)
     or (history.halfway(live.rules, live.moves) is some(halfway)
       and history.halfway(own.rules, own.moves) == halfway)
 }

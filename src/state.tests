@@ -191,10 +191,10 @@ fn is_held_back(state: State, member_id: Str, id: Str) -> Bool {
   false
 }
 
-test "a review waits just when a live match of the caller's is at one of its positions, or met it halfway" {
+test "a review waits just when a live match of the caller's is linked to one of its positions, or met it halfway" {
   set_time_limit(120s)
   tables = [Rules { table_seeds: 6 }, Rules { table_seeds: 3, feeding: :optional }].map(Table.build)
-  var rng = random.new(1), reasons = Set<(Bool, Bool, Bool)>()
+  var rng = random.new(1), reasons = Set<(Bool, Bool, Bool)>(), only_linked = 0
   for seed in 0..300 {
     // One in three is resigned partway.
     table = tables[seed % 2]
@@ -206,6 +206,7 @@ test "a review waits just when a live match of the caller's is at one of its pos
     state.add_match("finished", copy ended)
     valued =
       valued_positions(review.of_game(state.game_to_review("ade", "finished"), table), table.rules)
+    lines = Set.of(valued.keys().flat_map(pits => model.forced_line(table.rules, pits)))
     halfway = model.halfway(table.rules, moves)
 
     // The live match copies it for a while, by either rules, and then goes its own way.
@@ -215,12 +216,13 @@ test "a review waits just when a live match of the caller's is at one of its pos
       var live = match_of("bisi", "ade", rules, []), pits = List.filled(12, 4), played = List<Pit>()
       while live.game() is some(now) and not now.is_over() {
         state.matches.put("live", copy live)
-        is_valued = valued.has(pits)
+        is_linked = model.forced_line(rules, pits).any(next => lines.has(next))
         met_halfway = halfway is not none and model.halfway(rules, played) == halfway
         expect is_held_back(state, "ade", "finished")
-          == (not valued.is_empty() and (is_valued or met_halfway))
+          == (not valued.is_empty() and (is_linked or met_halfway))
         expect not is_held_back(state, "dayo", "finished")
-        reasons.add((valued.is_empty(), is_valued, met_halfway))
+        reasons.add((valued.is_empty(), is_linked, met_halfway))
+        if is_linked and not valued.has(pits) and not met_halfway { only_linked += 1 }
 
         legal = model.moves(rules, pits)
         pit = if played.size < copied and legal.has(moves[played.size]) {
@@ -246,4 +248,52 @@ test "a review waits just when a live match of the caller's is at one of its pos
 
   // Each reason came up alone, together and not at all, and so did a copy with no value to show.
   expect reasons.size == 6
+
+  // And sometimes it took a forced move.
+  expect only_linked > 10
+}
+
+fn may_settle(state: State, member_id: Str, id: Str) -> Bool {
+  state.check_no_copy(member_id, id, :settle) catch refusal {
+    expect refusal.status == 409 and refusal.client_code() == "ending_in_play"
+    return false
+  }
+
+  true
+}
+
+data Ending { match: Match, pits: List<Int>, line: List<List<Int>>, halfway: List<Int>? }
+
+test "two live matches are copies just when their forced lines meet, or they met halfway" {
+  set_time_limit(120s)
+  var endings = List<Ending>()
+  for rules in [Rules { table_seeds: 4 }, Rules { table_seeds: 4, feeding: :optional }] {
+    table = Table.build(rules)
+    for seed in 0..40 {
+      moves = samples.random_game(table, u64(seed)).moves
+      for made in moves.size - 4..moves.size {
+        pits = copy samples.after_moves(rules, moves[..made]).board.pits.map(seeds => Int(seeds))
+        endings.push(Ending {
+          match: match_of("ade", "bisi", rules, moves[..made]),
+          line: model.forced_line(rules, pits),
+          pits,
+          halfway: model.halfway(rules, moves[..made]),
+        })
+      }
+    }
+  }
+
+  var state = State {}, only_linked = 0
+  for own in endings {
+    state.matches.put("own", own.match)
+    for other in endings {
+      state.matches.put("other", other.match)
+      is_linked = own.line.any(pits => other.line.has(pits))
+      met_halfway = own.halfway is not none and own.halfway == other.halfway
+      expect may_settle(state, "ade", "own") == not (is_linked or met_halfway)
+      if is_linked and own.pits != other.pits and not met_halfway { only_linked += 1 }
+    }
+  }
+
+  expect only_linked > 10
 }
