@@ -12,14 +12,15 @@
 8. What I'm shown of my match, in its review and in its record, is what we really played. Asking for a record
    changes nothing.
 9. Only its two players can see a match. Anyone else gets 404.
-10. While my match is in play, no review that I can read gives a value for the position on its board.
+10. No review or best play that I can read gives a value for a position that's linked to one that I'm playing.
+    README.md defines *linked*, and a position is linked to itself.
 11. My review gets `ending_in_play` only if it has a value to show, and a match that I'm playing is at a
-    position that it gives a value for or has the same halfway position. A match that I don't play in
-    never holds it back.
+    position that's linked to one that it gives a value for, or has the same halfway position. A match that
+    I don't play in never holds it back.
 12. My match ends by agreement only if my opponent and I both asked for that same ending at that same move.
 13. An agreed settlement gives me just what best play would have, and nothing about a proposal hints at the
     value before the match is over.
-14. I can't propose or agree to settle while another match that I'm playing is at the same position, or has
+14. I can't propose or agree to settle while another match that I'm playing is at a linked position, or has
     the same halfway position. A match that I don't play in never stops me.
 15. A score that's given as best play is exactly that, under the rules of my match.
 16. A record gives me a best play just when I could read that position's value in the match's review. So it

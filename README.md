@@ -102,7 +102,7 @@ and is the first of these that applies:
    than `table_seeds`, or `already_won` for a draw when someone has captured 25 or more.
 3. To agree or decline: `no_proposal` unless one of that kind stands. To agree: `own_proposal` if it's yours.
 4. To propose or agree to settle: `ending_in_play` if you have a *copy* in play, since a settled score shows
-   the value. That's another match of yours, under any house rules, that's at the same position or has the
+   the value. That's another match of yours, under any house rules, that's at a linked position or has the
    same halfway position (see The wait).
 
 An agreement to settle may have to wait for its table, and can get 503 `busy` as a move can. It's judged
@@ -139,20 +139,24 @@ A *position* is the twelve pits as the player to move sees them, whether that's 
 whatever has been captured. A match's *halfway position* is its first with 24 seeds or fewer on the
 board. Until then it has none.
 
+A position's *forced line* is the position itself, and each that follows while the player to move has
+exactly one legal move. It's followed under its own match's house rules, and stops only at a choice, no
+move or a repeat. Two positions are *linked* if their forced lines have a position in common.
+
 A review that shows no value never waits, and needs no table. Any other gets 409 `ending_in_play` just
 when you have a match in play, under any house rules, of which one of these is true:
-- Its position now is one that the review gives a value for: a reviewed move's position, the position
-  after any listed choice, or `last_position`.
+- Its position now is linked to one that the review gives a value for: a reviewed move's position, the
+  position after any listed choice, or `last_position`.
 - Its halfway position is the same as the reviewed match's.
 
 Only your own matches count, so your opponent may be able to read a review while you wait. The wait lifts
 as soon as neither is true of any of them. Until then you can still get the match's record, but it has
 `Best play: none`.
 
-This can't stop a determined cheat. A second account or a helpful colleague, a copy played ahead of a
-match that isn't yet halfway, a copy played until it circles, and a solver of one's own are left to honor.
-So is a proposer's other match that catches up later, since only the matches of the player who agrees to
-settle are looked at then.
+This can't stop a determined cheat. Any reasoning from a review that goes further than forced lines is left
+to honor. So are a second account or a helpful colleague, a copy played ahead of a match that isn't yet
+halfway, a copy played until it circles, and a solver of one's own. So is a proposer's other match that
+catches up later, since only the matches of the player who agrees to settle are looked at then.
 
 ## What's proved, checked and tested
 
@@ -202,7 +206,8 @@ above for these proofs.
 - A best play is what each player's moves captured, plus their share of the last board by its exact value
   under the match's rules. It equals the final score if the match was settled by the table or ended by
   starvation.
-- No review and no best play gives a value for the current position of a match that its reader is playing.
+- No review and no best play gives a value for the current position of a match that its reader is playing,
+  or for any position that's linked to it.
 - A table is only asked for by a move or an agreement that would settle its match as it then stands, a
   review with a value to show, or a record with a best play to show.
 - Looking up, moving in, proposing or agreeing to end, reviewing, or asking for the record of someone else's

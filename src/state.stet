@@ -108,6 +108,19 @@ pub fn State.game_to_review(self, member_id: Str, id: Str) -> Game {
 // Whether the member may be shown the game's best play. That tells a value from its review, so it
 // follows the same wait.
 pub fn State.gives_best_play(self, member_id: Str, played: Game) -> Bool {
+  spec left = history.board_after(played.rules, played.moves)
+  claim every id: Text {
+    if result and @live_game(member_id, id) is some(live) {
+      not forced.are_linked(played.rules, left, live.rules, live.board)
+    }
+  } by {
+    prove if result {
+      history.is_valued_at(played.rules, played.moves, played.moves.size, left)
+    }
+
+    prove if result { history.is_valued(played.rules, played.moves, left) }
+  }
+
   played.is_over() and review.has_values(played) and not @would_give_away(member_id, played)
 }
 
@@ -117,7 +130,8 @@ fn State.would_give_away(self, member_id: Str, finished: Game) -> Bool {
   claim result == @has_to_wait(member_id, finished)
 
   if not review.has_values(finished) { return false }
-  (valued, halfway) = (review.valued_positions(finished), finished.halfway())
+  (lines, halfway) =
+    (forced.lines(finished.rules, review.valued_positions(finished)), finished.halfway())
   for row in @matches.all_with_key(it => it.playing, member_id) {
     invariant every id: Text {
       if @live_game(member_id, id) is some(game) and gives_away(finished, game) {
@@ -126,7 +140,8 @@ fn State.would_give_away(self, member_id: Str, finished: Game) -> Bool {
     }
 
     live = row.value().game() else panic("only started matches are in this index")
-    is_given_away = valued.has(live.board) or (halfway is not none and live.halfway() == halfway)
+    is_linked = lines.has_any(forced.line(live.rules, live.board))
+    is_given_away = is_linked or (halfway is not none and live.halfway() == halfway)
     prove is_given_away == gives_away(finished, live)
     if is_given_away { return true }
   }
@@ -166,11 +181,12 @@ pub fn State.check_no_copy(self, member_id: Str, id: Str, kind: Agreement) {
 
   if kind is :draw { return }
   own = @matches.get(id)?.game() else panic("the match is in play")
-  halfway = own.halfway()
+  (line, halfway) = (forced.line(own.rules, own.board), own.halfway())
   for row in @matches.all_with_key(it => it.playing, member_id) {
     if row.key() == id { continue }
     live = row.value().game() else panic("only started matches are in this index")
-    if live.board == own.board or (halfway is not none and live.halfway() == halfway) {
+    is_linked = line.has_any(forced.line(live.rules, live.board))
+    if is_linked or (halfway is not none and live.halfway() == halfway) {
       fail error.conflict(code: "ending_in_play")
     }
   }
