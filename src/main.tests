@@ -192,6 +192,38 @@ test "members list their own matches, newest first" with scenarios {
   })
 }
 
+fn paths_in(page: Reply) -> List<Text> {
+  json.parse(page.body).at("matches").items().map(item => "/matches/{item.at("id").text()}")
+}
+
+test "a list by status finds a match that challenges have buried" with scenarios {
+  set_time_limit(120s)
+  with_server(() => {
+    (players, dayo) = (ade_and_bisi(), sign_up("dayo"))
+    ade = players.ann
+    (playing, over, offered) = (players.begin(), players.begin(), offer(players.bo, "ade"))
+    _ = ade.post("{over}/resign", "")
+    canceled = List.filled_by(300, _ => offer(dayo, "ade")).reversed()
+    for path in canceled { expect dayo.post("{path}/cancel", "").status() == 200 }
+
+    for (status, path) in [("playing", playing), ("over", over), ("offered", offered)] {
+      expect ade.get("/matches?status={status}").body
+        == `{"matches":[` + ade.get(path).body + `],"next":null}`
+    }
+
+    first = ade.get("/matches?status=canceled&limit=200")
+    second = ade.get("/matches?status=canceled&limit=200&from={first.text_at("next")}")
+    expect paths_in(first) == canceled[..200] and paths_in(second) == canceled[200..]
+    expect second.json_at("next") == "null"
+    expect paths_in(dayo.get("/matches?status=playing")).is_empty()
+    expect paths_in(ade.get("/matches")) == canceled[..50]
+
+    for other in ["won", "", "Playing", "playing,over", "playing&status=over"] {
+      expect ade.get("/matches?status={other}").status() == 400
+    }
+  })
+}
+
 // Ann plays south, and Bo plays north.
 data Pair { ann: TestClient, bo: TestClient }
 
