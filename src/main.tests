@@ -1,5 +1,6 @@
 // These tests run the real server on a simulated network, disk and clock.
 import json
+import random
 import sim
 import tasks
 import server/access_test { Customer }
@@ -221,6 +222,57 @@ test "a list by status finds a match that challenges have buried" with scenarios
     for other in ["won", "", "Playing", "playing,over", "playing&status=over"] {
       expect ade.get("/matches?status={other}").status() == 400
     }
+  })
+}
+
+// Follows a list to its end. Every page but the last has to be full, and only a first may be empty.
+fn all_pages(member: TestClient, status: Str, limit: Int) -> List<Text> {
+  var paths = List<Text>(), from = ""
+  loop {
+    page = member.get("/matches?status={status}&limit={limit}&from={from}")
+    listed = paths_in(page)
+    expect listed.size <= limit and (from.is_empty() or not listed.is_empty())
+    paths.extend(listed)
+    if page.json_at("next") == "null" { return paths }
+    expect listed.size == limit
+    from = page.text_at("next")
+  }
+}
+
+test "whatever is done, a list by status has all of a member's matches of that status, and no others"
+    with scenarios {
+  set_time_limit(120s)
+  var rng = random.new(u64(each(0..3)))
+  with_server(() => {
+    members = ["ann", "bo", "cy"].map(sign_up)
+    var newest_first = List<Text>(), seen = Set<Text>()
+    for round in 0..6 {
+      for _ in 0..25 {
+        actor = rng.below(3)
+        verb = ["offer", "accept", "accept", "cancel", "resign"][rng.below(5)]
+        if verb != "offer" and rng.choice(newest_first[..min(4, newest_first.size)]) is some(path) {
+          _ = members[actor].post("{path}/{verb}", "")
+        } else {
+          newest_first.insert(
+            0,
+            offer(members[actor], members[(actor + 1 + rng.below(2)) % 3].name),
+          )
+        }
+      }
+
+      if round == 3 { start([]) }
+      for member in members {
+        shown =
+          newest_first.map(path => (path, member.get(path))).filter(it => it.1.status() == 200)
+        for status in ["offered", "canceled", "playing", "over"] {
+          expected = shown.filter(it => it.1.text_at("status") == status).map(it => it.0)
+          expect all_pages(member, status, limit: 1 + rng.below(3)) == expected
+          if not expected.is_empty() { seen.add(status) }
+        }
+      }
+    }
+
+    expect seen.size == 4
   })
 }
 
