@@ -26,6 +26,7 @@
 16. A record gives me a best play just when I could read that position's value in the match's review. So it
     gives none while its match is in play, and none that would give away another match that I'm playing.
 17. When `CLUB_CODE` is set, nobody joins without that code.
+18. A list by status has all my matches of that status, and no others.
 
 ## Other rules that a player would notice
 - Seeds that circle forever are shared evenly, and an odd one stays on the board.
@@ -54,6 +55,8 @@
 - A token ends 30 days after its login, however often it's used. A password needs 8 characters, and can't
   be a common one.
 - A name belongs to whoever joins with it first. That goes for an email address too, which nothing checks.
+- An empty `?status=` gets 400, as any other that isn't a status does.
+- A page of a list without `status` may end early if its matches are very long. Its `next` still leads on.
 - A member can send 10,000 challenges in all, and one address can try to join 60 times an hour.
 - Tables are built one at a time. A request that has waited a minute for its turn gets 503, and changes
   nothing. Only a move or an agreement that settles its match, a review with a value to show, or a record

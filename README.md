@@ -33,7 +33,7 @@ to their letters or separate, but case, spaces and the marks themselves count.
 | `POST /logout` | Ends the token. |
 | `GET /members` | Lists the members' names. |
 | `POST /matches` | Challenges `opponent` under `rules`. `side` is your own, north by default. South moves first. |
-| `GET /matches` | Lists your matches, newest first, up to `?limit=` (50, at most 200). Pass a list's `next` as `?from=` to go on. |
+| `GET /matches` | Lists your matches, newest first, up to `?limit=` (50, at most 200). Pass a list's `next` as `?from=` to go on. `?status=` lists just those that are now `offered`, `canceled`, `playing` or `over`. |
 | `GET /matches/:id` | Shows the rules, the pits, the captures, the moves, any `proposal`, and the `turn` or the `result`. |
 | `POST /matches/:id/accept` | The opponent accepts the rules, and play begins. |
 | `POST /matches/:id/cancel` | Declines or withdraws a challenge. |
@@ -211,7 +211,8 @@ above for these proofs.
 - A table is only asked for by a move or an agreement that would settle its match as it then stands, a
   review with a value to show, or a record with a best play to show.
 - Looking up, moving in, proposing or agreeing to end, reviewing, or asking for the record of someone else's
-  match is refused just as if it didn't exist. A list has only the caller's matches.
+  match is refused just as if it didn't exist. A list has only the caller's matches, and with a status, only
+  those that have it.
 
 **Where the proofs stop**
 - They end at the data that a reply is made from, and most begin at the functions that a handler calls.
@@ -242,7 +243,8 @@ above for these proofs.
 - That no name can add a line to a record.
 - That an agreement which is refused doesn't wait for a table, and that a refused proposal is undone.
 - That a challenge reaches the member whom it names.
-- That a list leaves out none of your matches, and is in order.
+- That a list leaves out none of your matches, or none of that status, and is in order. With a status, every
+  page but the last is full.
 - That moves and agreements survive races, crashes and a full disk.
 - That a table is finished and kept though its caller hangs up, that those who wait for it share it, and that
   a move or an agreement whose caller hangs up is made whole or not at all.

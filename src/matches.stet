@@ -25,6 +25,8 @@ pub fn Terms.side_of(self, member_id: Str) -> Side? {
 
 pub type Stage = offered | canceled | accepted(Game)
 
+pub type Status = offered | canceled | playing | over
+
 // A player's offer to end the match before move `number` is made.
 pub data Proposal { by: Side, kind: Agreement, number: Int }
 
@@ -59,6 +61,14 @@ pub fn Match.new(take terms: Terms, now: Moment) -> Match { Match { terms, creat
 
 pub fn Match.game(self) -> read Game? {
   if @stage is :accepted(game) { game } else { none }
+}
+
+pub fn Match.status(self) -> Status {
+  match @stage {
+    :offered => :offered
+    :canceled => :canceled
+    :accepted(game) => if game.is_over() { :over } else { :playing }
+  }
 }
 
 pub spec fn Match.is_played_by(self, member_id: Str) -> Bool {

@@ -10,7 +10,7 @@ import ./forced
 import ./game { Agreement, Game, Side }
 import ./history
 import ./house_rules { Rules }
-import ./matches { Match, Player, Proposal, Terms }
+import ./matches { Match, Player, Proposal, Status, Terms }
 import ./record { Record }
 import ./review { Review }
 import ./state { database, Seat, State }
@@ -68,14 +68,15 @@ fn terms_of(offer: Challenge, tx: Tx) -> Terms {
 }
 
 type PageSize = Int where 1 <= it <= 200
-data Wanted is http.Query { from: Text = "", limit: PageSize = 50 }
+data Wanted { status: Status? = none, from: Text = "", limit: PageSize = 50 }
+Wanted is http.Query { null_is_none = false }  // So an empty status is refused, as any other is.
 
 data MatchList { matches: List<MatchView>, next: Text? }
 MatchList is Json { writes_null = true }
 
 fn list(caller: SignedIn<Text>, request: Request, wanted: Wanted) -> MatchList {
   database.read(request, state => {
-    page = state.seats(caller.id, wanted.from, wanted.limit)
+    page = state.seats(caller.id, wanted.status, wanted.from, wanted.limit)
     MatchList { matches: page.items.map(((id, seat)) => views.of_match(id, seat)), next: page.next }
   })
 }

@@ -1,19 +1,20 @@
 // The stored data, and the rules that every change to it follows.
 import error
+import system
 import server/saved_state { Tx }
 import server/store
 import ./board { Board }
 import ./forced
 import ./game { Agreement, Game, Side }
 import ./history
-import ./matches { Match }
+import ./matches { Match, Status }
 import ./review
 
 const max_challenges = 10_000
 
 data MatchIndexes {
   player: store.Index<Text>,
-  playing: store.Index<Text>,
+  status: store.Index<(Text, Int)>,  // a player, and the match's Status
   challenger: store.Index<Text>,
 }
 
@@ -21,17 +22,16 @@ MatchIndexes is store.Indexes<Text, Match> {
   fn add_keys(edit self, _id: Text, row: Match) {
     claim every member_id: Text {
       @player.has(member_id) == ((old @player).has(member_id) or row.is_played_by(member_id))
-        and @playing.has(member_id)
-          == ((old @playing).has(member_id)
-            or (row.is_played_by(member_id)
-              and row.stage is :accepted(game)
-              and game.ending is none))
     }
 
-    is_under_way = row.game() is some(game) and not game.is_over()
+    claim every key: (Text, Int) {
+      @status.has(key)
+        == ((old @status).has(key) or (row.is_played_by(key.0) and Int(row.status()) == key.1))
+    }
+
     for side in Side.all {
       @player.add(row.terms.player(side).id)
-      if is_under_way { @playing.add(row.terms.player(side).id) }
+      @status.add((row.terms.player(side).id, Int(row.status())))
     }
 
     @challenger.add(row.terms.player(row.terms.challenger).id)
@@ -61,14 +61,30 @@ pub fn State.seat(self, member_id: Str, id: Str) -> Seat {
   Seat { side: error.found(found.terms.side_of(member_id)), match: found }
 }
 
-// One page of a member's matches, newest first.
-pub fn State.seats(self, member_id: Str, cursor: Str, limit: Int) -> store.Page<(Text, Seat)> {
+// One page of a member's matches, newest first. With a status, it has only those that have it now.
+pub fn State.seats(
+  self,
+  member_id: Str,
+  status: Status?,
+  cursor: Str,
+  limit: Int,
+) -> store.Page<(Text, Seat)> {
   claim every item in result.items { item.1.match.terms.player(item.1.side).id == member_id }
   claim every item in result.items { @matches.row(item.0) == item.1.match }
+  claim every item in result.items { status is none or item.1.match.status() == status }
 
-  @matches.all_with_key(it => it.player, member_id).reversed().page(cursor, limit, (id, found) => {
-    (id, Seat { side: try found.terms.side_of(member_id), match: found })
-  })
+  wanted = status else {
+    all = @matches.all_with_key(it => it.player, member_id).reversed()
+    return all.page(cursor, limit, (id, found) => listed(member_id, id, found))
+  }
+
+  // These pages have to be full, and the store would end one early if its matches were long.
+  rows = @matches.all_with_key(it => it.status, (member_id, Int(wanted))).reversed()
+  rows.page(cursor, limit, (id, found) => listed(member_id, id, found), max_bytes: system.no_limit)
+}
+
+fn listed(member_id: Str, id: Str, found: Match) -> (Text, Seat)? {
+  (id, Seat { side: try found.terms.side_of(member_id), match: found })
 }
 
 // Changes one of a member's matches, and returns their seat as it then is.
@@ -132,7 +148,7 @@ fn State.would_give_away(self, member_id: Str, finished: Game) -> Bool {
   if not review.has_values(finished) { return false }
   (lines, halfway) =
     (forced.lines(finished.rules, review.valued_positions(finished)), finished.halfway())
-  for row in @matches.all_with_key(it => it.playing, member_id) {
+  for row in @matches.all_with_key(it => it.status, (member_id, Int(Status.playing))) {
     invariant every id: Text {
       if @live_game(member_id, id) is some(game) and gives_away(finished, game) {
         _rest.rows_left().has(id)
@@ -182,13 +198,19 @@ pub fn State.check_no_copy(self, member_id: Str, id: Str, kind: Agreement) {
   if kind is :draw { return }
   own = @matches.get(id)?.game() else panic("the match is in play")
   (line, halfway) = (forced.line(own.rules, own.board), own.halfway())
-  for row in @matches.all_with_key(it => it.playing, member_id) {
+  for row in @matches.all_with_key(it => it.status, (member_id, Int(Status.playing))) {
+    invariant every other_id: Text {
+      if other_id != id and @live_game(member_id, other_id) is some(game) and is_copy(own, game) {
+        _rest.rows_left().has(other_id)
+      }
+    }
+
     if row.key() == id { continue }
     live = row.value().game() else panic("only started matches are in this index")
     is_linked = line.has_any(forced.line(live.rules, live.board))
-    if is_linked or (halfway is not none and live.halfway() == halfway) {
-      fail error.conflict(code: "ending_in_play")
-    }
+    is_copied = is_linked or (halfway is not none and live.halfway() == halfway)
+    prove is_copied == is_copy(own, live)
+    if is_copied { fail error.conflict(code: "ending_in_play") }
   }
 }
 

@@ -297,3 +297,17 @@ test "two live matches are copies just when their forced lines meet, or they met
 
   expect only_linked > 10
 }
+
+test "a page by status is full, however long its matches are" {
+  set_time_limit(120s)
+  table = Table.build(Rules { table_seeds: 2, capture: :four })
+  games = List.filled_by(100, seed => samples.random_game(table, u64(seed)).moves)
+  moves = games.max_by(played => played.size) else panic("there are games")
+  expect moves.size > 1_000
+  long = match_of("ade", "bisi", table.rules, moves[..moves.size - 1])
+  var state = State {}
+  for id in 0..201 { state.add_match("{id}", copy long) }
+  page = state.seats("ade", :playing, "", 200)
+  expect page.items.size == 200
+  expect state.seats("ade", :playing, page.next else panic("there's more"), 200).items.size == 1
+}

@@ -3,11 +3,9 @@ import json { Json }
 import ./board { Pit }
 import ./game { Agreement, Game, Side }
 import ./house_rules { Rules }
-import ./matches { Match, Proposal, Terms }
+import ./matches { Match, Proposal, Status, Terms }
 import ./rulebook
 import ./state { Seat }
-
-pub type Status = offered | canceled | playing | over
 
 // Players number their own pits from 1, in the direction of sowing.
 pub type PitNumber = Int where 1 <= it <= 6
@@ -69,7 +67,7 @@ pub fn of_match(id: Str, seat: Seat) -> MatchView {
 
   // A match that hasn't started shows the opening board.
   game = seat.match.game() else Game(seat.match.terms.rules)
-  status = status_of(seat.match)
+  status = seat.match.status()
   MatchView {
     id,
     created_at: seat.match.created_at,
@@ -83,14 +81,6 @@ pub fn of_match(id: Str, seat: Seat) -> MatchView {
     turn: if status is :playing { of_turn(game) } else { none },
     proposal: seat.match.proposal.map(of_proposal),
     result: of_result(game),
-  }
-}
-
-fn status_of(shown: Match) -> Status {
-  match shown.stage {
-    :offered => :offered
-    :canceled => :canceled
-    :accepted(game) => if game.is_over() { :over } else { :playing }
   }
 }
 
