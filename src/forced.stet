@@ -20,7 +20,6 @@ pub fn line(rules: Rules, from: Board) -> Set<Board> {
       }
     }
 
-    prove leads_to(rules, from, board)
     boards.add(board)
     board = next(rules, board)
   }

@@ -113,8 +113,9 @@ pub fn Game.positions(self) -> List<Board> {
 
   var boards: List<Board> = [Board.opening()]
   for made, pit in @moves {
-    // Each board so far is the one that the moves before it leave.
     invariant boards.size == made + 1
+
+    // Each board so far is the one that the moves before it leave.
     invariant every at, board in boards { board == history.board_after(@rules, @moves[..at]) }
 
     step = boards[made].step(@rules, pit) else panic("only legal moves are made")

@@ -133,8 +133,6 @@ pub fn State.gives_best_play(self, member_id: Str, played: Game) -> Bool {
     prove if result {
       history.is_valued_at(played.rules, played.moves, played.moves.size, left)
     }
-
-    prove if result { history.is_valued(played.rules, played.moves, left) }
   }
 
   played.is_over() and review.has_values(played) and not @would_give_away(member_id, played)

@@ -44,4 +44,3 @@ pub fn play_to_twelve_seeds(souths_name: Str, south: web.Client, north: web.Clie
 
   id
 }
-
