@@ -201,6 +201,7 @@ above for these proofs.
   match's result.
 - Either player can get the record of a match that has started, and nobody else can. It's made from the
   stored names, rules, moves, captures and result, and asking for it saves nothing.
+- The wait and the rule on copies follow every forced line to its end, each under its own match's rules.
 - A record has a best play just when its match is over, play stopped within the table, and the wait doesn't
   hold back the reader's review.
 - A best play is what each player's moves captured, plus their share of the last board by its exact value
@@ -233,6 +234,8 @@ above for these proofs.
   its match's rules.
 
 **Only tested**
+- That nobody joins without the club's code if one is set, that its marks may be typed either way, and that
+  an empty one stops the service. It's proved that joining puts the code that was sent to the check first.
 - That tables pass their check, that a move, an agreement, a review or a record fetches the one that it
   needs, and that rules which differ only in `finish` build just one.
 - That a match's replies, record, refusals and headers are, byte for byte, what a separate plain version
