@@ -27,13 +27,13 @@ fn sign_up(name: Str) -> TestClient {
 
 test "a club with a code only admits those who know it, and limits guesses" with scenarios {
   scenarios.run(main, settings: ["CLUB_CODE=kola nut"], () => {
-    expect anonymous().post("/join", application("ann", "kola nut")).status() == 201
-    expect anonymous().post("/join", application("bo")).status() == 403
+    expect anonymous().post("/join", application("ade", "kola nut")).status() == 201
+    expect anonymous().post("/join", application("bisi")).status() == 403
     for guess in 0..58 {
-      expect anonymous().post("/join", application("bo", "{guess}")).status() == 403
+      expect anonymous().post("/join", application("bisi", "{guess}")).status() == 403
     }
 
-    expect anonymous().post("/join", application("bo", "one more")).status() == 429
+    expect anonymous().post("/join", application("bisi", "one more")).status() == 429
   })
 }
 
@@ -65,11 +65,11 @@ test "whatever the club code is set to, nobody joins without it" with scenarios 
 
     for guess in ["", "wrong", code.trim(), code.upper_ascii(), "{code} ", code.repeat(2)] {
       if guess == code { continue }
-      reply = anonymous().post("/join", application("ann", guess))
+      reply = anonymous().post("/join", application("ade", guess))
       expect reply.status() == 403 and reply.text_at("error") == "wrong_code"
     }
 
-    expect anonymous().post("/join", application("ann", code)).status() == 201
+    expect anonymous().post("/join", application("ade", code)).status() == 201
   })
 }
 
@@ -89,40 +89,40 @@ test "a club code's marks may be joined or separate, but they count, as case and
 
 test "members see each other's names while they're logged in" with scenarios {
   with_server(() => {
-    _ = pair()
-    ann = as_user("ann")
-      .with_login(anonymous().post("/login", `{"name":"ann","password":"ann password"}`))
-    expect json.decode<List<Text>>(ann.get("/members").json_at("names")).sorted() == ["ann", "bo"]
-    _ = ann.post("/logout", "")
-    expect ann.get("/members").status() == 401
+    _ = ade_and_bisi()
+    ade = as_user("ade")
+      .with_login(anonymous().post("/login", `{"name":"ade","password":"ade password"}`))
+    expect json.decode<List<Text>>(ade.get("/members").json_at("names")).sorted() == ["ade", "bisi"]
+    _ = ade.post("/logout", "")
+    expect ade.get("/members").status() == 401
   })
 }
 
 test "a challenge spells out every rule, and gives the opponent the first move" with scenarios {
   with_server(() => {
-    (ann, _) = (sign_up("ann"), sign_up("bo"))
-    offer = ann.post("/matches", `{"opponent":"bo","rules":{"capture":"four"}}`)
+    (ade, _) = (sign_up("ade"), sign_up("bisi"))
+    offer = ade.post("/matches", `{"opponent":"bisi","rules":{"capture":"four"}}`)
     expect offer.status() == 201
     expect offer.text_at("rules.capture") == "four" and offer.text_at("rules.feeding") == "required"
-    expect offer.text_at("south.name") == "bo" and offer.text_at("challenger") == "north"
+    expect offer.text_at("south.name") == "bisi" and offer.text_at("challenger") == "north"
   })
 }
 
 test "a challenge needs another member, and rules that exist" with scenarios {
   with_server(() => {
-    (ann, _) = (sign_up("ann"), sign_up("bo"))
+    (ade, _) = (sign_up("ade"), sign_up("bisi"))
     for body in [
-      `{"opponent":"ann"}`,
-      `{"opponent":"cy"}`,
-      `{"opponent":"bo","rules":{"capture":"five"}}`,
-      `{"opponent":"bo","rules":{"feding":"optional"}}`,
-      `{"opponent":"bo","rules":{"table_seeds":13}}`,
-      `{"opponent":"bo","rules":{"finish":"early"}}`,
+      `{"opponent":"ade"}`,
+      `{"opponent":"dayo"}`,
+      `{"opponent":"bisi","rules":{"capture":"five"}}`,
+      `{"opponent":"bisi","rules":{"feding":"optional"}}`,
+      `{"opponent":"bisi","rules":{"table_seeds":13}}`,
+      `{"opponent":"bisi","rules":{"finish":"early"}}`,
     ] {
-      expect ann.post("/matches", body).status() == 400
+      expect ade.post("/matches", body).status() == 400
     }
 
-    expect anonymous().post("/matches", `{"opponent":"bo"}`).status() == 401
+    expect anonymous().post("/matches", `{"opponent":"bisi"}`).status() == 401
   })
 }
 
@@ -140,12 +140,12 @@ fn refusal(reply: Reply) -> Text {
 test "whoever is listed as a member can be challenged, whatever their name looks like"
     with scenarios {
   with_server(() => {
-    ann = sign_up("ann")
+    ade = sign_up("ade")
     for name in ["Ṣọ̀lá", "Ade Bayo", "bisi@example.com", "kemi@home"] {
       opponent = sign_up(name)
-      expect json.decode<List<Text>>(ann.get("/members").json_at("names")).has(name)
+      expect json.decode<List<Text>>(ade.get("/members").json_at("names")).has(name)
 
-      offered = ann.post("/matches", json.object().put("opponent", name).finish())
+      offered = ade.post("/matches", json.object().put("opponent", name).finish())
       expect offered.status() == 201 and offered.text_at("south.name") == name
       expect opponent.post("/matches/{offered.text_at("id")}/accept", "").status() == 200
     }
@@ -154,39 +154,39 @@ test "whoever is listed as a member can be challenged, whatever their name looks
 
 test "only the opponent can accept, and only once" with scenarios {
   with_server(() => {
-    (ann, bo, cy) = (sign_up("ann"), sign_up("bo"), sign_up("cy"))
-    path = offer(ann, "bo")
-    expect refusal(ann.post("{path}/accept", "")) == "own_challenge"
-    expect cy.post("{path}/accept", "").status() == 404 and cy.get(path).status() == 404
-    expect bo.post("{path}/accept", "").text_at("status") == "playing"
-    expect refusal(bo.post("{path}/accept", "")) == "already_answered"
-    expect refusal(ann.post("{path}/cancel", "")) == "already_answered"
+    (ade, bisi, dayo) = (sign_up("ade"), sign_up("bisi"), sign_up("dayo"))
+    path = offer(ade, "bisi")
+    expect refusal(ade.post("{path}/accept", "")) == "own_challenge"
+    expect dayo.post("{path}/accept", "").status() == 404 and dayo.get(path).status() == 404
+    expect bisi.post("{path}/accept", "").text_at("status") == "playing"
+    expect refusal(bisi.post("{path}/accept", "")) == "already_answered"
+    expect refusal(ade.post("{path}/cancel", "")) == "already_answered"
   })
 }
 
 test "a challenge that's accepted and withdrawn at once ends up as just one of them"
     with scenarios {
   with_server(() => {
-    (ann, bo) = (sign_up("ann"), sign_up("bo"))
-    path = offer(ann, "bo")
+    (ade, bisi) = (sign_up("ade"), sign_up("bisi"))
+    path = offer(ade, "bisi")
     (accepted, canceled) = simulate(only: [], () => {
       tasks.all(
-        () => bo.post("{path}/accept", "").status(),
-        () => ann.post("{path}/cancel", "").status(),
+        () => bisi.post("{path}/accept", "").status(),
+        () => ade.post("{path}/cancel", "").status(),
       )
     })
 
-    outcome = (accepted, canceled, ann.get(path).text_at("status"))
+    outcome = (accepted, canceled, ade.get(path).text_at("status"))
     expect outcome is (200, 409, "playing") | (409, 200, "canceled")
   })
 }
 
 test "members list their own matches, newest first" with scenarios {
   with_server(() => {
-    (ann, bo, cy) = (sign_up("ann"), sign_up("bo"), sign_up("cy"))
-    paths = [offer(ann, "bo"), offer(bo, "cy"), offer(cy, "ann")]
-    first = ann.get("/matches?limit=1")
-    second = ann.get("/matches?limit=1&from={first.text_at("next")}")
+    (ade, bisi, dayo) = (sign_up("ade"), sign_up("bisi"), sign_up("dayo"))
+    paths = [offer(ade, "bisi"), offer(bisi, "dayo"), offer(dayo, "ade")]
+    first = ade.get("/matches?limit=1")
+    second = ade.get("/matches?limit=1&from={first.text_at("next")}")
     expect "/matches/{first.text_at("matches.0.id")}" == paths[2]
     expect "/matches/{second.text_at("matches.0.id")}" == paths[0]
     expect second.json_at("next") == "null"
@@ -201,8 +201,8 @@ test "a list by status finds a match that challenges have buried" with scenarios
   set_time_limit(120s)
   with_server(() => {
     (players, dayo) = (ade_and_bisi(), sign_up("dayo"))
-    ade = players.ann
-    (playing, over, offered) = (players.begin(), players.begin(), offer(players.bo, "ade"))
+    ade = players.south
+    (playing, over, offered) = (players.begin(), players.begin(), offer(players.north, "ade"))
     _ = ade.post("{over}/resign", "")
     canceled = List.filled_by(300, _ => offer(dayo, "ade")).reversed()
     for path in canceled { expect dayo.post("{path}/cancel", "").status() == 200 }
@@ -244,7 +244,7 @@ test "whatever is done, a list by status has all of a member's matches of that s
   set_time_limit(120s)
   var rng = random.new(u64(each(0..3)))
   with_server(() => {
-    members = ["ann", "bo", "cy"].map(sign_up)
+    members = ["ade", "bisi", "dayo"].map(sign_up)
     var newest_first = List<Text>(), seen = Set<Text>()
     for round in 0..6 {
       for _ in 0..25 {
@@ -276,14 +276,14 @@ test "whatever is done, a list by status has all of a member's matches of that s
   })
 }
 
-// Ann plays south, and Bo plays north.
-data Pair { ann: TestClient, bo: TestClient }
+// Two members who play each other. South sends their challenges.
+data Pair { south: TestClient, north: TestClient }
 
-fn pair() -> Pair { Pair { ann: sign_up("ann"), bo: sign_up("bo") } }
+fn ade_and_bisi() -> Pair { Pair { south: sign_up("ade"), north: sign_up("bisi") } }
 
 fn Pair.begin(self, rules: Str = `{}`) -> Text {
-  path = offer(@ann, @bo.name, rules)
-  expect @bo.post("{path}/accept", "").status() == 200
+  path = offer(@south, @north.name, rules)
+  expect @north.post("{path}/accept", "").status() == 200
   path
 }
 
@@ -293,14 +293,14 @@ fn move(player: TestClient, path: Str, number: Int, pit: Int) -> Reply {
 
 test "moves are made in turn, and outlast a long wait and a power cut" with scenarios {
   with_server(() => {
-    players = pair()
+    players = ade_and_bisi()
     path = players.begin()
-    expect move(players.ann, path, 1, 3).json_at("south.pits") == "[4,4,0,5,5,5]"
+    expect move(players.south, path, 1, 3).json_at("south.pits") == "[4,4,0,5,5,5]"
 
     wait(20 * day)
     power_loss()
     start([])
-    seen = move(players.bo, path, 2, 6)
+    seen = move(players.north, path, 2, 6)
     expect seen.json_at("south.pits") == "[5,5,1,6,5,5]"
     expect seen.json_at("north.pits") == "[5,4,4,4,4,0]"
     expect seen.json_at("moves") == "[3,6]"
@@ -311,31 +311,31 @@ test "moves are made in turn, and outlast a long wait and a power cut" with scen
 
 test "each bad move is refused with its reason" with scenarios {
   with_server(() => {
-    Pair { ann, bo } = pair()
-    path = offer(ann, "bo")
-    expect refusal(move(ann, path, 1, 1)) == "not_started"
-    _ = bo.post("{path}/accept", "")
-    expect refusal(move(bo, path, 1, 1)) == "not_your_turn"
-    expect move(ann, path, 1, 0).status() == 400 and move(ann, path, 1, 7).status() == 400
-    expect move(ann, path, 1, 1).status() == 200 and move(bo, path, 2, 1).status() == 200
-    expect refusal(move(ann, path, 1, 2)) == "stale_move"
-    expect refusal(move(ann, path, 3, 1)) == "illegal_move"
+    Pair { south: ade, north: bisi } = ade_and_bisi()
+    path = offer(ade, "bisi")
+    expect refusal(move(ade, path, 1, 1)) == "not_started"
+    _ = bisi.post("{path}/accept", "")
+    expect refusal(move(bisi, path, 1, 1)) == "not_your_turn"
+    expect move(ade, path, 1, 0).status() == 400 and move(ade, path, 1, 7).status() == 400
+    expect move(ade, path, 1, 1).status() == 200 and move(bisi, path, 2, 1).status() == 200
+    expect refusal(move(ade, path, 1, 2)) == "stale_move"
+    expect refusal(move(ade, path, 3, 1)) == "illegal_move"
 
-    ended = bo.post("{path}/resign", "")
+    ended = bisi.post("{path}/resign", "")
     expect ended.json_at("result") == `{"winner":"south","ended_by":"resignation"}`
-    expect refusal(move(ann, path, 3, 2)) == "game_over"
-    expect refusal(ann.post("{path}/resign", "")) == "game_over"
+    expect refusal(move(ade, path, 3, 2)) == "game_over"
+    expect refusal(ade.post("{path}/resign", "")) == "game_over"
   })
 }
 
 test "whatever fails, of three moves sent at once one at most is made, and it's kept"
     with scenarios {
   with_server(() => {
-    players = pair()
+    players = ade_and_bisi()
     path = players.begin()
-    replies = simulate(() => tasks.map_index(3, i => move(players.ann, path, 1, i + 1)))
+    replies = simulate(() => tasks.map_index(3, i => move(players.south, path, 1, i + 1)))
 
-    saved = players.bo.get(path)
+    saved = players.north.get(path)
     expect saved.int_at("moves.size") <= 1
     for i, reply in replies {
       if reply.end is :status(200) { expect saved.json_at("moves") == "[{i + 1}]" }
@@ -354,7 +354,7 @@ fn Pair.play_to_the_brink(self, game: Game, other_rules: Rules? = none) -> Text 
 }
 
 fn Pair.play(self, path: Str, moves: [Pit], made: Int) -> Reply {
-  move(if made % 2 == 0 { @ann } else { @bo }, path, made + 1, moves[made] + 1)
+  move(if made % 2 == 0 { @south } else { @north }, path, made + 1, moves[made] + 1)
 }
 
 fn Pair.finish(self, path: Str, game: Game) -> Reply {
@@ -373,7 +373,7 @@ test "matches that circle at the same time are each settled by their own rules" 
     samples.settled_game
   )
   with_server(() => {
-    players = pair()
+    players = ade_and_bisi()
     paths = games.map(game => players.play_to_the_brink(game))
     replies = tasks.map_index(3, i => players.finish(paths[i], games[i]))
     for i, reply in replies { expect_settled_as(reply, games[i]) }
@@ -385,40 +385,40 @@ test "whatever fails, a move that circles is saved with its settlement or not at
   set_time_limit(120s)
   game = samples.settled_game(small)
   with_server(() => {
-    players = pair()
+    players = ade_and_bisi()
     path = players.play_to_the_brink(game)
     reply = simulate(() => players.finish(path, game))
 
-    if players.ann.get(path).int_at("moves.size") < game.moves.size {
+    if players.south.get(path).int_at("moves.size") < game.moves.size {
       expect reply.end is not :status(200)
       expect players.finish(path, game).status() == 200
     }
 
-    expect_settled_as(players.ann.get(path), game)
+    expect_settled_as(players.south.get(path), game)
   })
 }
 
 test "a review is for the players only, once their match is over" with scenarios {
   game = samples.settled_game(small)
   with_server(() => {
-    (players, cy) = (pair(), sign_up("cy"))
-    expect refusal(players.ann.get("{offer(players.ann, "bo")}/review")) == "not_over"
+    (players, dayo) = (ade_and_bisi(), sign_up("dayo"))
+    expect refusal(players.south.get("{offer(players.south, "bisi")}/review")) == "not_over"
 
     path = players.play_to_the_brink(game)
-    for player in [players.ann, players.bo] {
+    for player in [players.south, players.north] {
       expect refusal(player.get("{path}/review")) == "not_over"
       expect not player.get(path).contains("value") and not player.get("/matches").contains("value")
     }
 
     _ = players.finish(path, game)
     expected = json.encode(review.of_game(game, endgame.Table.build(small)))
-    expect players.ann.get("{path}/review").json_at("review") == expected
-    expect players.ann.get("{path}/review").json_at("match") == players.ann.get(path).body
-    expect cy.get("{path}/review").status() == 404
+    expect players.south.get("{path}/review").json_at("review") == expected
+    expect players.south.get("{path}/review").json_at("match") == players.south.get(path).body
+    expect dayo.get("{path}/review").status() == 404
 
     kill()
     start([])
-    expect players.bo.get("{path}/review").json_at("review") == expected
+    expect players.north.get("{path}/review").json_at("review") == expected
   })
 }
 
@@ -450,27 +450,27 @@ test "a request that waits a minute for its turn at a table gets 503, and change
   set_time_limit(120s)
   game = samples.settled_game(small)
   with_shared_tables(() => {
-    players = pair()
-    ann = players.ann
+    players = ade_and_bisi()
+    ade = players.south
 
-    // Cy's match is a copy of the other, so Cy is the one who can read its review at once.
-    others = Pair { ann, bo: sign_up("cy") }
+    // Dayo's match is a copy of the other, so Dayo is the one who can read its review at once.
+    others = Pair { south: ade, north: sign_up("dayo") }
     (live, resigned) = (players.play_to_the_brink(game), others.play_to_the_brink(game))
-    _ = ann.post("{resigned}/resign", "")
-    before = ann.get(live).body
+    _ = ade.post("{resigned}/resign", "")
+    before = ade.get(live).body
 
     while_building(() => {
       _ = tasks.all(
         () => expect_busy_after_a_minute(() => players.finish(live, game)),
-        () => expect_busy_after_a_minute(() => others.bo.get("{resigned}/review")),
+        () => expect_busy_after_a_minute(() => others.north.get("{resigned}/review")),
       )
     })
 
-    expect ann.get(live).body == before
+    expect ade.get(live).body == before
     expect Tables.keep never called
 
     expect_settled_as(players.finish(live, game), game)
-    expect others.bo.get("{resigned}/review").contains("choices")
+    expect others.north.get("{resigned}/review").contains("choices")
   })
 }
 
@@ -485,10 +485,10 @@ fn expect_no_table_for(ask: fn() -> Reply, status: Int) {
 
 test "a review with no value to show neither builds a table nor waits for one" with scenarios {
   with_shared_tables(() => {
-    players = pair()
+    players = ade_and_bisi()
     review = players.resigned_review(small)
-    expect_no_table_for(() => players.ann.get(review), 200)
-    expect players.ann.get(review).json_at("review")
+    expect_no_table_for(() => players.south.get(review), 200)
+    expect players.south.get(review).json_at("review")
       == `{"lead_lost":{"south":0,"north":0},"moves":[],"last_position":null}`
   })
 }
@@ -499,12 +499,12 @@ test "a move that's refused neither builds a table nor waits for one, though it 
   game = samples.settled_game(small)
   (number, pit) = (game.moves.size, game.moves[game.moves.size - 1] + 1)
   with_shared_tables(() => {
-    players = pair()
+    players = ade_and_bisi()
     path = players.play_to_the_brink(game)
     (mover, waiting) = if number % 2 == 1 {
-      (players.ann, players.bo)
+      (players.south, players.north)
     } else {
-      (players.bo, players.ann)
+      (players.north, players.south)
     }
 
     expect_no_table_for(() => move(waiting, path, number, pit), 409)
@@ -514,7 +514,7 @@ test "a move that's refused neither builds a table nor waits for one, though it 
   })
 }
 
-// A match that Ann has offered and Bo has accepted, as the plain version plays it.
+// A match that Ade has offered and Bisi has accepted, as the plain version plays it.
 data PlainMatch {
   id: Text,
   created_at: Text,
@@ -539,8 +539,8 @@ fn PlainMatch.body(self, you: Str) -> Text {
     .put("rules", @rules)
     .put("challenger", "south")
     .put("you", you)
-    .object("south", @player("ann", 0))
-    .object("north", @player("bo", 1))
+    .object("south", @player("ade", 0))
+    .object("north", @player("bisi", 1))
     .put("moves", @moves)
     .raw("turn", if is_over { "null" } else { @turn() })
     .raw("proposal", @proposal)
@@ -582,8 +582,8 @@ fn PlainMatch.record(self, known: Map<List<Int>, Int>) -> Text {
   moves = @moves.map(pit => "{pit}").join(" ")
   best = model.best_play(@rules, known, @moves.map(pit => pit - 1))
   [
-    "South: ann",
-    "North: bo",
+    "South: ade",
+    "North: bisi",
     "Rules: " + if rules.is_empty() { "default" } else { rules },
     "Moves: " + if moves.is_empty() { "none" } else { moves },
     "Score: {@game.captured[0]} to {@game.captured[1]}",
@@ -625,7 +625,7 @@ fn expect_bare_refusal(reply: Reply, code: Str) {
 
 fn Pair.expect_shown(self, path: Str, plain: PlainMatch) {
   record = plain.record(if plain.game.ending is none { Map() } else { model.values(plain.rules) })
-  for (player, side) in [(@ann, "south"), (@bo, "north")] {
+  for (player, side) in [(@south, "south"), (@north, "north")] {
     expect_exactly(player.get(path), "200 OK", plain.body(side))
     list = `{"matches":[` + plain.body(side) + `],"next":null}`
     expect_exactly(player.get("/matches?limit=200"), "200 OK", list)
@@ -635,7 +635,7 @@ fn Pair.expect_shown(self, path: Str, plain: PlainMatch) {
 
 // Tries each request that has to be refused while a match is in play.
 fn Pair.expect_refusals(self, path: Str, plain: PlainMatch) {
-  (mover, waiting) = if plain.game.mover == 0 { (@ann, @bo) } else { (@bo, @ann) }
+  (mover, waiting) = if plain.game.mover == 0 { (@south, @north) } else { (@north, @south) }
   (number, legal) = (plain.moves.size + 1, model.moves(plain.rules, plain.game.pits))
   for pit in 1..=6 {
     expect_bare_refusal(move(waiting, path, number, pit), "not_your_turn")
@@ -662,9 +662,9 @@ test "a player is sent the plain version's game and nothing more, however it end
   }
 
   with_server(() => {
-    players = pair()
+    players = ade_and_bisi()
     path = players.begin(json.encode(game.rules))
-    begun = players.ann.get(path)
+    begun = players.south.get(path)
     var plain = PlainMatch {
       id: begun.text_at("id"),
       created_at: begun.text_at("created_at"),
@@ -693,14 +693,14 @@ test "copying an ending into a second match doesn't show its values early" with 
   set_time_limit(120s)
   game = samples.settled_game(small)
   with_server(() => {
-    players = pair()
+    players = ade_and_bisi()
     live = players.play_to_the_brink(game)
     copied = players.play_to_the_brink(game)
     larger = players.play_to_the_brink(game, Rules { ..small, table_seeds: 7 })
     unrelated = players.begin(json.encode(Rules { ..small, capture: :four }))
-    for path in [copied, larger, unrelated] { _ = players.ann.post("{path}/resign", "") }
+    for path in [copied, larger, unrelated] { _ = players.south.post("{path}/resign", "") }
 
-    for player in [players.ann, players.bo] {
+    for player in [players.south, players.north] {
       expect refusal(player.get("{copied}/review")) == "ending_in_play"
       expect refusal(player.get("{larger}/review")) == "ending_in_play"
       expect player.get("{unrelated}/review").status() == 200
@@ -709,14 +709,14 @@ test "copying an ending into a second match doesn't show its values early" with 
     // A match that's still far from its ending holds nothing back.
     _ = players.begin(json.encode(small))
     _ = players.finish(live, game)
-    expect players.ann.get("{copied}/review").status() == 200
+    expect players.south.get("{copied}/review").status() == 200
   })
 }
 
 // Starts a match and resigns it, and returns the path of its review.
 fn Pair.resigned_review(self, rules: Rules) -> Text {
   path = @begin(json.encode(rules))
-  expect @ann.post("{path}/resign", "").status() == 200
+  expect @south.post("{path}/resign", "").status() == 200
   "{path}/review"
 }
 
@@ -739,7 +739,7 @@ const last_position_of_a =
 fn Pair.begin_with(self, pit_numbers: [Int], rules: Str = `{}`) -> Text {
   path = @begin(rules)
   for made, pit in pit_numbers {
-    expect move(if made % 2 == 0 { @ann } else { @bo }, path, made + 1, pit).status() == 200
+    expect move(if made % 2 == 0 { @south } else { @north }, path, made + 1, pit).status() == 200
   }
 
   path
@@ -758,8 +758,8 @@ fn with_two_matches(
 ) {
   with_shared_tables(() => {
     (ade, bisi, dayo) = (sign_up("ade"), sign_up("bisi"), sign_up("dayo"))
-    live_path = Pair { ann: ade, bo: bisi }.begin_with(live)
-    finished_path = Pair { ann: ade, bo: dayo }.begin_with(finished, finished_rules)
+    live_path = Pair { south: ade, north: bisi }.begin_with(live)
+    finished_path = Pair { south: ade, north: dayo }.begin_with(finished, finished_rules)
     expect dayo.post("{finished_path}/resign", "").status() == 200
     review = "{finished_path}/review"
     shown = dayo.get(review).json_at("review")
@@ -842,10 +842,10 @@ test "a review that's held back neither builds a table nor waits for one" with s
   set_time_limit(120s)
   game = samples.settled_game(small)
   with_shared_tables(() => {
-    players = pair()
+    players = ade_and_bisi()
     (_, copied) = (players.play_to_the_brink(game), players.play_to_the_brink(game))
-    _ = players.bo.post("{copied}/resign", "")
-    expect_no_table_for(() => players.ann.get("{copied}/review"), 409)
+    _ = players.north.post("{copied}/resign", "")
+    expect_no_table_for(() => players.south.get("{copied}/review"), 409)
   })
 }
 
@@ -854,14 +854,14 @@ test "a review is held back if a live match catches up with it while it waits fo
   set_time_limit(120s)
   game = samples.settled_game(small)
   with_shared_tables(() => {
-    players = pair()
+    players = ade_and_bisi()
     (live, copied) = (players.begin(json.encode(small)), players.play_to_the_brink(game))
-    _ = players.bo.post("{copied}/resign", "")
+    _ = players.north.post("{copied}/resign", "")
 
     (reply, _) = tasks.all(
       () => {
         wait(1s)
-        players.ann.get("{copied}/review")
+        players.south.get("{copied}/review")
       },
       () => while_building(() => {
         wait(2s)
@@ -881,18 +881,18 @@ test "a live match holds back only its own players, through a restart, until it'
   set_time_limit(120s)
   game = samples.settled_game(small)
   with_server(() => {
-    (players, cy) = (pair(), sign_up("cy"))
-    copied = Pair { ann: players.ann, bo: cy }.play_to_the_brink(game)
-    _ = cy.post("{copied}/resign", "")
+    (players, dayo) = (ade_and_bisi(), sign_up("dayo"))
+    copied = Pair { south: players.south, north: dayo }.play_to_the_brink(game)
+    _ = dayo.post("{copied}/resign", "")
     live = players.play_to_the_brink(game)
 
     power_loss()
     start([])
-    expect is_held_back(players.ann.get("{copied}/review"))
-    expect not is_held_back(cy.get("{copied}/review"))
+    expect is_held_back(players.south.get("{copied}/review"))
+    expect not is_held_back(dayo.get("{copied}/review"))
 
-    _ = players.bo.post("{live}/resign", "")
-    expect not is_held_back(players.ann.get("{copied}/review"))
+    _ = players.north.post("{live}/resign", "")
+    expect not is_held_back(players.south.get("{copied}/review"))
   })
 }
 
@@ -901,26 +901,26 @@ test "an outsider can't tell that two others have played, or that one has an end
   set_time_limit(120s)
   game = samples.settled_game(small)
   two_worlds.run(with_server, worlds => {
-    (players, cy) = (pair(), sign_up("cy"))
+    (players, dayo) = (ade_and_bisi(), sign_up("dayo"))
 
-    // Cy's own match is a copy of the secret one, so Ann's review of it has to wait.
-    own = Pair { ann: cy, bo: players.ann }.play_to_the_brink(game)
-    _ = players.ann.post("{own}/resign", "")
+    // Dayo's own match is a copy of the secret one, so Ade's review of it has to wait.
+    own = Pair { south: dayo, north: players.south }.play_to_the_brink(game)
+    _ = players.south.post("{own}/resign", "")
 
-    _ = worlds.secretly(owner: players.ann, outsiders: [cy, anonymous()], () => {
+    _ = worlds.secretly(owner: players.south, outsiders: [dayo, anonymous()], () => {
       _ = players.resigned_review(Rules { ..small, capture: :four })
-      _ = offer(players.ann, "bo")
-      _ = ask(players.bo, players.begin_with(quick_ending, tiny_table), "propose", "settle", 15)
-      players.ann.get(players.play_to_the_brink(game))
+      _ = offer(players.south, "bisi")
+      _ = ask(players.north, players.begin_with(quick_ending, tiny_table), "propose", "settle", 15)
+      players.south.get(players.play_to_the_brink(game))
     })
 
-    // Nor does asking to end another copy tell Cy anything.
-    copied = Pair { ann: cy, bo: players.ann }.begin_with(quick_ending, tiny_table)
+    // Nor does asking to end another copy tell Dayo anything.
+    copied = Pair { south: dayo, north: players.south }.begin_with(quick_ending, tiny_table)
     for (verb, status) in [("propose", 200), ("agree", 409), ("decline", 200)] {
-      expect ask(cy, copied, verb, "settle", 15).status() == status
+      expect ask(dayo, copied, verb, "settle", 15).status() == status
     }
 
-    _ = cy.post("{copied}/resign", "")
+    _ = dayo.post("{copied}/resign", "")
     worlds.also_get(["/matches?limit=1", "{own}/review", "{own}/record"])
   })
 }
@@ -937,22 +937,22 @@ test "the move that captures a majority ends the match, if that was agreed" with
   set_time_limit(120s)
   opening: List<Int> = [5, 3, 6, 4, 4, 6, 3, 5, 1, 2, 2, 1, 6]
   with_server(() => {
-    players = pair()
+    players = ade_and_bisi()
     path = players.begin_with(opening, by_majority)
-    before = players.ann.get(path)
+    before = players.south.get(path)
     expect before.int_at("north.captured") == 24 and before.text_at("status") == "playing"
 
-    ended = move(players.bo, path, 14, 6)
+    ended = move(players.north, path, 14, 6)
     expect ended.json_at("result") == `{"winner":"north","ended_by":"majority"}`
     expect score(ended) == (16, 27) and rows(ended) == ("[0,1,0,0,0,0]", "[1,0,1,1,1,0]")
 
-    shown = players.ann.get("{path}/review")
+    shown = players.south.get("{path}/review")
     expect shown.int_at("review.moves.size") == 2
     expect shown.int_at("review.moves.0.number") == 13
     expect shown.int_at("review.moves.1.number") == 14
     expect shown.int_at("review.last_position.value") == -5
 
-    going_on = players.ann.get(players.begin_with(opening + [6]))
+    going_on = players.south.get(players.begin_with(opening + [6]))
     expect going_on.text_at("status") == "playing"
     expect going_on.text_at("rules.finish") == "played_out"
   })
@@ -965,12 +965,12 @@ const starving_majority: List<Int> = [
 
 test "a majority leaves the seeds where they are, though the opponent has no move" with scenarios {
   with_server(() => {
-    players = pair()
-    decided = players.ann.get(players.begin_with(starving_majority, by_majority))
+    players = ade_and_bisi()
+    decided = players.south.get(players.begin_with(starving_majority, by_majority))
     expect decided.text_at("result.ended_by") == "majority" and score(decided) == (20, 25)
     expect decided.json_at("south.pits") == "[0,0,2,1,0,0]"
 
-    starved = players.ann.get(players.begin_with(starving_majority, `{"finish":"played_out"}`))
+    starved = players.south.get(players.begin_with(starving_majority, `{"finish":"played_out"}`))
     expect starved.text_at("result.ended_by") == "starvation" and score(starved) == (23, 25)
   })
 }
@@ -978,12 +978,12 @@ test "a majority leaves the seeds where they are, though the opponent has no mov
 test "rules that differ only in their finish share one table" with scenarios {
   set_time_limit(120s)
   with_shared_tables(() => {
-    players = pair()
+    players = ade_and_bisi()
     paths = [by_majority, `{"finish":"played_out"}`].map(rules => {
       players.begin_with(starving_majority, rules)
     })
 
-    reviews = paths.map(path => players.ann.get("{path}/review").json_at("review"))
+    reviews = paths.map(path => players.south.get("{path}/review").json_at("review"))
     expect reviews[0] == reviews[1] and reviews[0].contains("choices")
     expect Tables.keep.calls.size == 1
   })
@@ -997,50 +997,51 @@ const proposal_verbs: List<Text> = ["propose", "agree", "decline"]
 
 test "a request about a proposal is refused as a move is, before anything else" with scenarios {
   with_server(() => {
-    (players, cy, verb) = (pair(), sign_up("cy"), proposal_verbs[each(0..proposal_verbs.size)])
-    Pair { ann, bo } = players
-    (path, canceled) = (offer(ann, "bo"), offer(ann, "bo"))
-    _ = ann.post("{canceled}/cancel", "")
-    expect refusal(ask(ann, path, verb, "settle", 2)) == "not_started"
-    expect refusal(ask(ann, canceled, verb, "settle", 2)) == "not_started"
+    (players, dayo, verb) =
+      (ade_and_bisi(), sign_up("dayo"), proposal_verbs[each(0..proposal_verbs.size)])
+    Pair { south: ade, north: bisi } = players
+    (path, canceled) = (offer(ade, "bisi"), offer(ade, "bisi"))
+    _ = ade.post("{canceled}/cancel", "")
+    expect refusal(ask(ade, path, verb, "settle", 2)) == "not_started"
+    expect refusal(ask(ade, canceled, verb, "settle", 2)) == "not_started"
 
-    _ = bo.post("{path}/accept", "")
-    before = ask(ann, path, "propose", "draw", 1).body
+    _ = bisi.post("{path}/accept", "")
+    before = ask(ade, path, "propose", "draw", 1).body
     for body in [`{"kind":"draw"}`, `{"number":1}`, `{"kind":"resign","number":1}`, ""] {
-      for caller in [bo, cy] { expect caller.post("{path}/{verb}", body).status() == 400 }
+      for caller in [bisi, dayo] { expect caller.post("{path}/{verb}", body).status() == 400 }
     }
 
-    expect ask(cy, path, verb, "draw", 1).status() == 404
+    expect ask(dayo, path, verb, "draw", 1).status() == 404
     expect ask(anonymous(), path, verb, "draw", 1).status() == 401
     for number in [Int.min_value(), 0, 2, Int.max_value()] {
-      expect refusal(ask(bo, path, verb, "settle", number)) == "stale_move"
+      expect refusal(ask(bisi, path, verb, "settle", number)) == "stale_move"
     }
 
-    expect ann.get(path).body == before
-    expect bo.post("{path}/resign", "").json_at("proposal") == "null"
-    expect refusal(ask(bo, path, verb, "settle", 2)) == "game_over"
+    expect ade.get(path).body == before
+    expect bisi.post("{path}/resign", "").json_at("proposal") == "null"
+    expect refusal(ask(bisi, path, verb, "settle", 2)) == "game_over"
   })
 }
 
 test "one proposal stands at a time, until it's declined, withdrawn or overtaken by a move"
     with scenarios {
   with_server(() => {
-    players = pair()
-    Pair { ann, bo } = players
+    players = ade_and_bisi()
+    Pair { south: ade, north: bisi } = players
     path = players.begin()
-    expect refusal(ask(ann, path, "decline", "draw", 1)) == "no_proposal"
-    for (proposer, decliner) in [(ann, bo), (bo, bo), (bo, ann)] {
+    expect refusal(ask(ade, path, "decline", "draw", 1)) == "no_proposal"
+    for (proposer, decliner) in [(ade, bisi), (bisi, bisi), (bisi, ade)] {
       expect ask(proposer, path, "propose", "draw", 1).text_at("proposal.kind") == "draw"
-      expect refusal(ask(ann, path, "propose", "settle", 1)) == "proposal_stands"
+      expect refusal(ask(ade, path, "propose", "settle", 1)) == "proposal_stands"
       expect refusal(ask(decliner, path, "decline", "settle", 1)) == "no_proposal"
       expect ask(decliner, path, "decline", "draw", 1).json_at("proposal") == "null"
     }
 
-    _ = ask(bo, path, "propose", "draw", 1)
-    expect refusal(move(bo, path, 1, 1)) == "not_your_turn"
-    expect ann.get("/matches").json_at("matches.0.proposal")
+    _ = ask(bisi, path, "propose", "draw", 1)
+    expect refusal(move(bisi, path, 1, 1)) == "not_your_turn"
+    expect ade.get("/matches").json_at("matches.0.proposal")
       == `{"by":"north","kind":"draw","number":1}`
-    expect move(ann, path, 1, 1).json_at("proposal") == "null"
+    expect move(ade, path, 1, 1).json_at("proposal") == "null"
   })
 }
 
@@ -1048,83 +1049,88 @@ test "an agreed settlement shares the board by its value, though the server has 
     with scenarios {
   set_time_limit(120s)
   with_shared_tables(() => {
-    (players, dayo) = (pair(), sign_up("dayo"))
-    Pair { ann, bo } = players
+    (players, dayo) = (ade_and_bisi(), sign_up("dayo"))
+    Pair { south: ade, north: bisi } = players
     path = players.begin_with(match_a)
-    expect ask(bo, path, "propose", "settle", 13).status() == 200
-    for player in [ann, bo] {
+    expect ask(bisi, path, "propose", "settle", 13).status() == 200
+    for player in [ade, bisi] {
       expect player.get(path).json_at("proposal") == `{"by":"north","kind":"settle","number":13}`
     }
 
-    expect refusal(ask(bo, path, "agree", "settle", 13)) == "own_proposal"
-    expect refusal(ask(ann, path, "propose", "draw", 13)) == "proposal_stands"
-    expect refusal(ask(ann, path, "agree", "draw", 13)) == "no_proposal"
+    expect refusal(ask(bisi, path, "agree", "settle", 13)) == "own_proposal"
+    expect refusal(ask(ade, path, "propose", "draw", 13)) == "proposal_stands"
+    expect refusal(ask(ade, path, "agree", "draw", 13)) == "no_proposal"
     for verb in proposal_verbs { expect ask(dayo, path, verb, "settle", 13).status() == 404 }
     expect Tables.keep never called
 
     power_loss()
     start([])
-    ended = ask(ann, path, "agree", "settle", 13)
+    ended = ask(ade, path, "agree", "settle", 13)
     expect ended.json_at("result") == `{"winner":"south","ended_by":"agreed_settlement"}`
     expect score(ended) == (26, 22) and rows(ended) == ("[0,0,0,0,0,0]", "[0,0,0,0,0,0]")
     expect ended.json_at("proposal") == "null" and ended.int_at("moves.size") == 12
-    expect ann.get("{path}/review").json_at("review.last_position") == last_position_of_a
+    expect ade.get("{path}/review").json_at("review.last_position") == last_position_of_a
   })
 }
 
 test "a move overtakes a proposal, and a later settlement leaves its odd seed" with scenarios {
   set_time_limit(120s)
   with_server(() => {
-    players = pair()
-    Pair { ann, bo } = players
+    players = ade_and_bisi()
+    Pair { south: ade, north: bisi } = players
     path = players.begin_with(match_a)
-    expect ask(bo, path, "propose", "settle", 13).status() == 200
-    expect move(ann, path, 13, 1).json_at("proposal") == "null"
-    expect refusal(ask(ann, path, "agree", "settle", 13)) == "stale_move"
-    expect refusal(ask(ann, path, "agree", "settle", 14)) == "no_proposal"
+    expect ask(bisi, path, "propose", "settle", 13).status() == 200
+    expect move(ade, path, 13, 1).json_at("proposal") == "null"
+    expect refusal(ask(ade, path, "agree", "settle", 13)) == "stale_move"
+    expect refusal(ask(ade, path, "agree", "settle", 14)) == "no_proposal"
 
-    expect move(bo, path, 14, 4).status() == 200 and move(ann, path, 15, 2).status() == 200
-    expect ask(ann, path, "propose", "settle", 16).status() == 200
-    ended = ask(bo, path, "agree", "settle", 16)
+    expect move(bisi, path, 14, 4).status() == 200 and move(ade, path, 15, 2).status() == 200
+    expect ask(ade, path, "propose", "settle", 16).status() == 200
+    ended = ask(bisi, path, "agree", "settle", 16)
     expect ended.json_at("result") == `{"winner":"north","ended_by":"agreed_settlement"}`
     expect score(ended) == (22, 25) and rows(ended) == ("[0,0,0,0,0,0]", "[0,1,0,0,0,0]")
-    expect ann.get("{path}/review").int_at("review.last_position.value") == 3
+    expect ade.get("{path}/review").int_at("review.last_position.value") == 3
   })
 }
 
 test "an agreed draw has no winner whatever the score, and leaves the seeds" with scenarios {
   with_server(() => {
-    players = pair()
-    Pair { ann, bo } = players
+    players = ade_and_bisi()
+    Pair { south: ade, north: bisi } = players
     path = players.begin_with(match_a[..11])
-    before = ann.get(path)
-    expect refusal(ask(ann, path, "propose", "settle", 12)) == "too_many_seeds"
-    for (player, verb) in [(ann, "propose"), (bo, "decline"), (bo, "propose"), (bo, "decline")] {
+    before = ade.get(path)
+    expect refusal(ask(ade, path, "propose", "settle", 12)) == "too_many_seeds"
+    for (player, verb) in [
+      (ade, "propose"),
+      (bisi, "decline"),
+      (bisi, "propose"),
+      (bisi, "decline"),
+    ] {
       expect ask(player, path, verb, "draw", 12).status() == 200
     }
 
-    expect refusal(ask(ann, path, "agree", "draw", 12)) == "no_proposal"
-    expect ask(ann, path, "propose", "draw", 12).status() == 200
-    ended = ask(bo, path, "agree", "draw", 12)
+    expect refusal(ask(ade, path, "agree", "draw", 12)) == "no_proposal"
+    expect ask(ade, path, "propose", "draw", 12).status() == 200
+    ended = ask(bisi, path, "agree", "draw", 12)
     expect ended.json_at("result") == `{"winner":null,"ended_by":"agreed_draw"}`
     expect score(ended) == (18, 8) and rows(ended) == rows(before)
-    expect refusal(ask(ann, path, "propose", "draw", 12)) == "game_over"
+    expect refusal(ask(ade, path, "propose", "draw", 12)) == "game_over"
   })
 }
 
 test "a match that's already won can be settled within its table, but not drawn" with scenarios {
   set_time_limit(120s)
   with_server(() => {
-    players = pair()
-    Pair { ann, bo } = players
+    players = ade_and_bisi()
+    Pair { south: ade, north: bisi } = players
     path = players.begin_with(match_c)
-    expect refusal(ask(ann, path, "propose", "draw", 13)) == "already_won"
-    expect ask(ann, path, "propose", "settle", 13).status() == 200
-    ended = ask(bo, path, "agree", "settle", 13)
+    expect refusal(ask(ade, path, "propose", "draw", 13)) == "already_won"
+    expect ask(ade, path, "propose", "settle", 13).status() == 200
+    ended = ask(bisi, path, "agree", "settle", 13)
     expect ended.text_at("result.winner") == "north" and score(ended) == (8, 40)
 
     second = players.begin_with(match_c, `{"table_seeds":8}`)
-    expect refusal(ask(ann, second, "propose", "settle", 13)) == "too_many_seeds"
+    expect refusal(ask(ade, second, "propose", "settle", 13)) == "too_many_seeds"
   })
 }
 
@@ -1133,8 +1139,8 @@ test "nobody can ask to settle a match while they have its position in play in a
   set_time_limit(120s)
   with_shared_tables(() => {
     (ade, bisi, dayo) = (sign_up("ade"), sign_up("bisi"), sign_up("dayo"))
-    other = Pair { ann: ade, bo: bisi }.begin_with(match_b)
-    path = Pair { ann: ade, bo: dayo }.begin_with(match_a, by_majority)
+    other = Pair { south: ade, north: bisi }.begin_with(match_b)
+    path = Pair { south: ade, north: dayo }.begin_with(match_a, by_majority)
     expect refusal(ask(ade, path, "propose", "settle", 13)) == "ending_in_play"
     expect ade.get(path).json_at("proposal") == "null"
 
@@ -1153,8 +1159,8 @@ test "a copy that has parted since halfway stops a settlement, but not a draw" w
   set_time_limit(120s)
   with_server(() => {
     (ade, bisi, dayo) = (sign_up("ade"), sign_up("bisi"), sign_up("dayo"))
-    _ = Pair { ann: ade, bo: bisi }.begin_with(match_a + [1, 2])
-    path = Pair { ann: ade, bo: dayo }.begin_with(match_a)
+    _ = Pair { south: ade, north: bisi }.begin_with(match_a + [1, 2])
+    path = Pair { south: ade, north: dayo }.begin_with(match_a)
     expect refusal(ask(ade, path, "propose", "settle", 13)) == "ending_in_play"
     expect ask(ade, path, "propose", "draw", 13).status() == 200
 
@@ -1167,22 +1173,22 @@ test "a copy that has parted since halfway stops a settlement, but not a draw" w
 
 test "a copy is the last reason to refuse, and doesn't stop a decline" with scenarios {
   with_server(() => {
-    players = pair()
-    Pair { ann, bo } = players
+    players = ade_and_bisi()
+    Pair { south: ade, north: bisi } = players
     path = players.begin_with(match_a)
-    expect ask(bo, path, "propose", "settle", 13).status() == 200
+    expect ask(bisi, path, "propose", "settle", 13).status() == 200
     copied = players.begin_with(match_a, `{"table_seeds":11}`)
-    expect refusal(ask(ann, copied, "propose", "settle", 13)) == "too_many_seeds"
-    expect refusal(ask(ann, copied, "agree", "settle", 13)) == "no_proposal"
-    expect refusal(ask(ann, path, "propose", "settle", 13)) == "proposal_stands"
-    expect refusal(ask(bo, path, "agree", "settle", 13)) == "own_proposal"
-    expect refusal(ask(ann, path, "agree", "settle", 12)) == "stale_move"
-    expect refusal(ask(ann, path, "agree", "settle", 13)) == "ending_in_play"
-    expect ask(ann, path, "decline", "settle", 13).status() == 200
+    expect refusal(ask(ade, copied, "propose", "settle", 13)) == "too_many_seeds"
+    expect refusal(ask(ade, copied, "agree", "settle", 13)) == "no_proposal"
+    expect refusal(ask(ade, path, "propose", "settle", 13)) == "proposal_stands"
+    expect refusal(ask(bisi, path, "agree", "settle", 13)) == "own_proposal"
+    expect refusal(ask(ade, path, "agree", "settle", 12)) == "stale_move"
+    expect refusal(ask(ade, path, "agree", "settle", 13)) == "ending_in_play"
+    expect ask(ade, path, "decline", "settle", 13).status() == 200
 
     // A copy that's over no longer counts.
-    _ = ann.post("{copied}/resign", "")
-    expect ask(ann, path, "propose", "settle", 13).status() == 200
+    _ = ade.post("{copied}/resign", "")
+    expect ask(ade, path, "propose", "settle", 13).status() == 200
   })
 }
 
@@ -1191,23 +1197,23 @@ test "an agreement that waits for its table is judged again, so whatever came fi
   set_time_limit(120s)
   code = each("no_proposal", "stale_move", "game_over", "ending_in_play")
   with_shared_tables(() => {
-    players = pair()
-    Pair { ann, bo } = players
+    players = ade_and_bisi()
+    Pair { south: ade, north: bisi } = players
     path = players.begin_with(match_a)
-    expect ask(bo, path, "propose", "settle", 13).status() == 200
+    expect ask(bisi, path, "propose", "settle", 13).status() == 200
 
     (reply, _) = tasks.all(
       () => {
         wait(1s)
-        ask(ann, path, "agree", "settle", 13)
+        ask(ade, path, "agree", "settle", 13)
       },
       () => while_building(() => {
         wait(2s)
         first = match code {
-          "no_proposal" => ask(bo, path, "decline", "settle", 13)
-          "stale_move" => move(ann, path, 13, 1)
-          "game_over" => bo.post("{path}/resign", "")
-          else => ann.get(players.begin_with(match_b))
+          "no_proposal" => ask(bisi, path, "decline", "settle", 13)
+          "stale_move" => move(ade, path, 13, 1)
+          "game_over" => bisi.post("{path}/resign", "")
+          else => ade.get(players.begin_with(match_b))
         }
 
         expect first.status() == 200
@@ -1216,8 +1222,8 @@ test "an agreement that waits for its table is judged again, so whatever came fi
 
     expect refusal(reply) == code
     expect Tables.keep called
-    expect score(ann.get(path)) == (18, 18)
-    expect ann.get(path).text_at("status") == if code == "game_over" { "over" } else { "playing" }
+    expect score(ade.get(path)) == (18, 18)
+    expect ade.get(path).text_at("status") == if code == "game_over" { "over" } else { "playing" }
   })
 }
 
@@ -1225,35 +1231,35 @@ test "an agreement that waits a minute for its table gets 503, and the proposal 
     with scenarios {
   set_time_limit(120s)
   with_shared_tables(() => {
-    players = pair()
+    players = ade_and_bisi()
     path = players.begin_with(match_a)
-    before = ask(players.bo, path, "propose", "settle", 13).body
+    before = ask(players.north, path, "propose", "settle", 13).body
     while_building(() => {
-      expect_busy_after_a_minute(() => ask(players.ann, path, "agree", "settle", 13))
+      expect_busy_after_a_minute(() => ask(players.south, path, "agree", "settle", 13))
     })
 
-    expect players.bo.get(path).body == before
-    expect score(ask(players.ann, path, "agree", "settle", 13)) == (26, 22)
+    expect players.north.get(path).body == before
+    expect score(ask(players.south, path, "agree", "settle", 13)) == (26, 22)
   })
 }
 
 test "nothing else about a proposal builds a table or waits for one" with scenarios {
   with_shared_tables(() => {
-    (players, cy) = (pair(), sign_up("cy"))
-    Pair { ann, bo } = players
+    (players, dayo) = (ade_and_bisi(), sign_up("dayo"))
+    Pair { south: ade, north: bisi } = players
     path = players.begin_with(match_a)
     asked_at = Clock.monotonic()
     for (player, verb, kind, number, status) in [
-      (ann, "agree", "settle", 13, 409),
-      (bo, "propose", "settle", 13, 200),
-      (bo, "agree", "settle", 13, 409),
-      (ann, "agree", "settle", 12, 409),
-      (cy, "agree", "settle", 13, 404),
-      (ann, "decline", "settle", 13, 200),
-      (ann, "propose", "draw", 13, 200),
-      (bo, "agree", "settle", 13, 409),
-      (bo, "agree", "draw", 13, 200),
-      (bo, "agree", "settle", 13, 409),
+      (ade, "agree", "settle", 13, 409),
+      (bisi, "propose", "settle", 13, 200),
+      (bisi, "agree", "settle", 13, 409),
+      (ade, "agree", "settle", 12, 409),
+      (dayo, "agree", "settle", 13, 404),
+      (ade, "decline", "settle", 13, 200),
+      (ade, "propose", "draw", 13, 200),
+      (bisi, "agree", "settle", 13, 409),
+      (bisi, "agree", "draw", 13, 200),
+      (bisi, "agree", "settle", 13, 409),
     ] {
       while_building(() => {
         expect ask(player, path, verb, kind, number).status() == status
@@ -1268,13 +1274,13 @@ test "nothing else about a proposal builds a table or waits for one" with scenar
 test "an agreement that's sent again under its idempotency key gets the first reply"
     with scenarios {
   with_server(() => {
-    players = pair()
+    players = ade_and_bisi()
     path = players.begin_with(quick_ending, tiny_table)
-    _ = ask(players.bo, path, "propose", "settle", 15)
-    ann = players.ann.with_header("idempotency-key", "my agreement")
-    first = ask(ann, path, "agree", "settle", 15)
-    expect first.status() == 200 and ask(ann, path, "agree", "settle", 15).body == first.body
-    expect refusal(ask(players.ann, path, "agree", "settle", 15)) == "game_over"
+    _ = ask(players.north, path, "propose", "settle", 15)
+    ade = players.south.with_header("idempotency-key", "my agreement")
+    first = ask(ade, path, "agree", "settle", 15)
+    expect first.status() == 200 and ask(ade, path, "agree", "settle", 15).body == first.body
+    expect refusal(ask(players.south, path, "agree", "settle", 15)) == "game_over"
   })
 }
 
@@ -1282,19 +1288,19 @@ test "whatever fails, of an agreement, a withdrawal and a move sent at once, the
     with scenarios {
   set_time_limit(120s)
   with_server(() => {
-    players = pair()
-    Pair { ann, bo } = players
+    players = ade_and_bisi()
+    Pair { south: ade, north: bisi } = players
     path = players.begin_with(quick_ending, tiny_table)
-    before = ask(bo, path, "propose", "settle", 15)
+    before = ask(bisi, path, "propose", "settle", 15)
     (agreed, withdrawn, moved) = simulate(() => {
       tasks.all(
-        () => ask(ann, path, "agree", "settle", 15).end is :status(200),
-        () => ask(bo, path, "decline", "settle", 15).end is :status(200),
-        () => move(ann, path, 15, 2).end is :status(200),
+        () => ask(ade, path, "agree", "settle", 15).end is :status(200),
+        () => ask(bisi, path, "decline", "settle", 15).end is :status(200),
+        () => move(ade, path, 15, 2).end is :status(200),
       )
     })
 
-    saved = bo.get(path)
+    saved = bisi.get(path)
     if saved.text_at("status") == "over" {
       expect saved.text_at("result.ended_by") == "agreed_settlement"
       expect saved.int_at("moves.size") == 14 and not withdrawn and not moved
@@ -1311,17 +1317,17 @@ test "an agreement that crosses with its proposal either ends the match or finds
     with scenarios {
   set_time_limit(120s)
   with_server(() => {
-    players = pair()
+    players = ade_and_bisi()
     path = players.begin_with(quick_ending, tiny_table)
     (proposed, agreed) = simulate(only: [], () => {
       tasks.all(
-        () => ask(players.bo, path, "propose", "settle", 15),
-        () => ask(players.ann, path, "agree", "settle", 15),
+        () => ask(players.north, path, "propose", "settle", 15),
+        () => ask(players.south, path, "agree", "settle", 15),
       )
     })
 
     expect proposed.status() == 200
-    if players.ann.get(path).text_at("status") == "over" {
+    if players.south.get(path).text_at("status") == "over" {
       expect agreed.status() == 200
     } else {
       expect refusal(agreed) == "no_proposal"
@@ -1336,17 +1342,17 @@ fn PlainMatch.refusal_of(self, kind: Str) -> Str? {
   none
 }
 
-// Bo proposes, and each request that has to be refused meanwhile is tried.
+// Bisi proposes, and each request that has to be refused meanwhile is tried.
 fn Pair.expect_proposed(self, path: Str, edit plain: PlainMatch, kind: Str) {
   number = plain.moves.size + 1
   plain.proposal = json.object().put("by", "north").put("kind", kind).put("number", number).finish()
-  expect_exactly(ask(@bo, path, "propose", kind, number), "200 OK", plain.body("north"))
+  expect_exactly(ask(@north, path, "propose", kind, number), "200 OK", plain.body("north"))
 
   other_kind = if kind == "draw" { "settle" } else { "draw" }
-  expect_bare_refusal(ask(@ann, path, "propose", other_kind, number), "proposal_stands")
-  expect_bare_refusal(ask(@ann, path, "agree", other_kind, number), "no_proposal")
-  expect_bare_refusal(ask(@ann, path, "agree", kind, number + 1), "stale_move")
-  expect_bare_refusal(ask(@bo, path, "agree", kind, number), "own_proposal")
+  expect_bare_refusal(ask(@south, path, "propose", other_kind, number), "proposal_stands")
+  expect_bare_refusal(ask(@south, path, "agree", other_kind, number), "no_proposal")
+  expect_bare_refusal(ask(@south, path, "agree", kind, number + 1), "stale_move")
+  expect_bare_refusal(ask(@north, path, "agree", kind, number), "own_proposal")
   @expect_shown(path, plain)
 }
 
@@ -1357,9 +1363,9 @@ test "a proposal shows the plain version's game and nothing more, until it's agr
   (last_kind, pits) =
     each(("draw", match_a), ("settle", quick_ending), ("settle", quick_ending + [2]))
   with_server(() => {
-    players = pair()
+    players = ade_and_bisi()
     path = players.begin(json.encode(rules))
-    begun = players.ann.get(path)
+    begun = players.south.get(path)
     var plain = PlainMatch {
       id: begun.text_at("id"),
       created_at: begun.text_at("created_at"),
@@ -1367,18 +1373,18 @@ test "a proposal shows the plain version's game and nothing more, until it's agr
     }
 
     for made, pit in pits {
-      expect move([players.ann, players.bo][made % 2], path, made + 1, pit).status() == 200
+      expect move([players.south, players.north][made % 2], path, made + 1, pit).status() == 200
       plain.game.play(rules, Map(), pit - 1)
       plain.moves.push(pit)
       for kind in ["draw", "settle"] {
         if plain.refusal_of(kind) is some(code) {
-          expect_bare_refusal(ask(players.bo, path, "propose", kind, made + 2), code)
+          expect_bare_refusal(ask(players.north, path, "propose", kind, made + 2), code)
           continue
         }
 
         players.expect_proposed(path, edit plain, kind)
         plain.proposal = "null"
-        declined = ask(players.ann, path, "decline", kind, made + 2)
+        declined = ask(players.south, path, "decline", kind, made + 2)
         expect_exactly(declined, "200 OK", plain.body("south"))
       }
     }
@@ -1386,14 +1392,11 @@ test "a proposal shows the plain version's game and nothing more, until it's agr
     players.expect_proposed(path, edit plain, last_kind)
     plain.game.agree(model.values(rules), last_kind)
     plain.proposal = "null"
-    ended = ask(players.ann, path, "agree", last_kind, pits.size + 1)
+    ended = ask(players.south, path, "agree", last_kind, pits.size + 1)
     expect_exactly(ended, "200 OK", plain.body("south"))
     players.expect_shown(path, plain)
   })
 }
-
-// Ade plays south, and Bisi plays north.
-fn ade_and_bisi() -> Pair { Pair { ann: sign_up("ade"), bo: sign_up("bisi") } }
 
 fn record_of(player: TestClient, path: Str) -> Text {
   reply = player.get("{path}/record")
@@ -1403,7 +1406,7 @@ fn record_of(player: TestClient, path: Str) -> Text {
 
 test "a record starts when the challenge is accepted, and follows the moves" with scenarios {
   with_server(() => {
-    Pair { ann: ade, bo: bisi } = ade_and_bisi()
+    Pair { south: ade, north: bisi } = ade_and_bisi()
     body = `{"opponent":"ade","rules":{"chain":false,"feeding":"required","capture":"two_to_four"}}`
     path = "/matches/{bisi.post("/matches", body).text_at("id")}"
     for player in [ade, bisi] {
@@ -1457,8 +1460,8 @@ test "nobody can join under a name that would add a line to a record" with scena
 
 test "a record lists the rules that aren't the defaults, in README.md's order" with scenarios {
   with_server(() => {
-    players = pair()
-    expect record_of(players.ann, players.begin()).lines()[2] == "Rules: default"
+    players = ade_and_bisi()
+    expect record_of(players.south, players.begin()).lines()[2] == "Rules: default"
 
     unusual = Rules {
       capture: :four,
@@ -1470,7 +1473,7 @@ test "a record lists the rules that aren't the defaults, in README.md's order" w
       finish: :majority,
     }
 
-    expect record_of(players.ann, players.begin(json.encode(unusual))).lines()[2]
+    expect record_of(players.south, players.begin(json.encode(unusual))).lines()[2]
       == "Rules: capture=four chain=false grand_slam=captures_all feeding=optional "
         + "leftovers=starved table_seeds=2 finish=majority"
   })
@@ -1481,8 +1484,8 @@ test "a record has no best play with more seeds than the table, and builds no ta
   with_shared_tables(() => {
     players = ade_and_bisi()
     path = players.begin_with(match_c, `{"table_seeds":8}`)
-    _ = players.ann.post("{path}/resign", "")
-    expect record_of(players.ann, path) == """
+    _ = players.south.post("{path}/resign", "")
+    expect record_of(players.south, path) == """
       South: ade
       North: bisi
       Rules: table_seeds=8
@@ -1492,7 +1495,7 @@ test "a record has no best play with more seeds than the table, and builds no ta
       Best play: none
 
       """
-    expect_no_table_for(() => players.ann.get("{path}/record"), 200)
+    expect_no_table_for(() => players.south.get("{path}/record"), 200)
   })
 }
 
@@ -1511,20 +1514,20 @@ test "both players get the same record, byte for byte, and again after a restart
   with_server(() => {
     (players, dayo) = (ade_and_bisi(), sign_up("dayo"))
     path = players.begin_with(match_a)
-    resigned = players.ann.post("{path}/resign", "").body
-    for player in [players.ann, players.bo] { expect record_of(player, path) == expected }
+    resigned = players.south.post("{path}/resign", "").body
+    for player in [players.south, players.north] { expect record_of(player, path) == expected }
     expect dayo.get("{path}/record").status() == 404
 
     kill()
     start([])
-    for player in [players.ann, players.bo] { expect record_of(player, path) == expected }
-    expect players.ann.get(path).body == resigned
+    for player in [players.south, players.north] { expect record_of(player, path) == expected }
+    expect players.south.get(path).body == resigned
   })
 }
 
 fn Pair.agree_to(self, path: Str, kind: Str, number: Int) {
-  expect ask(@ann, path, "propose", kind, number).status() == 200
-  expect ask(@bo, path, "agree", kind, number).status() == 200
+  expect ask(@south, path, "propose", kind, number).status() == 200
+  expect ask(@north, path, "agree", kind, number).status() == 200
 }
 
 test "a drawn match's record says who would have won, and gives an odd seed to nobody"
@@ -1534,7 +1537,7 @@ test "a drawn match's record says who would have won, and gives an odd seed to n
     players = ade_and_bisi()
     path = players.begin_with(match_a + [1, 4, 2])
     players.agree_to(path, "draw", 16)
-    expect record_of(players.ann, path).lines()[3..] == [
+    expect record_of(players.south, path).lines()[3..] == [
       "Moves: 3 6 2 5 6 4 4 3 5 2 1 1 1 4 2",
       "Score: 18 to 18",
       "Result: drawn by agreed_draw",
@@ -1549,7 +1552,7 @@ test "a settled match's best play is its score" with scenarios {
     players = ade_and_bisi()
     path = players.begin_with(match_a)
     players.agree_to(path, "settle", 13)
-    expect record_of(players.ann, path).lines()[4..]
+    expect record_of(players.south, path).lines()[4..]
       == ["Score: 26 to 22", "Result: south wins by agreed_settlement", "Best play: 26 to 22"]
   })
 }
@@ -1559,7 +1562,7 @@ test "best play counts the seeds that a majority leaves on the board" with scena
   with_server(() => {
     players = ade_and_bisi()
     path = players.begin_with([5, 3, 6, 4, 4, 6, 3, 5, 1, 2, 2, 1, 6, 6], by_majority)
-    lines = record_of(players.ann, path).lines()
+    lines = record_of(players.south, path).lines()
     expect lines[2] == "Rules: finish=majority"
     expect lines[4..]
       == ["Score: 16 to 27", "Result: north wins by majority", "Best play: 16 to 32"]
@@ -1571,7 +1574,7 @@ test "best play counts a starved match's leftovers once" with scenarios {
   with_server(() => {
     players = ade_and_bisi()
     path = players.begin_with(starving_majority)
-    expect record_of(players.ann, path).lines()[4..]
+    expect record_of(players.south, path).lines()[4..]
       == ["Score: 23 to 25", "Result: north wins by starvation", "Best play: 23 to 25"]
   })
 }
@@ -1581,10 +1584,10 @@ test "a match in play has no best play, though it's within a table that's been b
   with_shared_tables(() => {
     players = ade_and_bisi()
     path = players.begin_with(quick_ending, tiny_table)
-    expect_no_table_for(() => players.ann.get("{path}/record"), 200)
+    expect_no_table_for(() => players.south.get("{path}/record"), 200)
 
     Tables.keep(endgame.Table.build(Rules { table_seeds: 4 }))
-    for player in [players.ann, players.bo] {
+    for player in [players.south, players.north] {
       expect record_of(player, path).lines()[5..] == ["Result: in play", "Best play: none"]
     }
   })
@@ -1605,8 +1608,8 @@ test "a record has no best play for just as long as its review is held back" wit
       (match_b + [6], match_a, "26 to 22", false),
       (match_c, match_a, "26 to 22", false),
     ] {
-      live = Pair { ann: ade, bo: bisi }.begin_with(live_moves)
-      path = Pair { ann: ade, bo: dayo }.begin_with(finished_moves)
+      live = Pair { south: ade, north: bisi }.begin_with(live_moves)
+      path = Pair { south: ade, north: dayo }.begin_with(finished_moves)
       _ = dayo.post("{path}/resign", "")
       whole = record_of(dayo, path)
       expect whole.ends_with("Best play: {best_play}\n")
@@ -1637,8 +1640,8 @@ test "a review waits, and builds no table, if a live match's only move leads int
   set_time_limit(120s)
   with_shared_tables(() => {
     (ade, bisi, dayo) = (sign_up("ade"), sign_up("bisi"), sign_up("dayo"))
-    live = Pair { ann: ade, bo: bisi }.begin_with(match_f)
-    path = Pair { ann: ade, bo: dayo }.begin_with(match_g)
+    live = Pair { south: ade, north: bisi }.begin_with(match_f)
+    path = Pair { south: ade, north: dayo }.begin_with(match_g)
     _ = dayo.post("{path}/resign", "")
     expect is_held_back(ade.get("{path}/review"))
     expect best_play_of(ade, path) == "Best play: none"
@@ -1663,8 +1666,8 @@ test "a review waits whichever way the forced moves go, and however many there a
 
   with_server(() => {
     (ade, bisi, dayo) = (sign_up("ade"), sign_up("bisi"), sign_up("dayo"))
-    _ = Pair { ann: ade, bo: bisi }.begin_with(live)
-    path = Pair { ann: ade, bo: dayo }.begin_with(finished)
+    _ = Pair { south: ade, north: bisi }.begin_with(live)
+    path = Pair { south: ade, north: dayo }.begin_with(finished)
     _ = dayo.post("{path}/resign", "")
     expect is_held_back(ade.get("{path}/review"))
     expect best_play_of(ade, path) == "Best play: none"
@@ -1686,8 +1689,8 @@ test "nobody can ask to settle a match while a forced move links it to another o
     with scenarios {
   with_server(() => {
     (ade, bisi, dayo) = (sign_up("ade"), sign_up("bisi"), sign_up("dayo"))
-    with_bisi = Pair { ann: ade, bo: bisi }.begin_with(match_f)
-    with_dayo = Pair { ann: ade, bo: dayo }.begin_with(match_g)
+    with_bisi = Pair { south: ade, north: bisi }.begin_with(match_f)
+    with_dayo = Pair { south: ade, north: dayo }.begin_with(match_g)
     expect refusal(ask(ade, with_bisi, "propose", "settle", 44)) == "ending_in_play"
     expect refusal(ask(ade, with_dayo, "propose", "settle", 45)) == "ending_in_play"
     expect ask(bisi, with_bisi, "propose", "settle", 44).status() == 200
@@ -1698,35 +1701,35 @@ test "nobody can ask to settle a match while a forced move links it to another o
 // Returns the path of a match that's over, and whose best play takes only a tiny table.
 fn Pair.resigned_quick_ending(self) -> Text {
   path = @begin_with(quick_ending, tiny_table)
-  expect @ann.post("{path}/resign", "").status() == 200
+  expect @south.post("{path}/resign", "").status() == 200
   path
 }
 
 test "a record that's refused, or whose best play is held back, neither builds a table nor waits"
     with scenarios {
   with_shared_tables(() => {
-    (players, cy) = (pair(), sign_up("cy"))
-    (path, offered) = (players.resigned_quick_ending(), offer(players.ann, "bo"))
-    expect_no_table_for(() => cy.get("{path}/record"), 404)
-    expect_no_table_for(() => players.ann.get("{offered}/record"), 409)
+    (players, dayo) = (ade_and_bisi(), sign_up("dayo"))
+    (path, offered) = (players.resigned_quick_ending(), offer(players.south, "bisi"))
+    expect_no_table_for(() => dayo.get("{path}/record"), 404)
+    expect_no_table_for(() => players.south.get("{offered}/record"), 409)
 
-    expect players.ann.get(players.begin_with(quick_ending)).text_at("status") == "playing"
-    expect_no_table_for(() => players.ann.get("{path}/record"), 200)
-    expect best_play_of(players.ann, path) == "Best play: none"
+    expect players.south.get(players.begin_with(quick_ending)).text_at("status") == "playing"
+    expect_no_table_for(() => players.south.get("{path}/record"), 200)
+    expect best_play_of(players.south, path) == "Best play: none"
   })
 }
 
 test "a record that waits a minute for its table gets 503, and changes nothing" with scenarios {
   with_shared_tables(() => {
-    players = pair()
+    players = ade_and_bisi()
     path = players.resigned_quick_ending()
-    before = players.ann.get(path).body
-    while_building(() => expect_busy_after_a_minute(() => players.ann.get("{path}/record")))
+    before = players.south.get(path).body
+    while_building(() => expect_busy_after_a_minute(() => players.south.get("{path}/record")))
     expect Tables.keep never called
 
-    records = tasks.all(() => record_of(players.ann, path), () => record_of(players.bo, path))
+    records = tasks.all(() => record_of(players.south, path), () => record_of(players.north, path))
     expect records.0 == records.1 and not records.0.contains("none")
-    expect Tables.keep.calls.size == 1 and players.ann.get(path).body == before
+    expect Tables.keep.calls.size == 1 and players.south.get(path).body == before
   })
 }
 
@@ -1765,29 +1768,29 @@ HangUpShelf is Tables {
 // Leaves a match so that the request for this route needs the game's table, and returns its path.
 fn Pair.prepare_for(self, route: Str, game: Game) -> Text {
   path = @play_to_the_brink(game)
-  if route == "agree" { _ = ask(@bo, path, "propose", "settle", game.moves.size) }
-  if route is "review" | "record" { _ = @bo.post("{path}/resign", "") }
+  if route == "agree" { _ = ask(@north, path, "propose", "settle", game.moves.size) }
+  if route is "review" | "record" { _ = @north.post("{path}/resign", "") }
   path
 }
 
 fn Pair.call_route(self, route: Str, path: Str, game: Game) -> Reply {
   match route {
     "moves" => @finish(path, game)
-    "agree" => ask(@ann, path, "agree", "settle", game.moves.size)
-    else => @ann.get("{path}/{route}")
+    "agree" => ask(@south, path, "agree", "settle", game.moves.size)
+    else => @south.get("{path}/{route}")
   }
 }
 
 // The match has to be as it was, or else settled in full. Asking again mustn't wait for a turn.
 fn Pair.expect_whole(self, route: Str, path: Str, game: Game, before: Str) {
   while_building(() => {
-    if @ann.get(path).body == before { expect @call_route(route, path, game).status() == 200 }
-    expect @ann.get("{path}/review").status() == 200
+    if @south.get(path).body == before { expect @call_route(route, path, game).status() == 200 }
+    expect @south.get("{path}/review").status() == 200
   })
 
   if route is "moves" | "agree" {
-    (south, north) = score(@ann.get(path))
-    expect south + north >= 47 and best_play_of(@ann, path) == "Best play: {south} to {north}"
+    (south, north) = score(@south.get(path))
+    expect south + north >= 47 and best_play_of(@south, path) == "Best play: {south} to {north}"
   }
 }
 
@@ -1796,10 +1799,10 @@ test "whichever request begins a table, it's kept though the caller hangs up"
   set_time_limit(120s)
   (route, game) = (each("review", "record", "moves", "agree"), samples.settled_game(small))
   with_shared_tables(() => {
-    players = pair()
-    _ = record_of(players.ann, players.resigned_quick_ending())
+    players = ade_and_bisi()
+    _ = record_of(players.south, players.resigned_quick_ending())
     path = players.prepare_for(route, game)
-    before = players.ann.get(path).body
+    before = players.south.get(path).body
 
     _ = players.call_route(route, path, game)
     expect Counted.look returned (_, true)
@@ -1813,11 +1816,15 @@ test "a reader who hangs up before their turn builds no table, and a change is m
   set_time_limit(120s)
   (route, game) = (each("review", "record", "moves", "agree"), samples.settled_game(small))
   with_shared_tables(() => {
-    players = pair()
+    players = ade_and_bisi()
     path = players.prepare_for(route, game)
-    before = players.ann.get(path).body
+    before = players.south.get(path).body
 
-    impatient = Pair { ann: players.ann.with_timeout(1s), bo: players.bo.with_timeout(1s) }
+    impatient = Pair {
+      south: players.south.with_timeout(1s),
+      north: players.north.with_timeout(1s),
+    }
+
     while_building(() => {
       expect impatient.call_route(route, path, game).end is :gave_up
       wait(1s)
@@ -1835,20 +1842,20 @@ test "a reader who hangs up before their turn builds no table, and a change is m
 test "a request that waits is answered once its table is kept, though others are still being built"
     with scenarios {
   with_shared_tables(() => {
-    players = pair()
+    players = ade_and_bisi()
     path = players.resigned_quick_ending()
     other = players.begin_with(quick_ending, `{"table_seeds":5}`)
-    _ = players.ann.post("{other}/resign", "")
+    _ = players.south.post("{other}/resign", "")
 
     asked_at = Clock.monotonic()
     while_building(() => {
       _ = tasks.all(
         () => {
-          expect best_play_of(players.ann, path) != "Best play: none"
+          expect best_play_of(players.south, path) != "Best play: none"
           expect Clock.monotonic() - asked_at < 5s
         },
         () => tasks.all(
-          () => expect_busy_after_a_minute(() => players.bo.get("{other}/record")),
+          () => expect_busy_after_a_minute(() => players.north.get("{other}/record")),
           () => {
             wait(2s)
             Tables.keep(endgame.Table.build(Rules { table_seeds: 4 }))
@@ -1864,12 +1871,12 @@ test "a request that waits is answered once its table is kept, though others are
 test "a record has no best play if a live match catches up with it while it waits for its table"
     with scenarios {
   with_shared_tables(() => {
-    players = pair()
+    players = ade_and_bisi()
     path = players.resigned_quick_ending()
     (line, _) = tasks.all(
       () => {
         wait(1s)
-        best_play_of(players.ann, path)
+        best_play_of(players.south, path)
       },
       () => while_building(() => {
         wait(2s)
@@ -1886,14 +1893,14 @@ test "a record that crosses with a resignation is from before it or after it, an
     with scenarios {
   set_time_limit(120s)
   with_server(() => {
-    players = pair()
+    players = ade_and_bisi()
     path = players.begin_with(quick_ending, tiny_table)
-    before = record_of(players.ann, path)
+    before = record_of(players.south, path)
     (crossed, _) = simulate(only: [], () => {
-      tasks.all(() => record_of(players.ann, path), () => players.bo.post("{path}/resign", ""))
+      tasks.all(() => record_of(players.south, path), () => players.north.post("{path}/resign", ""))
     })
 
-    after = record_of(players.ann, path)
+    after = record_of(players.south, path)
     expect not after.contains("none") and (crossed == before or crossed == after)
   })
 }
@@ -1914,7 +1921,7 @@ fn set_up_pair(name: Str) -> Customer {
 
   _ = guest.post("{paths[1]}/resign", "")
 
-  players = Pair { ann: host, bo: guest }
+  players = Pair { south: host, north: guest }
   (drawn, settled) = (players.begin(), players.begin_with(quick_ending, tiny_table))
   for (player, verb) in [
     (host, "propose"),
