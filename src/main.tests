@@ -9,7 +9,6 @@ import server/scenarios {
   Reply, TestClient, anonymous, as_user, day, kill, power_loss, start, wait,
 }
 import server/two_worlds
-import ./board { Pit }
 import ./game { Game }
 import ./house_rules { Rules }
 import ./model
@@ -346,19 +345,37 @@ test "whatever fails, of three moves sent at once one at most is made, and it's 
 // A small table keeps these tests quick. The script in test/ uses the largest.
 const small = Rules { table_seeds: 6 }
 
-// Starts a match by the game's rules or others, and plays all of the game but its last move.
-fn Pair.play_to_the_brink(self, game: Game, other_rules: Rules? = none) -> Text {
-  path = @begin(json.encode(other_rules else game.rules))
-  for made in 0..game.moves.size - 1 { expect @play(path, game.moves, made).status() == 200 }
+// A Game counts pits from 0. Scenes count them from 1, as players do.
+fn pits_of(game: Game) -> List<Int> { game.moves.map(pit => pit + 1) }
+
+fn last_pit_of(game: Game) -> Int { pits_of(game).last() else panic("the game has moves") }
+
+// Sends move `number` from the player whose turn that is.
+fn Pair.move(self, path: Str, number: Int, pit: Int) -> Reply {
+  move(if number % 2 == 1 { @south } else { @north }, path, number, pit)
+}
+
+// Plays these moves in a match that has had none.
+fn Pair.play(self, path: Str, pits: [Int]) {
+  for made, pit in pits { expect @move(path, made + 1, pit).status() == 200 }
+}
+
+fn Pair.begin_with(self, pits: [Int], rules: Str = `{}`) -> Text {
+  path = @begin(rules)
+  @play(path, pits)
   path
 }
 
-fn Pair.play(self, path: Str, moves: [Pit], made: Int) -> Reply {
-  move(if made % 2 == 0 { @south } else { @north }, path, made + 1, moves[made] + 1)
+fn all_but_last_pit_of(game: Game) -> List<Int> { copy pits_of(game)[..game.moves.size - 1] }
+
+// Starts a match by the game's rules or others, and plays all of the game but its last move.
+fn Pair.play_to_the_brink(self, game: Game, other_rules: Rules? = none) -> Text {
+  @begin_with(all_but_last_pit_of(game), json.encode(other_rules else game.rules))
 }
 
+// Sends the move that `play_to_the_brink` left out.
 fn Pair.finish(self, path: Str, game: Game) -> Reply {
-  @play(path, game.moves, game.moves.size - 1)
+  @move(path, game.moves.size, last_pit_of(game))
 }
 
 fn expect_settled_as(reply: Reply, game: Game) {
@@ -497,7 +514,7 @@ test "a move that's refused neither builds a table nor waits for one, though it 
     with scenarios {
   set_time_limit(120s)
   game = samples.settled_game(small)
-  (number, pit) = (game.moves.size, game.moves[game.moves.size - 1] + 1)
+  (number, pit) = (game.moves.size, last_pit_of(game))
   with_shared_tables(() => {
     players = ade_and_bisi()
     path = players.play_to_the_brink(game)
@@ -522,6 +539,16 @@ data PlainMatch {
   game: model.Game = model.Game {},
   moves: List<Int> = [],
   proposal: Text = "null",
+}
+
+// The model counts pits from 0. `known` has the values, and may be empty unless this move settles.
+fn PlainMatch.play(edit self, pit: Int, known: Map<List<Int>, Int>) {
+  @game.play(@rules, known, pit - 1)
+  @moves.push(pit)
+}
+
+fn PlainMatch.legal_pits(self) -> List<Int> {
+  model.moves(@rules, @game.pits).map((pit, _) => pit + 1)
 }
 
 fn PlainMatch.player(self, name: Str, side: Int) -> json.Writer {
@@ -552,7 +579,7 @@ fn PlainMatch.turn(self) -> Text {
   json.object()
     .put("side", ["south", "north"][@game.mover])
     .put("number", @moves.size + 1)
-    .put("legal_pits", model.moves(@rules, @game.pits).map((pit, _) => pit + 1))
+    .put("legal_pits", @legal_pits())
     .put("quiet_moves", @game.quiet_moves)
     .finish()
 }
@@ -636,11 +663,11 @@ fn Pair.expect_shown(self, path: Str, plain: PlainMatch) {
 // Tries each request that has to be refused while a match is in play.
 fn Pair.expect_refusals(self, path: Str, plain: PlainMatch) {
   (mover, waiting) = if plain.game.mover == 0 { (@south, @north) } else { (@north, @south) }
-  (number, legal) = (plain.moves.size + 1, model.moves(plain.rules, plain.game.pits))
+  (number, legal) = (plain.moves.size + 1, plain.legal_pits())
   for pit in 1..=6 {
     expect_bare_refusal(move(waiting, path, number, pit), "not_your_turn")
     expect_bare_refusal(move(mover, path, number + 1, pit), "stale_move")
-    if not legal.has(pit - 1) {
+    if not legal.has(pit) {
       expect_bare_refusal(move(mover, path, number, pit), "illegal_move")
     }
   }
@@ -671,17 +698,16 @@ test "a player is sent the plain version's game and nothing more, however it end
       rules: game.rules,
     }
 
-    for made, pit in game.moves {
+    for made, pit in pits_of(game) {
       is_last = made == game.moves.size - 1
       if is_last or plain.game.pits.sum() <= game.rules.table_seeds {
         players.expect_refusals(path, plain)
       }
 
       players.expect_shown(path, plain)
-      plain.game.play(game.rules, if is_last { model.values(game.rules) } else { Map() }, pit)
-      plain.moves.push(pit + 1)
+      plain.play(pit, known: if is_last { model.values(game.rules) } else { Map() })
       mover = if made % 2 == 0 { "south" } else { "north" }
-      expect_exactly(players.play(path, game.moves, made), "200 OK", plain.body(mover))
+      expect_exactly(players.move(path, made + 1, pit), "200 OK", plain.body(mover))
     }
 
     expect plain.game.ending is not none
@@ -735,15 +761,6 @@ const match_c: List<Int> = [6, 2, 5, 1, 4, 6, 3, 4, 2, 5, 1, 3]
 
 const last_position_of_a =
   `{"to_move":"south","south":[1,0,0,0,0,3],"north":[0,2,1,1,2,2],"value":4,"outcome":"win"}`
-
-fn Pair.begin_with(self, pit_numbers: [Int], rules: Str = `{}`) -> Text {
-  path = @begin(rules)
-  for made, pit in pit_numbers {
-    expect move(if made % 2 == 0 { @south } else { @north }, path, made + 1, pit).status() == 200
-  }
-
-  path
-}
 
 // Ade is south in a live match against Bisi, and in one that Dayo has resigned.
 data TwoMatches { ade: TestClient, bisi: TestClient, dayo: TestClient, live: Text, review: Text }
@@ -865,9 +882,7 @@ test "a review is held back if a live match catches up with it while it waits fo
       },
       () => while_building(() => {
         wait(2s)
-        for made in 0..game.moves.size - 1 {
-          expect players.play(live, game.moves, made).status() == 200
-        }
+        players.play(live, all_but_last_pit_of(game))
       }),
     )
 
@@ -1373,9 +1388,8 @@ test "a proposal shows the plain version's game and nothing more, until it's agr
     }
 
     for made, pit in pits {
-      expect move([players.south, players.north][made % 2], path, made + 1, pit).status() == 200
-      plain.game.play(rules, Map(), pit - 1)
-      plain.moves.push(pit)
+      expect players.move(path, made + 1, pit).status() == 200
+      plain.play(pit, known: Map())
       for kind in ["draw", "settle"] {
         if plain.refusal_of(kind) is some(code) {
           expect_bare_refusal(ask(players.north, path, "propose", kind, made + 2), code)
