@@ -153,7 +153,7 @@ test "whoever is listed as a member can be challenged, whatever their name looks
 
 test "only the opponent can accept, and only once" with scenarios {
   with_server(() => {
-    (ade, bisi, dayo) = (sign_up("ade"), sign_up("bisi"), sign_up("dayo"))
+    Trio { ade, bisi, dayo } = trio()
     path = offer(ade, "bisi")
     expect refusal(ade.post("{path}/accept", "")) == "own_challenge"
     expect dayo.post("{path}/accept", "").status() == 404 and dayo.get(path).status() == 404
@@ -182,7 +182,7 @@ test "a challenge that's accepted and withdrawn at once ends up as just one of t
 
 test "members list their own matches, newest first" with scenarios {
   with_server(() => {
-    (ade, bisi, dayo) = (sign_up("ade"), sign_up("bisi"), sign_up("dayo"))
+    Trio { ade, bisi, dayo } = trio()
     paths = [offer(ade, "bisi"), offer(bisi, "dayo"), offer(dayo, "ade")]
     first = ade.get("/matches?limit=1")
     second = ade.get("/matches?limit=1&from={first.text_at("next")}")
@@ -762,8 +762,51 @@ const match_c: List<Int> = [6, 2, 5, 1, 4, 6, 3, 4, 2, 5, 1, 3]
 const last_position_of_a =
   `{"to_move":"south","south":[1,0,0,0,0,3],"north":[0,2,1,1,2,2],"value":4,"outcome":"win"}`
 
-// Ade is south in a live match against Bisi, and in one that Dayo has resigned.
-data TwoMatches { ade: TestClient, bisi: TestClient, dayo: TestClient, live: Text, review: Text }
+data Trio { ade: TestClient, bisi: TestClient, dayo: TestClient }
+
+fn trio() -> Trio {
+  Trio { ade: sign_up("ade"), bisi: sign_up("bisi"), dayo: sign_up("dayo") }
+}
+
+// Ade is south in a match with Bisi, and in another with Dayo. The last two fields are their paths.
+data TwoMatches {
+  ade: TestClient,
+  bisi: TestClient,
+  dayo: TestClient,
+  with_bisi: Text,
+  with_dayo: Text,
+}
+
+// The match with Bisi has the default rules.
+fn Trio.begin_two(
+  self,
+  with_bisi: [Int],
+  with_dayo: [Int],
+  rules_with_dayo: Str = `{}`,
+) -> TwoMatches {
+  TwoMatches {
+    ade: @ade,
+    bisi: @bisi,
+    dayo: @dayo,
+    with_bisi: Pair { south: @ade, north: @bisi }.begin_with(with_bisi),
+    with_dayo: Pair { south: @ade, north: @dayo }.begin_with(with_dayo, rules_with_dayo),
+  }
+}
+
+// Bisi's match is live, and Dayo has resigned the other.
+fn Trio.live_and_finished(
+  self,
+  live: [Int],
+  finished: [Int],
+  finished_rules: Str = `{}`,
+) -> TwoMatches {
+  club = @begin_two(live, finished, finished_rules)
+  expect @dayo.post("{club.with_dayo}/resign", "").status() == 200
+  club
+}
+
+// The path of the review of Dayo's match.
+fn TwoMatches.review(self) -> Text { "{@with_dayo}/review" }
 
 // Whatever happens in `check`, Dayo can read the review at once, and Ade can once Bisi has
 // resigned.
@@ -774,25 +817,21 @@ fn with_two_matches(
   check: fn(TwoMatches),
 ) {
   with_shared_tables(() => {
-    (ade, bisi, dayo) = (sign_up("ade"), sign_up("bisi"), sign_up("dayo"))
-    live_path = Pair { south: ade, north: bisi }.begin_with(live)
-    finished_path = Pair { south: ade, north: dayo }.begin_with(finished, finished_rules)
-    expect dayo.post("{finished_path}/resign", "").status() == 200
-    review = "{finished_path}/review"
-    shown = dayo.get(review).json_at("review")
+    club = trio().live_and_finished(live, finished, finished_rules)
+    shown = club.dayo.get(club.review()).json_at("review")
 
-    check(TwoMatches { ade, bisi, dayo, live: live_path, review })
+    check(club)
 
-    expect dayo.get(review).json_at("review") == shown
-    expect bisi.post("{live_path}/resign", "").status() == 200
-    expect ade.get(review).json_at("review") == shown
+    expect club.dayo.get(club.review()).json_at("review") == shown
+    expect club.bisi.post("{club.with_bisi}/resign", "").status() == 200
+    expect club.ade.get(club.review()).json_at("review") == shown
   })
 }
 
 test "an unrelated ending doesn't hold a review back" with scenarios {
   set_time_limit(120s)
   with_two_matches(live: match_c, finished: match_a, club => {
-    shown = club.ade.get(club.review)
+    shown = club.ade.get(club.review())
     expect shown.status() == 200 and shown.json_at("review.moves") == "[]"
     expect shown.json_at("review.last_position") == last_position_of_a
   })
@@ -802,24 +841,24 @@ test "a review waits from the move that brings a live match to its halfway posit
     with scenarios {
   set_time_limit(120s)
   with_two_matches(live: match_a[..10], finished: match_a, club => {
-    expect not is_held_back(club.ade.get(club.review))
-    expect move(club.ade, club.live, 11, match_a[10]).status() == 200
-    expect is_held_back(club.ade.get(club.review))
+    expect not is_held_back(club.ade.get(club.review()))
+    expect move(club.ade, club.with_bisi, 11, match_a[10]).status() == 200
+    expect is_held_back(club.ade.get(club.review()))
   })
 }
 
 test "a review of a copy waits, though its rules are different" with scenarios {
   set_time_limit(120s)
   with_two_matches(live: match_c, finished: match_c, `{"feeding":"optional"}`, club => {
-    expect is_held_back(club.ade.get(club.review))
-    expect club.dayo.get(club.review).int_at("review.last_position.value") == -9
+    expect is_held_back(club.ade.get(club.review()))
+    expect club.dayo.get(club.review()).int_at("review.last_position.value") == -9
   })
 }
 
 test "a review of a copy waits, though the two have parted since halfway" with scenarios {
   set_time_limit(120s)
   with_two_matches(live: match_a + [1, 2], finished: match_a + [6], club => {
-    expect is_held_back(club.ade.get(club.review))
+    expect is_held_back(club.ade.get(club.review()))
   })
 }
 
@@ -827,17 +866,17 @@ test "a review waits only while its last position is on a live board, whoever is
     with scenarios {
   set_time_limit(120s)
   with_two_matches(live: match_b, finished: match_a, club => {
-    expect is_held_back(club.ade.get(club.review))
-    expect move(club.bisi, club.live, 14, 6).status() == 200
-    expect not is_held_back(club.ade.get(club.review))
+    expect is_held_back(club.ade.get(club.review()))
+    expect move(club.bisi, club.with_bisi, 14, 6).status() == 200
+    expect not is_held_back(club.ade.get(club.review()))
   })
 }
 
 test "a review waits if a choice that it lists leads to a live position" with scenarios {
   set_time_limit(120s)
   with_two_matches(live: match_b + [6], finished: match_a + [1], club => {
-    expect is_held_back(club.ade.get(club.review))
-    shown = club.dayo.get(club.review)
+    expect is_held_back(club.ade.get(club.review()))
+    shown = club.dayo.get(club.review())
     expect shown.int_at("review.moves.0.number") == 13
       and shown.int_at("review.moves.0.lead_lost") == 6
     for (at, pit, value) in [(0, 1, -2), (1, 6, 4)] {
@@ -849,8 +888,8 @@ test "a review waits if a choice that it lists leads to a live position" with sc
 
 test "a review with no value to show never waits, though it's of a copy" with scenarios {
   with_two_matches(live: match_a, finished: match_a[..11], club => {
-    expect_no_table_for(() => club.ade.get(club.review), 200)
-    shown = club.ade.get(club.review)
+    expect_no_table_for(() => club.ade.get(club.review()), 200)
+    shown = club.ade.get(club.review())
     expect shown.json_at("review.moves") == "[]" and shown.json_at("review.last_position") == "null"
   })
 }
@@ -1153,19 +1192,18 @@ test "nobody can ask to settle a match while they have its position in play in a
     with scenarios {
   set_time_limit(120s)
   with_shared_tables(() => {
-    (ade, bisi, dayo) = (sign_up("ade"), sign_up("bisi"), sign_up("dayo"))
-    other = Pair { south: ade, north: bisi }.begin_with(match_b)
-    path = Pair { south: ade, north: dayo }.begin_with(match_a, by_majority)
-    expect refusal(ask(ade, path, "propose", "settle", 13)) == "ending_in_play"
-    expect ade.get(path).json_at("proposal") == "null"
+    TwoMatches { ade, bisi, dayo, with_bisi, with_dayo } =
+      trio().begin_two(match_b, match_a, by_majority)
+    expect refusal(ask(ade, with_dayo, "propose", "settle", 13)) == "ending_in_play"
+    expect ade.get(with_dayo).json_at("proposal") == "null"
 
-    expect ask(dayo, path, "propose", "settle", 13).status() == 200
-    expect refusal(ask(ade, path, "agree", "settle", 13)) == "ending_in_play"
-    expect_no_table_for(() => ask(ade, path, "agree", "settle", 13), 409)
-    expect ade.get(path).text_at("proposal.by") == "north"
+    expect ask(dayo, with_dayo, "propose", "settle", 13).status() == 200
+    expect refusal(ask(ade, with_dayo, "agree", "settle", 13)) == "ending_in_play"
+    expect_no_table_for(() => ask(ade, with_dayo, "agree", "settle", 13), 409)
+    expect ade.get(with_dayo).text_at("proposal.by") == "north"
 
-    expect move(bisi, other, 14, 6).status() == 200
-    ended = ask(ade, path, "agree", "settle", 13)
+    expect move(bisi, with_bisi, 14, 6).status() == 200
+    ended = ask(ade, with_dayo, "agree", "settle", 13)
     expect ended.text_at("result.winner") == "south" and score(ended) == (26, 22)
   })
 }
@@ -1173,16 +1211,14 @@ test "nobody can ask to settle a match while they have its position in play in a
 test "a copy that has parted since halfway stops a settlement, but not a draw" with scenarios {
   set_time_limit(120s)
   with_server(() => {
-    (ade, bisi, dayo) = (sign_up("ade"), sign_up("bisi"), sign_up("dayo"))
-    _ = Pair { south: ade, north: bisi }.begin_with(match_a + [1, 2])
-    path = Pair { south: ade, north: dayo }.begin_with(match_a)
-    expect refusal(ask(ade, path, "propose", "settle", 13)) == "ending_in_play"
-    expect ask(ade, path, "propose", "draw", 13).status() == 200
+    TwoMatches { ade, dayo, with_dayo, .. } = trio().begin_two(match_a + [1, 2], match_a)
+    expect refusal(ask(ade, with_dayo, "propose", "settle", 13)) == "ending_in_play"
+    expect ask(ade, with_dayo, "propose", "draw", 13).status() == 200
 
     // Its review waits as any other does, and shows who was ahead.
-    expect ask(dayo, path, "agree", "draw", 13).text_at("result.ended_by") == "agreed_draw"
-    expect is_held_back(ade.get("{path}/review"))
-    expect dayo.get("{path}/review").json_at("review.last_position") == last_position_of_a
+    expect ask(dayo, with_dayo, "agree", "draw", 13).text_at("result.ended_by") == "agreed_draw"
+    expect is_held_back(ade.get("{with_dayo}/review"))
+    expect dayo.get("{with_dayo}/review").json_at("review.last_position") == last_position_of_a
   })
 }
 
@@ -1612,7 +1648,7 @@ fn best_play_of(player: TestClient, path: Str) -> Text { record_of(player, path)
 test "a record has no best play for just as long as its review is held back" with scenarios {
   set_time_limit(120s)
   with_server(() => {
-    (ade, bisi, dayo) = (sign_up("ade"), sign_up("bisi"), sign_up("dayo"))
+    members = trio()
     for (live_moves, finished_moves, best_play, is_hidden) in [
       (match_a, match_a, "26 to 22", true),        // an exact copy
       (match_b, match_a, "26 to 22", true),        // the same position, with the sides swapped
@@ -1622,17 +1658,16 @@ test "a record has no best play for just as long as its review is held back" wit
       (match_b + [6], match_a, "26 to 22", false),
       (match_c, match_a, "26 to 22", false),
     ] {
-      live = Pair { south: ade, north: bisi }.begin_with(live_moves)
-      path = Pair { south: ade, north: dayo }.begin_with(finished_moves)
-      _ = dayo.post("{path}/resign", "")
-      whole = record_of(dayo, path)
+      TwoMatches { ade, bisi, dayo, with_bisi, with_dayo } =
+        members.live_and_finished(live_moves, finished_moves)
+      whole = record_of(dayo, with_dayo)
       expect whole.ends_with("Best play: {best_play}\n")
-      expect is_held_back(ade.get("{path}/review")) == is_hidden
-      expect record_of(ade, path)
+      expect is_held_back(ade.get("{with_dayo}/review")) == is_hidden
+      expect record_of(ade, with_dayo)
         == if is_hidden { whole.replace("play: {best_play}", "play: none") } else { whole }
 
-      _ = bisi.post("{live}/resign", "")
-      expect record_of(ade, path) == whole
+      _ = bisi.post("{with_bisi}/resign", "")
+      expect record_of(ade, with_dayo) == whole
     }
   })
 }
@@ -1653,18 +1688,16 @@ test "a review waits, and builds no table, if a live match's only move leads int
     with scenarios {
   set_time_limit(120s)
   with_shared_tables(() => {
-    (ade, bisi, dayo) = (sign_up("ade"), sign_up("bisi"), sign_up("dayo"))
-    live = Pair { south: ade, north: bisi }.begin_with(match_f)
-    path = Pair { south: ade, north: dayo }.begin_with(match_g)
-    _ = dayo.post("{path}/resign", "")
-    expect is_held_back(ade.get("{path}/review"))
-    expect best_play_of(ade, path) == "Best play: none"
+    TwoMatches { ade, bisi, dayo, with_bisi, with_dayo } =
+      trio().live_and_finished(match_f, match_g)
+    expect is_held_back(ade.get("{with_dayo}/review"))
+    expect best_play_of(ade, with_dayo) == "Best play: none"
     expect Tables.keep never called
-    expect not is_held_back(dayo.get("{path}/review"))
+    expect not is_held_back(dayo.get("{with_dayo}/review"))
 
-    _ = bisi.post("{live}/resign", "")
-    expect not is_held_back(ade.get("{path}/review"))
-    expect best_play_of(ade, path) == "Best play: 32 to 16"
+    _ = bisi.post("{with_bisi}/resign", "")
+    expect not is_held_back(ade.get("{with_dayo}/review"))
+    expect best_play_of(ade, with_dayo) == "Best play: 32 to 16"
   })
 }
 
@@ -1679,12 +1712,9 @@ test "a review waits whichever way the forced moves go, and however many there a
   )
 
   with_server(() => {
-    (ade, bisi, dayo) = (sign_up("ade"), sign_up("bisi"), sign_up("dayo"))
-    _ = Pair { south: ade, north: bisi }.begin_with(live)
-    path = Pair { south: ade, north: dayo }.begin_with(finished)
-    _ = dayo.post("{path}/resign", "")
-    expect is_held_back(ade.get("{path}/review"))
-    expect best_play_of(ade, path) == "Best play: none"
+    TwoMatches { ade, with_dayo, .. } = trio().live_and_finished(live, finished)
+    expect is_held_back(ade.get("{with_dayo}/review"))
+    expect best_play_of(ade, with_dayo) == "Best play: none"
   })
 }
 
@@ -1694,17 +1724,15 @@ test "a forced line stops at a choice, and when it circles" with scenarios {
   (live, finished, best_play) =
     each((match_f[..42], match_g[..], "32 to 16"), (circling[..], match_a[..], "26 to 22"))
   with_two_matches(live, finished, club => {
-    expect not is_held_back(club.ade.get(club.review))
-    expect best_play_of(club.ade, club.review.trim_suffix("/review")) == "Best play: {best_play}"
+    expect not is_held_back(club.ade.get(club.review()))
+    expect best_play_of(club.ade, club.with_dayo) == "Best play: {best_play}"
   })
 }
 
 test "nobody can ask to settle a match while a forced move links it to another of theirs"
     with scenarios {
   with_server(() => {
-    (ade, bisi, dayo) = (sign_up("ade"), sign_up("bisi"), sign_up("dayo"))
-    with_bisi = Pair { south: ade, north: bisi }.begin_with(match_f)
-    with_dayo = Pair { south: ade, north: dayo }.begin_with(match_g)
+    TwoMatches { ade, bisi, with_bisi, with_dayo, .. } = trio().begin_two(match_f, match_g)
     expect refusal(ask(ade, with_bisi, "propose", "settle", 44)) == "ending_in_play"
     expect refusal(ask(ade, with_dayo, "propose", "settle", 45)) == "ending_in_play"
     expect ask(bisi, with_bisi, "propose", "settle", 44).status() == 200
