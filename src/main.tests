@@ -455,6 +455,23 @@ fn while_building(meanwhile: fn()) {
   expect slots.run_when_free(tables.building_slot, () => 1, 1s, meanwhile) is not none
 }
 
+// Makes a request that has to wait for its turn at building, and runs `meanwhile` just before that
+// turn comes. It needs `with_shared_tables`.
+fn ask_and_wait<T>(ask: fn() -> T, meanwhile: fn()) -> T {
+  (answer, _) = tasks.all(
+    () => {
+      wait(1s)
+      ask()
+    },
+    () => while_building(() => {
+      wait(2s)
+      meanwhile()
+    }),
+  )
+
+  answer
+}
+
 fn expect_busy_after_a_minute(ask: fn() -> Reply) {
   asked_at = Clock.monotonic()
   reply = ask()
@@ -914,16 +931,9 @@ test "a review is held back if a live match catches up with it while it waits fo
     (live, copied) = (players.begin(json.encode(small)), players.play_to_the_brink(game))
     _ = players.north.post("{copied}/resign", "")
 
-    (reply, _) = tasks.all(
-      () => {
-        wait(1s)
-        players.south.get("{copied}/review")
-      },
-      () => while_building(() => {
-        wait(2s)
-        players.play(live, all_but_last_pit_of(game))
-      }),
-    )
+    reply = ask_and_wait(() => players.south.get("{copied}/review"), meanwhile: () => {
+      players.play(live, all_but_last_pit_of(game))
+    })
 
     expect is_held_back(reply)
     expect Tables.keep called
@@ -1253,23 +1263,16 @@ test "an agreement that waits for its table is judged again, so whatever came fi
     path = players.begin_with(match_a)
     expect ask(bisi, path, "propose", "settle", 13).status() == 200
 
-    (reply, _) = tasks.all(
-      () => {
-        wait(1s)
-        ask(ade, path, "agree", "settle", 13)
-      },
-      () => while_building(() => {
-        wait(2s)
-        first = match code {
-          "no_proposal" => ask(bisi, path, "decline", "settle", 13)
-          "stale_move" => move(ade, path, 13, 1)
-          "game_over" => bisi.post("{path}/resign", "")
-          else => ade.get(players.begin_with(match_b))
-        }
+    reply = ask_and_wait(() => ask(ade, path, "agree", "settle", 13), meanwhile: () => {
+      first = match code {
+        "no_proposal" => ask(bisi, path, "decline", "settle", 13)
+        "stale_move" => move(ade, path, 13, 1)
+        "game_over" => bisi.post("{path}/resign", "")
+        else => ade.get(players.begin_with(match_b))
+      }
 
-        expect first.status() == 200
-      }),
-    )
+      expect first.status() == 200
+    })
 
     expect refusal(reply) == code
     expect Tables.keep called
@@ -1775,36 +1778,16 @@ test "a record that waits a minute for its table gets 503, and changes nothing" 
   })
 }
 
-// The first table that's built shows how often a request looks at the shelf before it builds.
-type CountingShelf { tables: List<endgame.Table> = [], looks: Int = 0, looks_each: Int? = none }
-
-locked port Counted = CountingShelf { look, put }
-
-// Also says whether this is the last look before the second table is built.
-fn CountingShelf.look(edit self, rules: Rules) -> (endgame.Table?, Bool) {
-  @looks += 1
-  (
-    @tables.first_where(table => table.rules == rules),
-    @looks_each.map(looks => 2 * looks) == @looks,
-  )
-}
-
-fn CountingShelf.put(edit self, take table: endgame.Table) {
-  if @looks_each is none { @looks_each = @looks }
-  @tables.push(table)
-}
-
-// A build takes no time in a scene, so this hangs up for the caller just as the second one begins.
-type HangUpShelf {}
+// While `hangs_up` is set, the next caller to look for a table is disconnected.
+shared type HangUpShelf { tables: List<endgame.Table> = [], hangs_up: Bool = false }
 
 HangUpShelf is Tables {
-  fn find(self, rules: Rules) -> endgame.Table? {
-    (found, is_last_look) = Counted.look(rules)
-    if is_last_look { Sim.disconnect(Sim.caller()) }
-    found
+  fn find(edit self, rules: Rules) -> endgame.Table? {
+    if replace(edit @hangs_up, false) { Sim.disconnect(Sim.caller()) }
+    @tables.first_where(table => table.rules == rules)
   }
 
-  fn keep(self, take table: endgame.Table) { Counted.put(table) }
+  fn keep(edit self, take table: endgame.Table) { @tables.push(table) }
 }
 
 // Leaves a match so that the request for this route needs the game's table, and returns its path.
@@ -1837,19 +1820,23 @@ fn Pair.expect_whole(self, route: Str, path: Str, game: Game, before: Str) {
 }
 
 test "whichever request begins a table, it's kept though the caller hangs up"
-    with scenarios, Counted = CountingShelf {}, Tables = HangUpShelf {} {
+    with scenarios, Tables = HangUpShelf {} {
   set_time_limit(120s)
   (route, game) = (each("review", "record", "moves", "agree"), samples.settled_game(small))
   with_shared_tables(() => {
     players = ade_and_bisi()
-    _ = record_of(players.south, players.resigned_quick_ending())
     path = players.prepare_for(route, game)
     before = players.south.get(path).body
 
-    _ = players.call_route(route, path, game)
-    expect Counted.look returned (_, true)
+    // A build takes no time in a scene, so no timeout can fall inside one. Instead the caller is
+    // disconnected by the look that they take as their turn begins.
+    _ = ask_and_wait(() => players.call_route(route, path, game), meanwhile: () => {
+      Tables.hangs_up = true
+    })
+
+    expect not Tables.hangs_up
     players.expect_whole(route, path, game, before)
-    expect Tables.keep.calls.size == 2
+    expect Tables.keep.calls.size == 1
   })
 }
 
@@ -1915,16 +1902,9 @@ test "a record has no best play if a live match catches up with it while it wait
   with_shared_tables(() => {
     players = ade_and_bisi()
     path = players.resigned_quick_ending()
-    (line, _) = tasks.all(
-      () => {
-        wait(1s)
-        best_play_of(players.south, path)
-      },
-      () => while_building(() => {
-        wait(2s)
-        _ = players.begin_with(quick_ending)
-      }),
-    )
+    line = ask_and_wait(() => best_play_of(players.south, path), meanwhile: () => {
+      _ = players.begin_with(quick_ending)
+    })
 
     expect line == "Best play: none"
     expect Tables.keep called
