@@ -1,4 +1,5 @@
-// These tests run the real server on a simulated network, disk and clock.
+// Starting the real server on a simulated network, disk and clock, and its settings. The scenes
+// for each of the club's rules are in scenes/.
 import json
 import random
 import sim
@@ -13,15 +14,33 @@ import ./game { Game }
 import ./house_rules { Rules }
 import ./model
 import ./samples
-
-fn with_server(scenario: fn()) { scenarios.run(main, scenario) }
-
-fn application(name: Str, code: Str = "") -> Text {
-  json.object().put("name", name).put("password", "{name} password").put("code", code).finish()
+import ./scenes/support/building {
+  ask_and_wait, expect_busy_after_a_minute, expect_no_table_for, while_building,
+}
+import ./scenes/support/club {
+  Pair, Trio, TwoMatches, ade_and_bisi, all_but_last_pit_of, application, ask, best_play_of,
+  expect_bare_refusal, expect_exactly, expect_settled_as, is_held_back, last_pit_of, move, offer,
+  pits_of, record_of, refusal, rows, score, sign_up, trio,
+}
+import ./scenes/support/games {
+  by_majority, last_position_of_a, match_a, match_b, match_c, match_f, match_g, quick_ending, small,
+  starving_majority, tiny_table,
 }
 
-fn sign_up(name: Str) -> TestClient {
-  as_user(name).with_login(anonymous().post("/join", application(name)))
+with Tables = Shelf()
+
+pub fn with_server(scenario: fn()) { scenarios.run(main, scenario) }
+
+// Runs the server with the test's own `Tables` and slots, where `main` would make new ones.
+pub fn with_shared_tables(scenario: fn()) {
+  scenarios.run(() => {
+    serve()
+    0
+  }, scenario)
+}
+
+fn has_data_folder() -> Bool {
+  scenarios.main_host().edit_disk(disk => disk.is_folder("club"))
 }
 
 test "a club with a code only admits those who know it, and limits guesses" with scenarios {
@@ -34,10 +53,6 @@ test "a club with a code only admits those who know it, and limits guesses" with
 
     expect anonymous().post("/join", application("bisi", "one more")).status() == 429
   })
-}
-
-fn has_data_folder() -> Bool {
-  scenarios.main_host().edit_disk(disk => disk.is_folder("club"))
 }
 
 test "an empty club code stops the service before it has any data, and with none anyone may join"
@@ -123,17 +138,6 @@ test "a challenge needs another member, and rules that exist" with scenarios {
 
     expect anonymous().post("/matches", `{"opponent":"bisi"}`).status() == 401
   })
-}
-
-// Offers a match in which the challenger moves first, and returns its path.
-fn offer(challenger: TestClient, opponent: Str, rules: Str = `{}`) -> Text {
-  body = `{"side":"south","opponent":` + json.quote(opponent) + `,"rules":` + rules + `}`
-  "/matches/{challenger.post("/matches", body).text_at("id")}"
-}
-
-fn refusal(reply: Reply) -> Text {
-  expect reply.status() == 409
-  reply.text_at("error")
 }
 
 test "whoever is listed as a member can be challenged, whatever their name looks like"
@@ -275,21 +279,6 @@ test "whatever is done, a list by status has all of a member's matches of that s
   })
 }
 
-// Two members who play each other. South sends their challenges.
-data Pair { south: TestClient, north: TestClient }
-
-fn ade_and_bisi() -> Pair { Pair { south: sign_up("ade"), north: sign_up("bisi") } }
-
-fn Pair.begin(self, rules: Str = `{}`) -> Text {
-  path = offer(@south, @north.name, rules)
-  expect @north.post("{path}/accept", "").status() == 200
-  path
-}
-
-fn move(player: TestClient, path: Str, number: Int, pit: Int) -> Reply {
-  player.post("{path}/moves", json.object().put("number", number).put("pit", pit).finish())
-}
-
 test "moves are made in turn, and outlast a long wait and a power cut" with scenarios {
   with_server(() => {
     players = ade_and_bisi()
@@ -340,48 +329,6 @@ test "whatever fails, of three moves sent at once one at most is made, and it's 
       if reply.end is :status(200) { expect saved.json_at("moves") == "[{i + 1}]" }
     }
   })
-}
-
-// A small table keeps these tests quick. The script in test/ uses the largest.
-const small = Rules { table_seeds: 6 }
-
-// A Game counts pits from 0. Scenes count them from 1, as players do.
-fn pits_of(game: Game) -> List<Int> { game.moves.map(pit => pit + 1) }
-
-fn last_pit_of(game: Game) -> Int { pits_of(game).last() else panic("the game has moves") }
-
-// Sends move `number` from the player whose turn that is.
-fn Pair.move(self, path: Str, number: Int, pit: Int) -> Reply {
-  move(if number % 2 == 1 { @south } else { @north }, path, number, pit)
-}
-
-// Plays these moves in a match that has had none.
-fn Pair.play(self, path: Str, pits: [Int]) {
-  for made, pit in pits { expect @move(path, made + 1, pit).status() == 200 }
-}
-
-fn Pair.begin_with(self, pits: [Int], rules: Str = `{}`) -> Text {
-  path = @begin(rules)
-  @play(path, pits)
-  path
-}
-
-fn all_but_last_pit_of(game: Game) -> List<Int> { copy pits_of(game)[..game.moves.size - 1] }
-
-// Starts a match by the game's rules or others, and plays all of the game but its last move.
-fn Pair.play_to_the_brink(self, game: Game, other_rules: Rules? = none) -> Text {
-  @begin_with(all_but_last_pit_of(game), json.encode(other_rules else game.rules))
-}
-
-// Sends the move that `play_to_the_brink` left out.
-fn Pair.finish(self, path: Str, game: Game) -> Reply {
-  @move(path, game.moves.size, last_pit_of(game))
-}
-
-fn expect_settled_as(reply: Reply, game: Game) {
-  expect reply.text_at("result.ended_by") == "endgame_table"
-  expect reply.int_at("south.captured") == game.south_captured
-  expect reply.int_at("north.captured") == game.north_captured
 }
 
 test "matches that circle at the same time are each settled by their own rules" with scenarios {
@@ -439,46 +386,6 @@ test "a review is for the players only, once their match is over" with scenarios
   })
 }
 
-with Tables = Shelf()
-
-// Runs the server with the test's own `Tables` and slots, where `main` would make new ones.
-fn with_shared_tables(scenario: fn()) {
-  scenarios.run(() => {
-    serve()
-    0
-  }, scenario)
-}
-
-// Takes the turn at building for as long as `meanwhile` runs, since a real build takes no simulated
-// time. It needs `with_shared_tables`.
-fn while_building(meanwhile: fn()) {
-  expect slots.run_when_free(tables.building_slot, () => 1, 1s, meanwhile) is not none
-}
-
-// Makes a request that has to wait for its turn at building, and runs `meanwhile` just before that
-// turn comes. It needs `with_shared_tables`.
-fn ask_and_wait<T>(ask: fn() -> T, meanwhile: fn()) -> T {
-  (answer, _) = tasks.all(
-    () => {
-      wait(1s)
-      ask()
-    },
-    () => while_building(() => {
-      wait(2s)
-      meanwhile()
-    }),
-  )
-
-  answer
-}
-
-fn expect_busy_after_a_minute(ask: fn() -> Reply) {
-  asked_at = Clock.monotonic()
-  reply = ask()
-  expect reply.status() == 503 and reply.text_at("error") == "busy"
-  expect 60s <= Clock.monotonic() - asked_at < 61s
-}
-
 test "a request that waits a minute for its turn at a table gets 503, and changes nothing"
     with scenarios {
   set_time_limit(120s)
@@ -506,15 +413,6 @@ test "a request that waits a minute for its turn at a table gets 503, and change
     expect_settled_as(players.finish(live, game), game)
     expect others.north.get("{resigned}/review").contains("choices")
   })
-}
-
-// Asks while another table is being built, and again when none is.
-fn expect_no_table_for(ask: fn() -> Reply, status: Int) {
-  asked_at = Clock.monotonic()
-  while_building(() => { expect ask().status() == status })
-  expect ask().status() == status
-  expect Clock.monotonic() - asked_at < 1s
-  expect Tables.keep never called
 }
 
 test "a review with no value to show neither builds a table nor waits for one" with scenarios {
@@ -649,24 +547,6 @@ fn PlainMatch.result_in_words(self) -> Text {
   }
 }
 
-// Every byte but the date is compared, so there's nowhere for a hint to go.
-fn expect_exactly(reply: Reply, status: Str, body: Str, content_type: Str = "application/json") {
-  expect reply.body == body
-  expect reply.header_text.lines().filter(line => not line.starts_with("date: ")).join("\n") == """
-    HTTP/1.1 {status}
-    content-type: {content_type}
-    cache-control: no-store
-    connection: close
-    x-content-type-options: nosniff
-    content-length: {body.size}
-    """
-}
-
-fn expect_bare_refusal(reply: Reply, code: Str) {
-  body = json.object().put("error", code).put("message", code).finish()
-  expect_exactly(reply, "409 Conflict", body)
-}
-
 fn Pair.expect_shown(self, path: Str, plain: PlainMatch) {
   record = plain.record(if plain.game.ending is none { Map() } else { model.values(plain.rules) })
   for (player, side) in [(@south, "south"), (@north, "north")] {
@@ -755,75 +635,6 @@ test "copying an ending into a second match doesn't show its values early" with 
     expect players.south.get("{copied}/review").status() == 200
   })
 }
-
-// Starts a match and resigns it, and returns the path of its review.
-fn Pair.resigned_review(self, rules: Rules) -> Text {
-  path = @begin(json.encode(rules))
-  expect @south.post("{path}/resign", "").status() == 200
-  "{path}/review"
-}
-
-fn is_held_back(reply: Reply) -> Bool {
-  if reply.status() == 200 { return false }
-  expect refusal(reply) == "ending_in_play"
-  true
-}
-
-// Three matches, as pit numbers. A is halfway after move 11, and ends with twelve seeds. B
-// has another halfway position, and ends in A's last position with the sides swapped. C is
-// unrelated.
-const match_a: List<Int> = [3, 6, 2, 5, 6, 4, 4, 3, 5, 2, 1, 1]
-const match_b: List<Int> = [5, 3, 6, 4, 4, 6, 3, 5, 3, 2, 2, 1, 1]
-const match_c: List<Int> = [6, 2, 5, 1, 4, 6, 3, 4, 2, 5, 1, 3]
-
-const last_position_of_a =
-  `{"to_move":"south","south":[1,0,0,0,0,3],"north":[0,2,1,1,2,2],"value":4,"outcome":"win"}`
-
-data Trio { ade: TestClient, bisi: TestClient, dayo: TestClient }
-
-fn trio() -> Trio {
-  Trio { ade: sign_up("ade"), bisi: sign_up("bisi"), dayo: sign_up("dayo") }
-}
-
-// Ade is south in a match with Bisi, and in another with Dayo. The last two fields are their paths.
-data TwoMatches {
-  ade: TestClient,
-  bisi: TestClient,
-  dayo: TestClient,
-  with_bisi: Text,
-  with_dayo: Text,
-}
-
-// The match with Bisi has the default rules.
-fn Trio.begin_two(
-  self,
-  with_bisi: [Int],
-  with_dayo: [Int],
-  rules_with_dayo: Str = `{}`,
-) -> TwoMatches {
-  TwoMatches {
-    ade: @ade,
-    bisi: @bisi,
-    dayo: @dayo,
-    with_bisi: Pair { south: @ade, north: @bisi }.begin_with(with_bisi),
-    with_dayo: Pair { south: @ade, north: @dayo }.begin_with(with_dayo, rules_with_dayo),
-  }
-}
-
-// Bisi's match is live, and Dayo has resigned the other.
-fn Trio.live_and_finished(
-  self,
-  live: [Int],
-  finished: [Int],
-  finished_rules: Str = `{}`,
-) -> TwoMatches {
-  club = @begin_two(live, finished, finished_rules)
-  expect @dayo.post("{club.with_dayo}/resign", "").status() == 200
-  club
-}
-
-// The path of the review of Dayo's match.
-fn TwoMatches.review(self) -> Text { "{@with_dayo}/review" }
 
 // Whatever happens in `check`, Dayo can read the review at once, and Ade can once Bisi has
 // resigned.
@@ -989,14 +800,6 @@ test "an outsider can't tell that two others have played, or that one has an end
   })
 }
 
-fn score(shown: Reply) -> (Int, Int) {
-  (shown.int_at("south.captured"), shown.int_at("north.captured"))
-}
-
-fn rows(shown: Reply) -> (Text, Text) { (shown.json_at("south.pits"), shown.json_at("north.pits")) }
-
-const by_majority = `{"finish":"majority"}`
-
 test "the move that captures a majority ends the match, if that was agreed" with scenarios {
   set_time_limit(120s)
   opening: List<Int> = [5, 3, 6, 4, 4, 6, 3, 5, 1, 2, 2, 1, 6]
@@ -1022,11 +825,6 @@ test "the move that captures a majority ends the match, if that was agreed" with
   })
 }
 
-// Its last move captures north's 25th seed, and leaves south with no way to feed north.
-const starving_majority: List<Int> = [
-  3, 6, 2, 5, 6, 4, 4, 3, 5, 2, 3, 4, 2, 1, 2, 3, 1, 4, 1, 6, 6, 5, 2, 6,
-]
-
 test "a majority leaves the seeds where they are, though the opponent has no move" with scenarios {
   with_server(() => {
     players = ade_and_bisi()
@@ -1051,10 +849,6 @@ test "rules that differ only in their finish share one table" with scenarios {
     expect reviews[0] == reviews[1] and reviews[0].contains("choices")
     expect Tables.keep.calls.size == 1
   })
-}
-
-fn ask(player: TestClient, path: Str, verb: Str, kind: Str, number: Int) -> Reply {
-  player.post("{path}/{verb}", json.object().put("kind", kind).put("number", number).finish())
 }
 
 const proposal_verbs: List<Text> = ["propose", "agree", "decline"]
@@ -1451,12 +1245,6 @@ test "a proposal shows the plain version's game and nothing more, until it's agr
   })
 }
 
-fn record_of(player: TestClient, path: Str) -> Text {
-  reply = player.get("{path}/record")
-  expect reply.status() == 200 and reply.header("content-type") == "text/plain; charset=utf-8"
-  reply.body
-}
-
 test "a record starts when the challenge is accepted, and follows the moves" with scenarios {
   with_server(() => {
     Pair { south: ade, north: bisi } = ade_and_bisi()
@@ -1646,8 +1434,6 @@ test "a match in play has no best play, though it's within a table that's been b
   })
 }
 
-fn best_play_of(player: TestClient, path: Str) -> Text { record_of(player, path).lines()[6] }
-
 test "a record has no best play for just as long as its review is held back" with scenarios {
   set_time_limit(120s)
   with_server(() => {
@@ -1674,18 +1460,6 @@ test "a record has no best play for just as long as its review is held back" wit
     }
   })
 }
-
-// Two matches with different halfway positions. The only legal move after F captures 6, and leaves
-// G's last position.
-const match_f: List<Int> = [
-  6, 6, 3, 5, 3, 6, 6, 3, 4, 2, 3, 1, 5, 1, 3, 2, 1, 2, 6, 6, 1, 3, 3, 2, 2, 6, 3, 1, 4, 1, 1, 2, 6,
-  6, 5, 3, 3, 6, 4, 4, 6, 5, 5,
-]
-
-const match_g: List<Int> = [
-  6, 5, 4, 4, 3, 5, 4, 3, 3, 6, 1, 2, 2, 1, 1, 4, 4, 4, 2, 2, 3, 6, 1, 1, 6, 4, 2, 3, 2, 5, 1, 2, 6,
-  5, 2, 6, 3, 3, 4, 4, 6, 5, 5, 6,
-]
 
 test "a review waits, and builds no table, if a live match's only move leads into it"
     with scenarios {
@@ -1741,13 +1515,6 @@ test "nobody can ask to settle a match while a forced move links it to another o
     expect ask(bisi, with_bisi, "propose", "settle", 44).status() == 200
     expect refusal(ask(ade, with_bisi, "agree", "settle", 44)) == "ending_in_play"
   })
-}
-
-// Returns the path of a match that's over, and whose best play takes only a tiny table.
-fn Pair.resigned_quick_ending(self) -> Text {
-  path = @begin_with(quick_ending, tiny_table)
-  expect @south.post("{path}/resign", "").status() == 200
-  path
 }
 
 test "a record that's refused, or whose best play is held back, neither builds a table nor waits"
@@ -1926,10 +1693,6 @@ test "a record that crosses with a resignation is from before it or after it, an
     expect not after.contains("none") and (crossed == before or crossed == after)
   })
 }
-
-// These moves leave just four seeds, so settling after them takes only a tiny table.
-const quick_ending: List<Int> = [6, 3, 5, 4, 4, 6, 3, 5, 1, 2, 2, 1, 6, 6]
-const tiny_table = `{"table_seeds":4}`
 
 // Here a customer is two members who play each other.
 fn set_up_pair(name: Str) -> Customer {
