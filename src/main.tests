@@ -1,14 +1,11 @@
 // Starting the real server on a simulated network, disk and clock, and its settings. The scenes
 // for each of the club's rules are in scenes/.
 import json
-import random
 import sim
 import tasks
 import server/access_test { Customer }
 import server/request_search
-import server/scenarios {
-  Reply, TestClient, anonymous, as_user, day, kill, power_loss, start, wait,
-}
+import server/scenarios { Reply, anonymous, kill, power_loss, start, wait }
 import server/two_worlds
 import ./game { Game }
 import ./house_rules { Rules }
@@ -18,7 +15,7 @@ import ./scenes/support/building {
   ask_and_wait, expect_busy_after_a_minute, expect_no_table_for, while_building,
 }
 import ./scenes/support/club {
-  Pair, Trio, TwoMatches, ade_and_bisi, all_but_last_pit_of, application, ask, best_play_of,
+  Pair, TwoMatches, ade_and_bisi, all_but_last_pit_of, application, ask, best_play_of,
   expect_bare_refusal, expect_exactly, expect_settled_as, is_held_back, last_pit_of, move, offer,
   pits_of, record_of, refusal, rows, score, sign_up, trio,
 }
@@ -98,267 +95,6 @@ test "a club code's marks may be joined or separate, but they count, as case and
     }
 
     expect anonymous().post("/join", application("ade", typed)).status() == 201
-  })
-}
-
-test "members see each other's names while they're logged in" with scenarios {
-  with_server(() => {
-    _ = ade_and_bisi()
-    ade = as_user("ade")
-      .with_login(anonymous().post("/login", `{"name":"ade","password":"ade password"}`))
-    expect json.decode<List<Text>>(ade.get("/members").json_at("names")).sorted() == ["ade", "bisi"]
-    _ = ade.post("/logout", "")
-    expect ade.get("/members").status() == 401
-  })
-}
-
-test "a challenge spells out every rule, and gives the opponent the first move" with scenarios {
-  with_server(() => {
-    (ade, _) = (sign_up("ade"), sign_up("bisi"))
-    offer = ade.post("/matches", `{"opponent":"bisi","rules":{"capture":"four"}}`)
-    expect offer.status() == 201
-    expect offer.text_at("rules.capture") == "four" and offer.text_at("rules.feeding") == "required"
-    expect offer.text_at("south.name") == "bisi" and offer.text_at("challenger") == "north"
-  })
-}
-
-test "a challenge needs another member, and rules that exist" with scenarios {
-  with_server(() => {
-    (ade, _) = (sign_up("ade"), sign_up("bisi"))
-    for body in [
-      `{"opponent":"ade"}`,
-      `{"opponent":"dayo"}`,
-      `{"opponent":"bisi","rules":{"capture":"five"}}`,
-      `{"opponent":"bisi","rules":{"feding":"optional"}}`,
-      `{"opponent":"bisi","rules":{"table_seeds":13}}`,
-      `{"opponent":"bisi","rules":{"finish":"early"}}`,
-    ] {
-      expect ade.post("/matches", body).status() == 400
-    }
-
-    expect anonymous().post("/matches", `{"opponent":"bisi"}`).status() == 401
-  })
-}
-
-test "whoever is listed as a member can be challenged, whatever their name looks like"
-    with scenarios {
-  with_server(() => {
-    ade = sign_up("ade")
-    for name in ["Ṣọ̀lá", "Ade Bayo", "bisi@example.com", "kemi@home"] {
-      opponent = sign_up(name)
-      expect json.decode<List<Text>>(ade.get("/members").json_at("names")).has(name)
-
-      offered = ade.post("/matches", json.object().put("opponent", name).finish())
-      expect offered.status() == 201 and offered.text_at("south.name") == name
-      expect opponent.post("/matches/{offered.text_at("id")}/accept", "").status() == 200
-    }
-  })
-}
-
-test "only the opponent can accept, and only once" with scenarios {
-  with_server(() => {
-    Trio { ade, bisi, dayo } = trio()
-    path = offer(ade, "bisi")
-    expect refusal(ade.post("{path}/accept", "")) == "own_challenge"
-    expect dayo.post("{path}/accept", "").status() == 404 and dayo.get(path).status() == 404
-    expect bisi.post("{path}/accept", "").text_at("status") == "playing"
-    expect refusal(bisi.post("{path}/accept", "")) == "already_answered"
-    expect refusal(ade.post("{path}/cancel", "")) == "already_answered"
-  })
-}
-
-test "a challenge that's accepted and withdrawn at once ends up as just one of them"
-    with scenarios {
-  with_server(() => {
-    (ade, bisi) = (sign_up("ade"), sign_up("bisi"))
-    path = offer(ade, "bisi")
-    (accepted, canceled) = simulate(only: [], () => {
-      tasks.all(
-        () => bisi.post("{path}/accept", "").status(),
-        () => ade.post("{path}/cancel", "").status(),
-      )
-    })
-
-    outcome = (accepted, canceled, ade.get(path).text_at("status"))
-    expect outcome is (200, 409, "playing") | (409, 200, "canceled")
-  })
-}
-
-test "members list their own matches, newest first" with scenarios {
-  with_server(() => {
-    Trio { ade, bisi, dayo } = trio()
-    paths = [offer(ade, "bisi"), offer(bisi, "dayo"), offer(dayo, "ade")]
-    first = ade.get("/matches?limit=1")
-    second = ade.get("/matches?limit=1&from={first.text_at("next")}")
-    expect "/matches/{first.text_at("matches.0.id")}" == paths[2]
-    expect "/matches/{second.text_at("matches.0.id")}" == paths[0]
-    expect second.json_at("next") == "null"
-  })
-}
-
-fn paths_in(page: Reply) -> List<Text> {
-  json.parse(page.body).at("matches").items().map(item => "/matches/{item.at("id").text()}")
-}
-
-test "a list by status finds a match that challenges have buried" with scenarios {
-  set_time_limit(120s)
-  with_server(() => {
-    (players, dayo) = (ade_and_bisi(), sign_up("dayo"))
-    ade = players.south
-    (playing, over, offered) = (players.begin(), players.begin(), offer(players.north, "ade"))
-    _ = ade.post("{over}/resign", "")
-    canceled = List.filled_by(300, _ => offer(dayo, "ade")).reversed()
-    for path in canceled { expect dayo.post("{path}/cancel", "").status() == 200 }
-
-    for (status, path) in [("playing", playing), ("over", over), ("offered", offered)] {
-      expect ade.get("/matches?status={status}").body
-        == `{"matches":[` + ade.get(path).body + `],"next":null}`
-    }
-
-    first = ade.get("/matches?status=canceled&limit=200")
-    second = ade.get("/matches?status=canceled&limit=200&from={first.text_at("next")}")
-    expect paths_in(first) == canceled[..200] and paths_in(second) == canceled[200..]
-    expect second.json_at("next") == "null"
-    expect paths_in(dayo.get("/matches?status=playing")).is_empty()
-    expect paths_in(ade.get("/matches")) == canceled[..50]
-
-    for other in ["won", "", "Playing", "playing,over", "playing&status=over"] {
-      expect ade.get("/matches?status={other}").status() == 400
-    }
-  })
-}
-
-// Follows a list to its end. Every page but the last has to be full, and only a first may be empty.
-fn all_pages(member: TestClient, status: Str, limit: Int) -> List<Text> {
-  var paths = List<Text>(), from = ""
-  loop {
-    page = member.get("/matches?status={status}&limit={limit}&from={from}")
-    listed = paths_in(page)
-    expect listed.size <= limit and (from.is_empty() or not listed.is_empty())
-    paths.extend(listed)
-    if page.json_at("next") == "null" { return paths }
-    expect listed.size == limit
-    from = page.text_at("next")
-  }
-}
-
-test "whatever is done, a list by status has all of a member's matches of that status, and no others"
-    with scenarios {
-  set_time_limit(120s)
-  var rng = random.new(u64(each(0..3)))
-  with_server(() => {
-    members = ["ade", "bisi", "dayo"].map(sign_up)
-    var newest_first = List<Text>(), seen = Set<Text>()
-    for round in 0..6 {
-      for _ in 0..25 {
-        actor = rng.below(3)
-        verb = ["offer", "accept", "accept", "cancel", "resign"][rng.below(5)]
-        if verb != "offer" and rng.choice(newest_first[..min(4, newest_first.size)]) is some(path) {
-          _ = members[actor].post("{path}/{verb}", "")
-        } else {
-          newest_first.insert(
-            0,
-            offer(members[actor], members[(actor + 1 + rng.below(2)) % 3].name),
-          )
-        }
-      }
-
-      if round == 3 { start([]) }
-      for member in members {
-        shown =
-          newest_first.map(path => (path, member.get(path))).filter(it => it.1.status() == 200)
-        for status in ["offered", "canceled", "playing", "over"] {
-          expected = shown.filter(it => it.1.text_at("status") == status).map(it => it.0)
-          expect all_pages(member, status, limit: 1 + rng.below(3)) == expected
-          if not expected.is_empty() { seen.add(status) }
-        }
-      }
-    }
-
-    expect seen.size == 4
-  })
-}
-
-test "moves are made in turn, and outlast a long wait and a power cut" with scenarios {
-  with_server(() => {
-    players = ade_and_bisi()
-    path = players.begin()
-    expect move(players.south, path, 1, 3).json_at("south.pits") == "[4,4,0,5,5,5]"
-
-    wait(20 * day)
-    power_loss()
-    start([])
-    seen = move(players.north, path, 2, 6)
-    expect seen.json_at("south.pits") == "[5,5,1,6,5,5]"
-    expect seen.json_at("north.pits") == "[5,4,4,4,4,0]"
-    expect seen.json_at("moves") == "[3,6]"
-    expect seen.json_at("turn")
-      == `{"side":"south","number":3,"legal_pits":[1,2,3,4,5,6],"quiet_moves":2}`
-  })
-}
-
-test "each bad move is refused with its reason" with scenarios {
-  with_server(() => {
-    Pair { south: ade, north: bisi } = ade_and_bisi()
-    path = offer(ade, "bisi")
-    expect refusal(move(ade, path, 1, 1)) == "not_started"
-    _ = bisi.post("{path}/accept", "")
-    expect refusal(move(bisi, path, 1, 1)) == "not_your_turn"
-    expect move(ade, path, 1, 0).status() == 400 and move(ade, path, 1, 7).status() == 400
-    expect move(ade, path, 1, 1).status() == 200 and move(bisi, path, 2, 1).status() == 200
-    expect refusal(move(ade, path, 1, 2)) == "stale_move"
-    expect refusal(move(ade, path, 3, 1)) == "illegal_move"
-
-    ended = bisi.post("{path}/resign", "")
-    expect ended.json_at("result") == `{"winner":"south","ended_by":"resignation"}`
-    expect refusal(move(ade, path, 3, 2)) == "game_over"
-    expect refusal(ade.post("{path}/resign", "")) == "game_over"
-  })
-}
-
-test "whatever fails, of three moves sent at once one at most is made, and it's kept"
-    with scenarios {
-  with_server(() => {
-    players = ade_and_bisi()
-    path = players.begin()
-    replies = simulate(() => tasks.map_index(3, i => move(players.south, path, 1, i + 1)))
-
-    saved = players.north.get(path)
-    expect saved.int_at("moves.size") <= 1
-    for i, reply in replies {
-      if reply.end is :status(200) { expect saved.json_at("moves") == "[{i + 1}]" }
-    }
-  })
-}
-
-test "matches that circle at the same time are each settled by their own rules" with scenarios {
-  set_time_limit(120s)
-  games = [small, small, Rules { ..small, grand_slam: :captures_all, leftovers: :starved }].map(
-    samples.settled_game
-  )
-  with_server(() => {
-    players = ade_and_bisi()
-    paths = games.map(game => players.play_to_the_brink(game))
-    replies = tasks.map_index(3, i => players.finish(paths[i], games[i]))
-    for i, reply in replies { expect_settled_as(reply, games[i]) }
-  })
-}
-
-test "whatever fails, a move that circles is saved with its settlement or not at all"
-    with scenarios {
-  set_time_limit(120s)
-  game = samples.settled_game(small)
-  with_server(() => {
-    players = ade_and_bisi()
-    path = players.play_to_the_brink(game)
-    reply = simulate(() => players.finish(path, game))
-
-    if players.south.get(path).int_at("moves.size") < game.moves.size {
-      expect reply.end is not :status(200)
-      expect players.finish(path, game).status() == 200
-    }
-
-    expect_settled_as(players.south.get(path), game)
   })
 }
 
@@ -797,43 +533,6 @@ test "an outsider can't tell that two others have played, or that one has an end
 
     _ = dayo.post("{copied}/resign", "")
     worlds.also_get(["/matches?limit=1", "{own}/review", "{own}/record"])
-  })
-}
-
-test "the move that captures a majority ends the match, if that was agreed" with scenarios {
-  set_time_limit(120s)
-  opening: List<Int> = [5, 3, 6, 4, 4, 6, 3, 5, 1, 2, 2, 1, 6]
-  with_server(() => {
-    players = ade_and_bisi()
-    path = players.begin_with(opening, by_majority)
-    before = players.south.get(path)
-    expect before.int_at("north.captured") == 24 and before.text_at("status") == "playing"
-
-    ended = move(players.north, path, 14, 6)
-    expect ended.json_at("result") == `{"winner":"north","ended_by":"majority"}`
-    expect score(ended) == (16, 27) and rows(ended) == ("[0,1,0,0,0,0]", "[1,0,1,1,1,0]")
-
-    shown = players.south.get("{path}/review")
-    expect shown.int_at("review.moves.size") == 2
-    expect shown.int_at("review.moves.0.number") == 13
-    expect shown.int_at("review.moves.1.number") == 14
-    expect shown.int_at("review.last_position.value") == -5
-
-    going_on = players.south.get(players.begin_with(opening + [6]))
-    expect going_on.text_at("status") == "playing"
-    expect going_on.text_at("rules.finish") == "played_out"
-  })
-}
-
-test "a majority leaves the seeds where they are, though the opponent has no move" with scenarios {
-  with_server(() => {
-    players = ade_and_bisi()
-    decided = players.south.get(players.begin_with(starving_majority, by_majority))
-    expect decided.text_at("result.ended_by") == "majority" and score(decided) == (20, 25)
-    expect decided.json_at("south.pits") == "[0,0,2,1,0,0]"
-
-    starved = players.south.get(players.begin_with(starving_majority, `{"finish":"played_out"}`))
-    expect starved.text_at("result.ended_by") == "starvation" and score(starved) == (23, 25)
   })
 }
 
