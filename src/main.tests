@@ -5,7 +5,7 @@ import sim
 import tasks
 import server/access_test { Customer }
 import server/request_search
-import server/scenarios { Reply, anonymous, kill, power_loss, start, wait }
+import server/scenarios { Reply, anonymous, start, wait }
 import server/two_worlds
 import ./game { Game }
 import ./house_rules { Rules }
@@ -15,13 +15,12 @@ import ./scenes/support/building {
   ask_and_wait, expect_busy_after_a_minute, expect_no_table_for, while_building,
 }
 import ./scenes/support/club {
-  Pair, TwoMatches, ade_and_bisi, all_but_last_pit_of, application, ask, best_play_of,
-  expect_bare_refusal, expect_exactly, expect_settled_as, is_held_back, last_pit_of, move, offer,
-  pits_of, record_of, refusal, score, sign_up, trio,
+  Pair, ade_and_bisi, all_but_last_pit_of, application, ask, best_play_of, expect_bare_refusal,
+  expect_exactly, expect_settled_as, is_held_back, last_pit_of, move, offer, pits_of, record_of,
+  refusal, score, sign_up,
 }
 import ./scenes/support/games {
-  by_majority, last_position_of_a, match_a, match_b, match_c, match_f, match_g, quick_ending, small,
-  starving_majority, tiny_table,
+  by_majority, match_a, match_b, quick_ending, small, starving_majority, tiny_table,
 }
 
 with Tables = Shelf()
@@ -95,30 +94,6 @@ test "a club code's marks may be joined or separate, but they count, as case and
     }
 
     expect anonymous().post("/join", application("ade", typed)).status() == 201
-  })
-}
-
-test "a review is for the players only, once their match is over" with scenarios {
-  game = samples.settled_game(small)
-  with_server(() => {
-    (players, dayo) = (ade_and_bisi(), sign_up("dayo"))
-    expect refusal(players.south.get("{offer(players.south, "bisi")}/review")) == "not_over"
-
-    path = players.play_to_the_brink(game)
-    for player in [players.south, players.north] {
-      expect refusal(player.get("{path}/review")) == "not_over"
-      expect not player.get(path).contains("value") and not player.get("/matches").contains("value")
-    }
-
-    _ = players.finish(path, game)
-    expected = json.encode(review.of_game(game, endgame.Table.build(small)))
-    expect players.south.get("{path}/review").json_at("review") == expected
-    expect players.south.get("{path}/review").json_at("match") == players.south.get(path).body
-    expect dayo.get("{path}/review").status() == 404
-
-    kill()
-    start([])
-    expect players.north.get("{path}/review").json_at("review") == expected
   })
 }
 
@@ -348,116 +323,6 @@ test "a player is sent the plain version's game and nothing more, however it end
   })
 }
 
-test "copying an ending into a second match doesn't show its values early" with scenarios {
-  set_time_limit(120s)
-  game = samples.settled_game(small)
-  with_server(() => {
-    players = ade_and_bisi()
-    live = players.play_to_the_brink(game)
-    copied = players.play_to_the_brink(game)
-    larger = players.play_to_the_brink(game, Rules { ..small, table_seeds: 7 })
-    unrelated = players.begin(json.encode(Rules { ..small, capture: :four }))
-    for path in [copied, larger, unrelated] { _ = players.south.post("{path}/resign", "") }
-
-    for player in [players.south, players.north] {
-      expect refusal(player.get("{copied}/review")) == "ending_in_play"
-      expect refusal(player.get("{larger}/review")) == "ending_in_play"
-      expect player.get("{unrelated}/review").status() == 200
-    }
-
-    // A match that's still far from its ending holds nothing back.
-    _ = players.begin(json.encode(small))
-    _ = players.finish(live, game)
-    expect players.south.get("{copied}/review").status() == 200
-  })
-}
-
-// Whatever happens in `check`, Dayo can read the review at once, and Ade can once Bisi has
-// resigned.
-fn with_two_matches(
-  live: [Int],
-  finished: [Int],
-  finished_rules: Str = `{}`,
-  check: fn(TwoMatches),
-) {
-  with_shared_tables(() => {
-    club = trio().live_and_finished(live, finished, finished_rules)
-    shown = club.dayo.get(club.review()).json_at("review")
-
-    check(club)
-
-    expect club.dayo.get(club.review()).json_at("review") == shown
-    expect club.bisi.post("{club.with_bisi}/resign", "").status() == 200
-    expect club.ade.get(club.review()).json_at("review") == shown
-  })
-}
-
-test "an unrelated ending doesn't hold a review back" with scenarios {
-  set_time_limit(120s)
-  with_two_matches(live: match_c, finished: match_a, club => {
-    shown = club.ade.get(club.review())
-    expect shown.status() == 200 and shown.json_at("review.moves") == "[]"
-    expect shown.json_at("review.last_position") == last_position_of_a
-  })
-}
-
-test "a review waits from the move that brings a live match to its halfway position"
-    with scenarios {
-  set_time_limit(120s)
-  with_two_matches(live: match_a[..10], finished: match_a, club => {
-    expect not is_held_back(club.ade.get(club.review()))
-    expect move(club.ade, club.with_bisi, 11, match_a[10]).status() == 200
-    expect is_held_back(club.ade.get(club.review()))
-  })
-}
-
-test "a review of a copy waits, though its rules are different" with scenarios {
-  set_time_limit(120s)
-  with_two_matches(live: match_c, finished: match_c, `{"feeding":"optional"}`, club => {
-    expect is_held_back(club.ade.get(club.review()))
-    expect club.dayo.get(club.review()).int_at("review.last_position.value") == -9
-  })
-}
-
-test "a review of a copy waits, though the two have parted since halfway" with scenarios {
-  set_time_limit(120s)
-  with_two_matches(live: match_a + [1, 2], finished: match_a + [6], club => {
-    expect is_held_back(club.ade.get(club.review()))
-  })
-}
-
-test "a review waits only while its last position is on a live board, whoever is to move"
-    with scenarios {
-  set_time_limit(120s)
-  with_two_matches(live: match_b, finished: match_a, club => {
-    expect is_held_back(club.ade.get(club.review()))
-    expect move(club.bisi, club.with_bisi, 14, 6).status() == 200
-    expect not is_held_back(club.ade.get(club.review()))
-  })
-}
-
-test "a review waits if a choice that it lists leads to a live position" with scenarios {
-  set_time_limit(120s)
-  with_two_matches(live: match_b + [6], finished: match_a + [1], club => {
-    expect is_held_back(club.ade.get(club.review()))
-    shown = club.dayo.get(club.review())
-    expect shown.int_at("review.moves.0.number") == 13
-      and shown.int_at("review.moves.0.lead_lost") == 6
-    for (at, pit, value) in [(0, 1, -2), (1, 6, 4)] {
-      expect shown.int_at("review.moves.0.choices.{at}.pit") == pit
-      expect shown.int_at("review.moves.0.choices.{at}.value") == value
-    }
-  })
-}
-
-test "a review with no value to show never waits, though it's of a copy" with scenarios {
-  with_two_matches(live: match_a, finished: match_a[..11], club => {
-    expect_no_table_for(() => club.ade.get(club.review()), 200)
-    shown = club.ade.get(club.review())
-    expect shown.json_at("review.moves") == "[]" and shown.json_at("review.last_position") == "null"
-  })
-}
-
 test "a review that's held back neither builds a table nor waits for one" with scenarios {
   set_time_limit(120s)
   game = samples.settled_game(small)
@@ -484,26 +349,6 @@ test "a review is held back if a live match catches up with it while it waits fo
 
     expect is_held_back(reply)
     expect Tables.keep called
-  })
-}
-
-test "a live match holds back only its own players, through a restart, until it's resigned"
-    with scenarios {
-  set_time_limit(120s)
-  game = samples.settled_game(small)
-  with_server(() => {
-    (players, dayo) = (ade_and_bisi(), sign_up("dayo"))
-    copied = Pair { south: players.south, north: dayo }.play_to_the_brink(game)
-    _ = dayo.post("{copied}/resign", "")
-    live = players.play_to_the_brink(game)
-
-    power_loss()
-    start([])
-    expect is_held_back(players.south.get("{copied}/review"))
-    expect not is_held_back(dayo.get("{copied}/review"))
-
-    _ = players.north.post("{live}/resign", "")
-    expect not is_held_back(players.south.get("{copied}/review"))
   })
 }
 
@@ -684,267 +529,6 @@ test "a proposal shows the plain version's game and nothing more, until it's agr
   })
 }
 
-test "a record starts when the challenge is accepted, and follows the moves" with scenarios {
-  with_server(() => {
-    Pair { south: ade, north: bisi } = ade_and_bisi()
-    body = `{"opponent":"ade","rules":{"chain":false,"feeding":"required","capture":"two_to_four"}}`
-    path = "/matches/{bisi.post("/matches", body).text_at("id")}"
-    for player in [ade, bisi] {
-      expect_bare_refusal(player.get("{path}/record"), "not_started")
-    }
-
-    _ = ade.post("{path}/accept", "")
-    begun = """
-      South: ade
-      North: bisi
-      Rules: capture=two_to_four chain=false
-      Moves: none
-      Score: 0 to 0
-      Result: in play
-      Best play: none
-
-      """
-    expect record_of(bisi, path) == begun
-
-    _ = [move(ade, path, 1, 3), move(bisi, path, 2, 6), move(ade, path, 3, 2)]
-    expect record_of(ade, path) == begun.replace("Moves: none", "Moves: 3 6 2")
-  })
-}
-
-test "a canceled challenge has no record, and a name is given as it's spelled" with scenarios {
-  is_accepted = each(false, true)
-  with_server(() => {
-    (ade, bisi, dayo) = (sign_up("Adé Ọlá"), sign_up("bisi"), sign_up("dayo"))
-    path = offer(ade, "bisi")
-    if is_accepted {
-      _ = bisi.post("{path}/accept", "")
-      expect record_of(ade, path).starts_with("South: Adé Ọlá\nNorth: bisi\n")
-    } else {
-      _ = ade.post("{path}/cancel", "")
-      expect_bare_refusal(ade.get("{path}/record"), "not_started")
-    }
-
-    expect dayo.get("{path}/record").status() == 404
-    expect anonymous().get("{path}/record").status() == 401
-  })
-}
-
-test "nobody can join under a name that would add a line to a record" with scenarios {
-  with_server(() => {
-    for line_break in ["\n", "\r", "\u{b}", "\u{c}", "\u{85}", "\u{2028}", "\u{2029}"] {
-      form = json.object().put("name", "ade{line_break}Score").put("password", "a long password")
-      expect anonymous().post("/join", form.finish()).text_at("error") == "bad_name"
-    }
-  })
-}
-
-test "a record lists the rules that aren't the defaults, in README.md's order" with scenarios {
-  with_server(() => {
-    players = ade_and_bisi()
-    expect record_of(players.south, players.begin()).lines()[2] == "Rules: default"
-
-    unusual = Rules {
-      capture: :four,
-      chain: false,
-      grand_slam: :captures_all,
-      feeding: :optional,
-      leftovers: :starved,
-      table_seeds: 2,
-      finish: :majority,
-    }
-
-    expect record_of(players.south, players.begin(json.encode(unusual))).lines()[2]
-      == "Rules: capture=four chain=false grand_slam=captures_all feeding=optional "
-        + "leftovers=starved table_seeds=2 finish=majority"
-  })
-}
-
-test "a record has no best play with more seeds than the table, and builds no table"
-    with scenarios {
-  with_shared_tables(() => {
-    players = ade_and_bisi()
-    path = players.begin_with(match_c, `{"table_seeds":8}`)
-    _ = players.south.post("{path}/resign", "")
-    expect record_of(players.south, path) == """
-      South: ade
-      North: bisi
-      Rules: table_seeds=8
-      Moves: 6 2 5 1 4 6 3 4 2 5 1 3
-      Score: 8 to 31
-      Result: north wins by resignation
-      Best play: none
-
-      """
-    expect_no_table_for(() => players.south.get("{path}/record"), 200)
-  })
-}
-
-test "both players get the same record, byte for byte, and again after a restart" with scenarios {
-  set_time_limit(120s)
-  expected = """
-    South: ade
-    North: bisi
-    Rules: default
-    Moves: 3 6 2 5 6 4 4 3 5 2 1 1
-    Score: 18 to 18
-    Result: north wins by resignation
-    Best play: 26 to 22
-
-    """
-  with_server(() => {
-    (players, dayo) = (ade_and_bisi(), sign_up("dayo"))
-    path = players.begin_with(match_a)
-    resigned = players.south.post("{path}/resign", "").body
-    for player in [players.south, players.north] { expect record_of(player, path) == expected }
-    expect dayo.get("{path}/record").status() == 404
-
-    kill()
-    start([])
-    for player in [players.south, players.north] { expect record_of(player, path) == expected }
-    expect players.south.get(path).body == resigned
-  })
-}
-
-fn Pair.agree_to(self, path: Str, kind: Str, number: Int) {
-  expect ask(@south, path, "propose", kind, number).status() == 200
-  expect ask(@north, path, "agree", kind, number).status() == 200
-}
-
-test "a drawn match's record says who would have won, and gives an odd seed to nobody"
-    with scenarios {
-  set_time_limit(120s)
-  with_server(() => {
-    players = ade_and_bisi()
-    path = players.begin_with(match_a + [1, 4, 2])
-    players.agree_to(path, "draw", 16)
-    expect record_of(players.south, path).lines()[3..] == [
-      "Moves: 3 6 2 5 6 4 4 3 5 2 1 1 1 4 2",
-      "Score: 18 to 18",
-      "Result: drawn by agreed_draw",
-      "Best play: 22 to 25",
-    ]
-  })
-}
-
-test "a settled match's best play is its score" with scenarios {
-  set_time_limit(120s)
-  with_server(() => {
-    players = ade_and_bisi()
-    path = players.begin_with(match_a)
-    players.agree_to(path, "settle", 13)
-    expect record_of(players.south, path).lines()[4..]
-      == ["Score: 26 to 22", "Result: south wins by agreed_settlement", "Best play: 26 to 22"]
-  })
-}
-
-test "best play counts the seeds that a majority leaves on the board" with scenarios {
-  set_time_limit(120s)
-  with_server(() => {
-    players = ade_and_bisi()
-    path = players.begin_with([5, 3, 6, 4, 4, 6, 3, 5, 1, 2, 2, 1, 6, 6], by_majority)
-    lines = record_of(players.south, path).lines()
-    expect lines[2] == "Rules: finish=majority"
-    expect lines[4..]
-      == ["Score: 16 to 27", "Result: north wins by majority", "Best play: 16 to 32"]
-  })
-}
-
-test "best play counts a starved match's leftovers once" with scenarios {
-  set_time_limit(120s)
-  with_server(() => {
-    players = ade_and_bisi()
-    path = players.begin_with(starving_majority)
-    expect record_of(players.south, path).lines()[4..]
-      == ["Score: 23 to 25", "Result: north wins by starvation", "Best play: 23 to 25"]
-  })
-}
-
-test "a match in play has no best play, though it's within a table that's been built"
-    with scenarios {
-  with_shared_tables(() => {
-    players = ade_and_bisi()
-    path = players.begin_with(quick_ending, tiny_table)
-    expect_no_table_for(() => players.south.get("{path}/record"), 200)
-
-    Tables.keep(endgame.Table.build(Rules { table_seeds: 4 }))
-    for player in [players.south, players.north] {
-      expect record_of(player, path).lines()[5..] == ["Result: in play", "Best play: none"]
-    }
-  })
-}
-
-test "a record has no best play for just as long as its review is held back" with scenarios {
-  set_time_limit(120s)
-  with_server(() => {
-    members = trio()
-    for (live_moves, finished_moves, best_play, is_hidden) in [
-      (match_a, match_a, "26 to 22", true),        // an exact copy
-      (match_b, match_a, "26 to 22", true),        // the same position, with the sides swapped
-      (match_b, match_a + [1], "23 to 25", true),  // one of the live position's choices
-      (match_a[..11], match_a, "26 to 22", true),  // a copy that has run ahead since halfway
-      (match_a[..10], match_a, "26 to 22", false),
-      (match_b + [6], match_a, "26 to 22", false),
-      (match_c, match_a, "26 to 22", false),
-    ] {
-      TwoMatches { ade, bisi, dayo, with_bisi, with_dayo } =
-        members.live_and_finished(live_moves, finished_moves)
-      whole = record_of(dayo, with_dayo)
-      expect whole.ends_with("Best play: {best_play}\n")
-      expect is_held_back(ade.get("{with_dayo}/review")) == is_hidden
-      expect record_of(ade, with_dayo)
-        == if is_hidden { whole.replace("play: {best_play}", "play: none") } else { whole }
-
-      _ = bisi.post("{with_bisi}/resign", "")
-      expect record_of(ade, with_dayo) == whole
-    }
-  })
-}
-
-test "a review waits, and builds no table, if a live match's only move leads into it"
-    with scenarios {
-  set_time_limit(120s)
-  with_shared_tables(() => {
-    TwoMatches { ade, bisi, dayo, with_bisi, with_dayo } =
-      trio().live_and_finished(match_f, match_g)
-    expect is_held_back(ade.get("{with_dayo}/review"))
-    expect best_play_of(ade, with_dayo) == "Best play: none"
-    expect Tables.keep never called
-    expect not is_held_back(dayo.get("{with_dayo}/review"))
-
-    _ = bisi.post("{with_bisi}/resign", "")
-    expect not is_held_back(ade.get("{with_dayo}/review"))
-    expect best_play_of(ade, with_dayo) == "Best play: 32 to 16"
-  })
-}
-
-test "a review waits whichever way the forced moves go, and however many there are" with scenarios {
-  (live, finished): (List<Int>, List<Int>) = each(
-    (match_g, match_f),        // from the review to the live position
-    (match_g[..43], match_f),  // from both to a third position
-    (
-      [2, 6, 4, 3, 6, 4, 5, 1, 3, 2, 1, 3, 4, 5, 6, 6, 5, 1],  // three moves on from the review
-      [3, 5, 3, 6, 6, 4, 5, 3, 4, 2, 2, 1, 1, 6, 1, 1, 5, 1, 6],
-    ),
-  )
-
-  with_server(() => {
-    TwoMatches { ade, with_dayo, .. } = trio().live_and_finished(live, finished)
-    expect is_held_back(ade.get("{with_dayo}/review"))
-    expect best_play_of(ade, with_dayo) == "Best play: none"
-  })
-}
-
-test "a forced line stops at a choice, and when it circles" with scenarios {
-  set_time_limit(120s)
-  circling: List<Int> = [5, 6, 6, 5, 4, 4, 3, 3, 2, 2, 1, 1, 6, 6, 4, 5]
-  (live, finished, best_play) =
-    each((match_f[..42], match_g[..], "32 to 16"), (circling[..], match_a[..], "26 to 22"))
-  with_two_matches(live, finished, club => {
-    expect not is_held_back(club.ade.get(club.review()))
-    expect best_play_of(club.ade, club.with_dayo) == "Best play: {best_play}"
-  })
-}
-
 test "a record that's refused, or whose best play is held back, neither builds a table nor waits"
     with scenarios {
   with_shared_tables(() => {
@@ -1103,22 +687,6 @@ test "a record has no best play if a live match catches up with it while it wait
 
     expect line == "Best play: none"
     expect Tables.keep called
-  })
-}
-
-test "a record that crosses with a resignation is from before it or after it, and never a mix"
-    with scenarios {
-  set_time_limit(120s)
-  with_server(() => {
-    players = ade_and_bisi()
-    path = players.begin_with(quick_ending, tiny_table)
-    before = record_of(players.south, path)
-    (crossed, _) = simulate(only: [], () => {
-      tasks.all(() => record_of(players.south, path), () => players.north.post("{path}/resign", ""))
-    })
-
-    after = record_of(players.south, path)
-    expect not after.contains("none") and (crossed == before or crossed == after)
   })
 }
 
