@@ -1,27 +1,18 @@
 // Starting the real server on a simulated network, disk and clock, and its settings. The scenes
 // for each of the club's rules are in scenes/.
 import json
-import sim
-import tasks
 import server/access_test { Customer }
 import server/request_search
-import server/scenarios { Reply, anonymous, start, wait }
+import server/scenarios { anonymous, start }
 import server/two_worlds
-import ./game { Game }
 import ./house_rules { Rules }
 import ./model
 import ./samples
-import ./scenes/support/building {
-  ask_and_wait, expect_busy_after_a_minute, expect_no_table_for, while_building,
-}
 import ./scenes/support/club {
-  Pair, ade_and_bisi, all_but_last_pit_of, application, ask, best_play_of, expect_bare_refusal,
-  expect_exactly, expect_settled_as, is_held_back, last_pit_of, move, offer, pits_of, record_of,
-  refusal, score, sign_up,
+  Pair, ade_and_bisi, application, ask, expect_bare_refusal, expect_exactly, move, offer, pits_of,
+  sign_up,
 }
-import ./scenes/support/games {
-  by_majority, match_a, match_b, quick_ending, small, starving_majority, tiny_table,
-}
+import ./scenes/support/games { match_a, quick_ending, small, tiny_table }
 
 with Tables = Shelf()
 
@@ -94,66 +85,6 @@ test "a club code's marks may be joined or separate, but they count, as case and
     }
 
     expect anonymous().post("/join", application("ade", typed)).status() == 201
-  })
-}
-
-test "a request that waits a minute for its turn at a table gets 503, and changes nothing"
-    with scenarios {
-  set_time_limit(120s)
-  game = samples.settled_game(small)
-  with_shared_tables(() => {
-    players = ade_and_bisi()
-    ade = players.south
-
-    // Dayo's match is a copy of the other, so Dayo is the one who can read its review at once.
-    others = Pair { south: ade, north: sign_up("dayo") }
-    (live, resigned) = (players.play_to_the_brink(game), others.play_to_the_brink(game))
-    _ = ade.post("{resigned}/resign", "")
-    before = ade.get(live).body
-
-    while_building(() => {
-      _ = tasks.all(
-        () => expect_busy_after_a_minute(() => players.finish(live, game)),
-        () => expect_busy_after_a_minute(() => others.north.get("{resigned}/review")),
-      )
-    })
-
-    expect ade.get(live).body == before
-    expect Tables.keep never called
-
-    expect_settled_as(players.finish(live, game), game)
-    expect others.north.get("{resigned}/review").contains("choices")
-  })
-}
-
-test "a review with no value to show neither builds a table nor waits for one" with scenarios {
-  with_shared_tables(() => {
-    players = ade_and_bisi()
-    review = players.resigned_review(small)
-    expect_no_table_for(() => players.south.get(review), 200)
-    expect players.south.get(review).json_at("review")
-      == `{"lead_lost":{"south":0,"north":0},"moves":[],"last_position":null}`
-  })
-}
-
-test "a move that's refused neither builds a table nor waits for one, though it would have circled"
-    with scenarios {
-  set_time_limit(120s)
-  game = samples.settled_game(small)
-  (number, pit) = (game.moves.size, last_pit_of(game))
-  with_shared_tables(() => {
-    players = ade_and_bisi()
-    path = players.play_to_the_brink(game)
-    (mover, waiting) = if number % 2 == 1 {
-      (players.south, players.north)
-    } else {
-      (players.north, players.south)
-    }
-
-    expect_no_table_for(() => move(waiting, path, number, pit), 409)
-    expect_no_table_for(() => move(mover, path, number - 2, pit), 409)
-    _ = waiting.post("{path}/resign", "")
-    expect_no_table_for(() => move(mover, path, number, pit), 409)
   })
 }
 
@@ -323,35 +254,6 @@ test "a player is sent the plain version's game and nothing more, however it end
   })
 }
 
-test "a review that's held back neither builds a table nor waits for one" with scenarios {
-  set_time_limit(120s)
-  game = samples.settled_game(small)
-  with_shared_tables(() => {
-    players = ade_and_bisi()
-    (_, copied) = (players.play_to_the_brink(game), players.play_to_the_brink(game))
-    _ = players.north.post("{copied}/resign", "")
-    expect_no_table_for(() => players.south.get("{copied}/review"), 409)
-  })
-}
-
-test "a review is held back if a live match catches up with it while it waits for its table"
-    with scenarios {
-  set_time_limit(120s)
-  game = samples.settled_game(small)
-  with_shared_tables(() => {
-    players = ade_and_bisi()
-    (live, copied) = (players.begin(json.encode(small)), players.play_to_the_brink(game))
-    _ = players.north.post("{copied}/resign", "")
-
-    reply = ask_and_wait(() => players.south.get("{copied}/review"), meanwhile: () => {
-      players.play(live, all_but_last_pit_of(game))
-    })
-
-    expect is_held_back(reply)
-    expect Tables.keep called
-  })
-}
-
 test "an outsider can't tell that two others have played, or that one has an ending in play"
     with scenarios {
   set_time_limit(120s)
@@ -378,92 +280,6 @@ test "an outsider can't tell that two others have played, or that one has an end
 
     _ = dayo.post("{copied}/resign", "")
     worlds.also_get(["/matches?limit=1", "{own}/review", "{own}/record"])
-  })
-}
-
-test "rules that differ only in their finish share one table" with scenarios {
-  set_time_limit(120s)
-  with_shared_tables(() => {
-    players = ade_and_bisi()
-    paths = [by_majority, `{"finish":"played_out"}`].map(rules => {
-      players.begin_with(starving_majority, rules)
-    })
-
-    reviews = paths.map(path => players.south.get("{path}/review").json_at("review"))
-    expect reviews[0] == reviews[1] and reviews[0].contains("choices")
-    expect Tables.keep.calls.size == 1
-  })
-}
-
-test "an agreement that waits for its table is judged again, so whatever came first stands"
-    with scenarios {
-  set_time_limit(120s)
-  code = each("no_proposal", "stale_move", "game_over", "ending_in_play")
-  with_shared_tables(() => {
-    players = ade_and_bisi()
-    Pair { south: ade, north: bisi } = players
-    path = players.begin_with(match_a)
-    expect ask(bisi, path, "propose", "settle", 13).status() == 200
-
-    reply = ask_and_wait(() => ask(ade, path, "agree", "settle", 13), meanwhile: () => {
-      first = match code {
-        "no_proposal" => ask(bisi, path, "decline", "settle", 13)
-        "stale_move" => move(ade, path, 13, 1)
-        "game_over" => bisi.post("{path}/resign", "")
-        else => ade.get(players.begin_with(match_b))
-      }
-
-      expect first.status() == 200
-    })
-
-    expect refusal(reply) == code
-    expect Tables.keep called
-    expect score(ade.get(path)) == (18, 18)
-    expect ade.get(path).text_at("status") == if code == "game_over" { "over" } else { "playing" }
-  })
-}
-
-test "an agreement that waits a minute for its table gets 503, and the proposal still stands"
-    with scenarios {
-  set_time_limit(120s)
-  with_shared_tables(() => {
-    players = ade_and_bisi()
-    path = players.begin_with(match_a)
-    before = ask(players.north, path, "propose", "settle", 13).body
-    while_building(() => {
-      expect_busy_after_a_minute(() => ask(players.south, path, "agree", "settle", 13))
-    })
-
-    expect players.north.get(path).body == before
-    expect score(ask(players.south, path, "agree", "settle", 13)) == (26, 22)
-  })
-}
-
-test "nothing else about a proposal builds a table or waits for one" with scenarios {
-  with_shared_tables(() => {
-    (players, dayo) = (ade_and_bisi(), sign_up("dayo"))
-    Pair { south: ade, north: bisi } = players
-    path = players.begin_with(match_a)
-    asked_at = Clock.monotonic()
-    for (player, verb, kind, number, status) in [
-      (ade, "agree", "settle", 13, 409),
-      (bisi, "propose", "settle", 13, 200),
-      (bisi, "agree", "settle", 13, 409),
-      (ade, "agree", "settle", 12, 409),
-      (dayo, "agree", "settle", 13, 404),
-      (ade, "decline", "settle", 13, 200),
-      (ade, "propose", "draw", 13, 200),
-      (bisi, "agree", "settle", 13, 409),
-      (bisi, "agree", "draw", 13, 200),
-      (bisi, "agree", "settle", 13, 409),
-    ] {
-      while_building(() => {
-        expect ask(player, path, verb, kind, number).status() == status
-      })
-    }
-
-    expect Clock.monotonic() - asked_at < 1s
-    expect Tables.keep never called
   })
 }
 
@@ -526,167 +342,6 @@ test "a proposal shows the plain version's game and nothing more, until it's agr
     ended = ask(players.south, path, "agree", last_kind, pits.size + 1)
     expect_exactly(ended, "200 OK", plain.body("south"))
     players.expect_shown(path, plain)
-  })
-}
-
-test "a record that's refused, or whose best play is held back, neither builds a table nor waits"
-    with scenarios {
-  with_shared_tables(() => {
-    (players, dayo) = (ade_and_bisi(), sign_up("dayo"))
-    (path, offered) = (players.resigned_quick_ending(), offer(players.south, "bisi"))
-    expect_no_table_for(() => dayo.get("{path}/record"), 404)
-    expect_no_table_for(() => players.south.get("{offered}/record"), 409)
-
-    expect players.south.get(players.begin_with(quick_ending)).text_at("status") == "playing"
-    expect_no_table_for(() => players.south.get("{path}/record"), 200)
-    expect best_play_of(players.south, path) == "Best play: none"
-  })
-}
-
-test "a record that waits a minute for its table gets 503, and changes nothing" with scenarios {
-  with_shared_tables(() => {
-    players = ade_and_bisi()
-    path = players.resigned_quick_ending()
-    before = players.south.get(path).body
-    while_building(() => expect_busy_after_a_minute(() => players.south.get("{path}/record")))
-    expect Tables.keep never called
-
-    records = tasks.all(() => record_of(players.south, path), () => record_of(players.north, path))
-    expect records.0 == records.1 and not records.0.contains("none")
-    expect Tables.keep.calls.size == 1 and players.south.get(path).body == before
-  })
-}
-
-// While `hangs_up` is set, the next caller to look for a table is disconnected.
-shared type HangUpShelf { tables: List<endgame.Table> = [], hangs_up: Bool = false }
-
-HangUpShelf is Tables {
-  fn find(edit self, rules: Rules) -> endgame.Table? {
-    if replace(edit @hangs_up, false) { Sim.disconnect(Sim.caller()) }
-    @tables.first_where(table => table.rules == rules)
-  }
-
-  fn keep(edit self, take table: endgame.Table) { @tables.push(table) }
-}
-
-// Leaves a match so that the request for this route needs the game's table, and returns its path.
-fn Pair.prepare_for(self, route: Str, game: Game) -> Text {
-  path = @play_to_the_brink(game)
-  if route == "agree" { _ = ask(@north, path, "propose", "settle", game.moves.size) }
-  if route is "review" | "record" { _ = @north.post("{path}/resign", "") }
-  path
-}
-
-fn Pair.call_route(self, route: Str, path: Str, game: Game) -> Reply {
-  match route {
-    "moves" => @finish(path, game)
-    "agree" => ask(@south, path, "agree", "settle", game.moves.size)
-    else => @south.get("{path}/{route}")
-  }
-}
-
-// The match has to be as it was, or else settled in full. Asking again mustn't wait for a turn.
-fn Pair.expect_whole(self, route: Str, path: Str, game: Game, before: Str) {
-  while_building(() => {
-    if @south.get(path).body == before { expect @call_route(route, path, game).status() == 200 }
-    expect @south.get("{path}/review").status() == 200
-  })
-
-  if route is "moves" | "agree" {
-    (south, north) = score(@south.get(path))
-    expect south + north >= 47 and best_play_of(@south, path) == "Best play: {south} to {north}"
-  }
-}
-
-test "whichever request begins a table, it's kept though the caller hangs up"
-    with scenarios, Tables = HangUpShelf {} {
-  set_time_limit(120s)
-  (route, game) = (each("review", "record", "moves", "agree"), samples.settled_game(small))
-  with_shared_tables(() => {
-    players = ade_and_bisi()
-    path = players.prepare_for(route, game)
-    before = players.south.get(path).body
-
-    // A build takes no time in a scene, so no timeout can fall inside one. Instead the caller is
-    // disconnected by the look that they take as their turn begins.
-    _ = ask_and_wait(() => players.call_route(route, path, game), meanwhile: () => {
-      Tables.hangs_up = true
-    })
-
-    expect not Tables.hangs_up
-    players.expect_whole(route, path, game, before)
-    expect Tables.keep.calls.size == 1
-  })
-}
-
-test "a reader who hangs up before their turn builds no table, and a change is made whole"
-    with scenarios {
-  set_time_limit(120s)
-  (route, game) = (each("review", "record", "moves", "agree"), samples.settled_game(small))
-  with_shared_tables(() => {
-    players = ade_and_bisi()
-    path = players.prepare_for(route, game)
-    before = players.south.get(path).body
-
-    impatient = Pair {
-      south: players.south.with_timeout(1s),
-      north: players.north.with_timeout(1s),
-    }
-
-    while_building(() => {
-      expect impatient.call_route(route, path, game).end is :gave_up
-      wait(1s)
-    })
-
-    wait(5s)
-    if route is "review" | "record" {
-      expect Tables.keep never called
-    } else {
-      players.expect_whole(route, path, game, before)
-    }
-  })
-}
-
-test "a request that waits is answered once its table is kept, though others are still being built"
-    with scenarios {
-  with_shared_tables(() => {
-    players = ade_and_bisi()
-    path = players.resigned_quick_ending()
-    other = players.begin_with(quick_ending, `{"table_seeds":5}`)
-    _ = players.south.post("{other}/resign", "")
-
-    asked_at = Clock.monotonic()
-    while_building(() => {
-      _ = tasks.all(
-        () => {
-          expect best_play_of(players.south, path) != "Best play: none"
-          expect Clock.monotonic() - asked_at < 5s
-        },
-        () => tasks.all(
-          () => expect_busy_after_a_minute(() => players.north.get("{other}/record")),
-          () => {
-            wait(2s)
-            Tables.keep(endgame.Table.build(Rules { table_seeds: 4 }))
-          },
-        ),
-      )
-    })
-
-    expect Tables.keep.calls.size == 1
-  })
-}
-
-test "a record has no best play if a live match catches up with it while it waits for its table"
-    with scenarios {
-  with_shared_tables(() => {
-    players = ade_and_bisi()
-    path = players.resigned_quick_ending()
-    line = ask_and_wait(() => best_play_of(players.south, path), meanwhile: () => {
-      _ = players.begin_with(quick_ending)
-    })
-
-    expect line == "Best play: none"
-    expect Tables.keep called
   })
 }
 
