@@ -76,3 +76,10 @@ test "a club code's marks may be joined or separate, but they count, as case and
     expect anonymous().post("/join", application("ade", typed)).status() == 201
   })
 }
+
+test "the health check needs no token" with scenarios {
+  with_server(() => {
+    reply = anonymous().get("/healthz")
+    expect reply.status() == 200 and reply.body == "ok"
+  })
+}

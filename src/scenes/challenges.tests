@@ -3,15 +3,16 @@ import json
 import tasks
 import server/scenarios { anonymous }
 import ../main { with_server }
-import ./support/club { Trio, offer, refusal, sign_up, trio }
+import ./support/club { Trio, move, offer, refusal, sign_up, trio }
 
 test "a challenge spells out every rule, and gives the opponent the first move" with scenarios {
   with_server(() => {
     (ade, _) = (sign_up("ade"), sign_up("bisi"))
-    offer = ade.post("/matches", `{"opponent":"bisi","rules":{"capture":"four"}}`)
-    expect offer.status() == 201
-    expect offer.text_at("rules.capture") == "four" and offer.text_at("rules.feeding") == "required"
-    expect offer.text_at("south.name") == "bisi" and offer.text_at("challenger") == "north"
+    offered = ade.post("/matches", `{"opponent":"bisi","rules":{"capture":"four"}}`)
+    expect offered.status() == 201
+    expect offered.text_at("rules.capture") == "four"
+    expect offered.text_at("rules.feeding") == "required"
+    expect offered.text_at("south.name") == "bisi" and offered.text_at("challenger") == "north"
   })
 }
 
@@ -74,5 +75,29 @@ test "a challenge that's accepted and withdrawn at once ends up as just one of t
 
     outcome = (accepted, canceled, ade.get(path).text_at("status"))
     expect outcome is (200, 409, "playing") | (409, 200, "canceled")
+  })
+}
+
+test "nothing more can be done with a challenge that's canceled" with scenarios {
+  with_server(() => {
+    (ade, bisi) = (sign_up("ade"), sign_up("bisi"))
+    path = "/matches/{bisi.post("/matches", `{"opponent":"ade"}`).text_at("id")}"
+    expect ade.post("{path}/cancel", "").text_at("status") == "canceled"
+    for player in [ade, bisi] {
+      expect refusal(player.get("{path}/review")) == "not_over"
+      expect refusal(move(player, path, 1, 1)) == "not_started"
+      expect refusal(player.post("{path}/resign", "")) == "not_started"
+      expect refusal(player.post("{path}/accept", "")) == "already_answered"
+      expect refusal(player.post("{path}/cancel", "")) == "already_answered"
+    }
+  })
+}
+
+test "whoever accepts a challenge can't change its rules as they do" with scenarios {
+  with_server(() => {
+    (ade, bisi) = (sign_up("ade"), sign_up("bisi"))
+    id = bisi.post("/matches", `{"opponent":"ade","rules":{"capture":"four"}}`).text_at("id")
+    accepted = ade.post("/matches/{id}/accept", `{"rules":{"capture":"two_to_four"}}`)
+    expect accepted.text_at("status") == "playing" and accepted.text_at("rules.capture") == "four"
   })
 }

@@ -99,3 +99,20 @@ test "whatever is done, a list by status has all of a member's matches of that s
     expect seen.size == 4
   })
 }
+
+test "a list by status goes on from its cursor, though that match no longer has the status"
+    with scenarios {
+  with_server(() => {
+    players = ade_and_bisi()
+    (ade, paths) = (players.south, List.filled_by(3, _ => players.begin()))
+    first = ade.get("/matches?status=playing&limit=1")
+    expect paths_in(first) == paths[2..]
+
+    for path in paths[1..] { expect ade.post("{path}/resign", "").status() == 200 }
+    second = ade.get("/matches?status=playing&limit=1&from={first.text_at("next")}")
+    expect paths_in(second) == paths[..1] and second.json_at("next") == "null"
+    for limit in [0, 201] {
+      expect ade.get("/matches?status=playing&limit={limit}").status() == 400
+    }
+  })
+}

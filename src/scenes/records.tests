@@ -11,7 +11,7 @@ import ./support/club {
   Pair, ade_and_bisi, ask, expect_bare_refusal, move, offer, record_of, sign_up,
 }
 import ./support/games {
-  by_majority, match_a, match_c, quick_ending, starving_majority, tiny_table,
+  by_majority, match_a, match_c, quick_ending, starving_draw, starving_majority, tiny_table,
 }
 
 with Tables = Shelf()
@@ -218,5 +218,16 @@ test "best play counts a starved match's leftovers once" with scenarios {
     path = players.begin_with(starving_majority)
     expect record_of(players.south, path).lines()[4..]
       == ["Score: 23 to 25", "Result: north wins by starvation", "Best play: 23 to 25"]
+  })
+}
+
+test "a match that starves with the seeds level is drawn, and so is its best play" with scenarios {
+  set_time_limit(120s)
+  with_server(() => {
+    players = ade_and_bisi()
+    path = players.begin_with(starving_draw)
+    expect players.south.get(path).json_at("result") == `{"winner":null,"ended_by":"starvation"}`
+    expect record_of(players.south, path).lines()[4..]
+      == ["Score: 24 to 24", "Result: drawn by starvation", "Best play: 24 to 24"]
   })
 }

@@ -5,8 +5,8 @@ import ../endgame
 import ../main { with_server }
 import ../review
 import ../samples
-import ./support/club { ade_and_bisi, offer, refusal, sign_up }
-import ./support/games { small }
+import ./support/club { ade_and_bisi, offer, record_of, refusal, sign_up }
+import ./support/games { small, starving_with_four }
 
 test "a review is for the players only, once their match is over" with scenarios {
   game = samples.settled_game(small)
@@ -29,5 +29,17 @@ test "a review is for the players only, once their match is over" with scenarios
     kill()
     start([])
     expect players.north.get("{path}/review").json_at("review") == expected
+  })
+}
+
+test "a match that starves above its table has no value, though its board is then empty"
+    with scenarios {
+  with_server(() => {
+    players = ade_and_bisi()
+    path = players.begin_with(starving_with_four, `{"table_seeds":2}`)
+    expect record_of(players.south, path).lines()[4..]
+      == ["Score: 24 to 24", "Result: drawn by starvation", "Best play: none"]
+    shown = players.south.get("{path}/review")
+    expect shown.json_at("review.moves") == "[]" and shown.json_at("review.last_position") == "null"
   })
 }

@@ -36,3 +36,14 @@ pub const match_g: List<Int> = [
 pub const starving_majority: List<Int> = [
   3, 6, 2, 5, 6, 4, 4, 3, 5, 2, 3, 4, 2, 1, 2, 3, 1, 4, 1, 6, 6, 5, 2, 6,
 ]
+
+// It ends by starvation, at 24 to 24.
+pub const starving_draw: List<Int> = [
+  1, 6, 4, 3, 2, 4, 1, 2, 1, 6, 3, 2, 4, 3, 5, 5, 3, 1, 2, 1, 3, 4, 2, 2, 1, 6, 2, 5, 2, 3, 5, 2, 3,
+  1, 5, 5, 4, 1, 6, 6, 5, 1, 6,
+]
+
+// Its last move leaves four seeds and no move.
+pub const starving_with_four: List<Int> = [
+  2, 1, 3, 3, 6, 4, 1, 2, 6, 1, 4, 2, 6, 6, 4, 3, 6, 5, 3, 2, 4, 1, 2, 1, 1, 4, 1, 2, 5, 6, 6,
+]
