@@ -74,12 +74,12 @@ fn log_out(caller: SignedIn<Text>, request: Request) -> Response {
   members.log_out(request, caller, database)
 }
 
-data Wanted is http.Query { from: Text = "" }
+data MemberQuery is http.Query { from: Text = "" }
 
 data MemberList { names: List<Text>, next: Text? }
 MemberList is Json { writes_null = true }
 
-fn list_members(_: SignedIn<Text>, wanted: Wanted) -> MemberList {
-  page = database.members().list(wanted.from, 200)
+fn list_members(_: SignedIn<Text>, query: MemberQuery) -> MemberList {
+  page = database.members().list(query.from, 200)
   MemberList { names: page.items.map(member => member.name), next: page.next }
 }

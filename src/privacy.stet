@@ -8,9 +8,9 @@ import ./game { Game }
 import ./routes { Move, RecordAttempt, WayToEnd }
 import ./state { Seat, State }
 
-type Outcome<T> = replied(T) | refused(error.Error)
+type Answer<T> = replied(T) | refused(error.Error)
 
-fn outcome<T>(reply: fn() -> T fails error.Error) -> Outcome<T> {
+fn answer_of<T>(reply: fn() -> T fails error.Error) -> Answer<T> {
   :replied(reply() catch refusal { return :refused(refusal) })
 }
 
@@ -20,13 +20,13 @@ fn after_move(
   id: Str,
   move: Move,
   table: Table?,
-) -> (Outcome<Response>, State) {
-  reply = outcome(() => routes.make_move(edit state, tx, id, move, table))
+) -> (Answer<Response>, State) {
+  reply = answer_of(() => routes.make_move(edit state, tx, id, move, table))
   (reply, state)
 }
 
-fn after_proposal(take state: State, tx: Tx, id: Str, way: WayToEnd) -> (Outcome<Response>, State) {
-  reply = outcome(() => routes.make_proposal(edit state, tx, id, way))
+fn after_proposal(take state: State, tx: Tx, id: Str, way: WayToEnd) -> (Answer<Response>, State) {
+  reply = answer_of(() => routes.make_proposal(edit state, tx, id, way))
   (reply, state)
 }
 
@@ -36,8 +36,8 @@ fn after_agreement(
   id: Str,
   way: WayToEnd,
   table: Table?,
-) -> (Outcome<Response>, State) {
-  reply = outcome(() => routes.make_agreement(edit state, tx, id, way, table))
+) -> (Answer<Response>, State) {
+  reply = answer_of(() => routes.make_agreement(edit state, tx, id, way, table))
   (reply, state)
 }
 
@@ -100,20 +100,27 @@ pub fn outsider_learns_nothing(
   )
 }
 
-data Answers {
-  seat: Outcome<Seat>,
-  review: Outcome<Game>,
-  record: Outcome<RecordAttempt>,
-  move: Outcome<Response>,
-  proposal: Outcome<Response>,
-  agreement: Outcome<Response>,
+data AllAnswers {
+  seat: Answer<Seat>,
+  review: Answer<Game>,
+  record: Answer<RecordAttempt>,
+  move: Answer<Response>,
+  proposal: Answer<Response>,
+  agreement: Answer<Response>,
 }
 
-fn ask_about(state: State, tx: Tx, id: Str, move: Move, way: WayToEnd, table: Table?) -> Answers {
-  Answers {
-    seat: outcome(() => state.seat(tx.user_id, id)),
-    review: outcome(() => state.game_to_review(tx.user_id, id)),
-    record: outcome(() => routes.make_record(state, tx.user_id, id, table)),
+fn ask_about(
+  state: State,
+  tx: Tx,
+  id: Str,
+  move: Move,
+  way: WayToEnd,
+  table: Table?,
+) -> AllAnswers {
+  AllAnswers {
+    seat: answer_of(() => state.seat(tx.user_id, id)),
+    review: answer_of(() => state.game_to_review(tx.user_id, id)),
+    record: answer_of(() => routes.make_record(state, tx.user_id, id, table)),
     move: after_move(copy state, tx, id, move, table).0,
     proposal: after_proposal(copy state, tx, id, way).0,
     agreement: after_agreement(copy state, tx, id, way, table).0,

@@ -68,15 +68,17 @@ fn terms_of(offer: Challenge, tx: Tx) -> Terms {
 }
 
 type PageSize = Int where 1 <= it <= 200
-data Wanted { status: Status? = none, from: Text = "", limit: PageSize = 50 }
-Wanted is http.Query { null_is_none = false }  // So an empty status is refused, as any other is.
+data MatchQuery { status: Status? = none, from: Text = "", limit: PageSize = 50 }
+
+// So an empty status is refused, as any other is.
+MatchQuery is http.Query { null_is_none = false }
 
 data MatchList { matches: List<MatchView>, next: Text? }
 MatchList is Json { writes_null = true }
 
-fn list(caller: SignedIn<Text>, request: Request, wanted: Wanted) -> MatchList {
+fn list(caller: SignedIn<Text>, request: Request, query: MatchQuery) -> MatchList {
   database.read(request, state => {
-    page = state.seats(caller.id, wanted.status, wanted.from, wanted.limit)
+    page = state.seats(caller.id, query.status, query.from, query.limit)
     MatchList { matches: page.items.map(((id, seat)) => views.of_match(id, seat)), next: page.next }
   })
 }

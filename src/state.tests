@@ -262,18 +262,18 @@ fn may_settle(state: State, member_id: Str, id: Str) -> Bool {
   true
 }
 
-data Ending { match: Match, pits: List<Int>, line: List<List<Int>>, halfway: List<Int>? }
+data LiveMatch { match: Match, pits: List<Int>, line: List<List<Int>>, halfway: List<Int>? }
 
 test "two live matches are copies just when their forced lines meet, or they met halfway" {
   set_time_limit(120s)
-  var endings = List<Ending>()
+  var live_matches = List<LiveMatch>()
   for rules in [Rules { table_seeds: 4 }, Rules { table_seeds: 4, feeding: :optional }] {
     table = Table.build(rules)
     for seed in 0..40 {
       moves = samples.random_game(table, u64(seed)).moves
       for made in moves.size - 4..moves.size {
         pits = copy samples.after_moves(rules, moves[..made]).board.pits.map(seeds => Int(seeds))
-        endings.push(Ending {
+        live_matches.push(LiveMatch {
           match: match_of("ade", "bisi", rules, moves[..made]),
           line: model.forced_line(rules, pits),
           pits,
@@ -284,9 +284,9 @@ test "two live matches are copies just when their forced lines meet, or they met
   }
 
   var state = State {}, only_linked = 0
-  for own in endings {
+  for own in live_matches {
     state.matches.put("own", own.match)
-    for other in endings {
+    for other in live_matches {
       state.matches.put("other", other.match)
       is_linked = own.line.any(pits => other.line.has(pits))
       met_halfway = own.halfway is not none and own.halfway == other.halfway

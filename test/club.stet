@@ -74,7 +74,8 @@ fn main() {
   before = reviews(clients, ids)
   if not before.all(review => review.contains("choices")) { panic("a review has no moves") }
   records_before = records(clients, ids)
-  proposed = play_to_twelve_seeds(names[0], south: clients[0], north: clients[1])
+  proposed =
+    play_to_twelve_seeds(names[0], south: clients[0], north: clients[1], finish: "majority")
   _ = clients[1].post_json<Match>("/matches/{proposed}/propose", settle_at_13)
 
   _ = exec.stop(server, :kill, 0s)

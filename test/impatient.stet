@@ -25,7 +25,7 @@ fn impatient_record(caller: web.Client, id: Str, pause: Duration) -> Text {
 fn main() {
   var server = start()
   (ade, bisi) = (join("ade"), join("bisi"))
-  id = play_to_twelve_seeds("ade", south: ade, north: bisi)
+  id = play_to_twelve_seeds("ade", south: ade, north: bisi, finish: "majority")
   _ = ade.post_json<Match>("/matches/{id}/resign", `{}`)
   for pause in [5s, 0s] {
     _ = exec.stop(server, :kill, 0s)

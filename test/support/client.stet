@@ -29,11 +29,17 @@ pub fn join(name: Str) -> web.Client {
   web.Client { ..guest, auth: web.bearer_from_secret(copy token, url) }
 }
 
-// Plays down to twelve seeds that are worth 4 to south, and returns the match's id.
-pub fn play_to_twelve_seeds(souths_name: Str, south: web.Client, north: web.Client) -> Text {
+// Plays down to twelve seeds that are worth 4 to south, and returns the match's id. Nobody has 25
+// by then, so `finish` may be either.
+pub fn play_to_twelve_seeds(
+  souths_name: Str,
+  south: web.Client,
+  north: web.Client,
+  finish: Str,
+) -> Text {
   offer = json.object()
     .put("opponent", souths_name)
-    .object("rules", json.object().put("finish", "majority"))
+    .object("rules", json.object().put("finish", finish))
     .finish()
   id = north.post_json<Match>("/matches", offer).id
   _ = south.post_json<Match>("/matches/{id}/accept", `{}`)
