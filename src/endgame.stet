@@ -33,15 +33,24 @@ spec fn best_lead_from(rules: Rules, board: Board, patience: Int, left: Int, pit
   max(lead, others else lead)
 }
 
+// A lead in a table is collected, or a capture is made, within its board's `order` moves (see
+// `agrees` in proofs/endgame.stet). An order is a u32, so this is more moves than any lead needs.
+const enough_patience = 1 << 32
+
+// What best play gives when time doesn't run out.
+pub spec fn patient_lead(rules: Rules, board: Board) -> Int {
+  best_lead(rules, board, enough_patience, enough_patience)
+}
+
 // A value is exact if it's what best play gives, and more patience never changes it.
 pub spec fn is_exact(rules: Rules, board: Board, value: Int) -> Bool {
   claim if result { -board.seeds() <= value <= board.seeds() } by {
-    prove value == best_lead(rules, board, 1 << 32, 1 << 32)
+    prove value == patient_lead(rules, board)
   }
 
   every patience: Int {
     every left: Int {
-      if patience >= 1 << 32 and left >= 1 << 32 {
+      if patience >= enough_patience and left >= enough_patience {
         value == best_lead(rules, board, patience, left)
       }
     }
@@ -62,7 +71,7 @@ pub proof fn no_move_beats_value(
     is_exact(rules, step.after, next)
   claim step.captured - next <= value
 
-  spec long = (1 << 32) + 1
+  spec long = enough_patience + 1  // so that enough is left after a move
   best_lead_is_the_best(rules, board, long, long, 0)
   prove value == best_lead(rules, board, long, long)
 }
@@ -78,7 +87,7 @@ pub proof fn some_move_gets_value(rules: Rules, board: Board, value: Int) {
   require is_exact(rules, board, value), board.has_move(rules)
   claim any pit in 0..6 { is_best_move(rules, board, value, pit) }
 
-  spec long = (1 << 32) + 1
+  spec long = enough_patience + 1  // so that enough is left after a move
   best_lead_is_the_best(rules, board, long, long, 0)
   prove value == best_lead(rules, board, long, long)
 }

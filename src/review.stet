@@ -168,12 +168,8 @@ pub proof fn best_play_is_settled_score(best: Score, finished: Game) {
   spec souths_lead = best.south - best.north
   spec value = (if finished.moves.size % 2 == 0 { souths_lead } else { -souths_lead })
     - history.movers_lead(finished.rules, finished.moves)
-  prove value == endgame.best_lead(
-    finished.rules,
-    history.board_after(finished.rules, finished.moves),
-    1 << 32,
-    1 << 32,
-  )
+  prove value
+    == endgame.patient_lead(finished.rules, history.board_after(finished.rules, finished.moves))
 }
 
 // A point in the game. `lead` is how many more seeds the mover has captured than the opponent.
@@ -384,10 +380,6 @@ pub proof fn agrees_with_result(last: Position, finished: Game) {
   claim (last.outcome is :win) == (finished.winner() == last.to_move)
   claim (last.outcome is :draw) == (finished.winner() is none)
 
-  prove last.value == endgame.best_lead(
-    finished.rules,
-    history.board_after(finished.rules, finished.moves),
-    1 << 32,
-    1 << 32,
-  )
+  prove last.value
+    == endgame.patient_lead(finished.rules, history.board_after(finished.rules, finished.moves))
 }

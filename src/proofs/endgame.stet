@@ -84,7 +84,7 @@ proof fn sound_values_agree(
   patience: Int,
   left: Int,
 ) {
-  require is_sound(rules, solution), patience >= 1 << 32
+  require is_sound(rules, solution), patience >= enough_patience
   decreases (board.seeds(), max(left, 0))
   claim agrees(rules, solution, board, patience, left)
 
@@ -123,10 +123,10 @@ proof fn checked_values_are_exact(rules: Rules, solution: Solution) {
   } by {
     prove every patience: Int {
       every left: Int {
-        if patience >= 1 << 32 { agrees(rules, solution, board, patience, left) }
+        if patience >= enough_patience { agrees(rules, solution, board, patience, left) }
       }
     } by {
-      if patience >= 1 << 32 { sound_values_agree(rules, solution, board, patience, left) }
+      if patience >= enough_patience { sound_values_agree(rules, solution, board, patience, left) }
     }
   }
 }
