@@ -12,6 +12,12 @@ pub const slow = http.Options { time_limit: 90s, cpu: 30s }
 
 pub const building_slot = "endgame table"
 
+// Building one table at a time bounds the memory.
+const builds_at_once = 1
+
+// How long a request may wait for its turn at building.
+const max_wait = 60s
+
 // All 72 rule sets' tables for twelve seeds would take 195 MB.
 const max_kept = 16
 
@@ -35,19 +41,28 @@ fn Shelf.keep(edit self, take table: Table) {
   @tables.push(table)
 }
 
+// Returns the table from the shelf, or builds it when it's this caller's turn. Someone else may put
+// it there at any point in the wait, so each step looks again.
 pub fn table_for(request: Request, rules: Rules) -> Table {
+  // A table that's ready needs no turn.
   if Tables.find(rules) is some(table) { return table }
 
-  // Building one at a time bounds the memory. A caller leaves the queue once someone else has built
-  // their table, so as not to wait behind any others.
-  built = slots.run_when_free(
-    building_slot,
-    () => if Tables.find(rules) is none { 1 } else { none },
-    60s,
-    () => Tables.find(rules) else build_and_keep(request, rules),
-  )
+  // The last turn may have built it, so the caller looks once more as their own begins.
+  in_turn = slots.run_when_free(building_slot, () => slots_while_missing(rules), max_wait, () => {
+    Tables.find(rules) else build_and_keep(request, rules)
+  })
 
-  built else Tables.find(rules) else fail error.unavailable(code: "busy")
+  if in_turn is some(table) { return table }
+
+  // They left the queue with no turn. Either their table has come, or they're refused, because
+  // they've waited for `max_wait` or have hung up.
+  Tables.find(rules) else fail error.unavailable(code: "busy")
+}
+
+// The queue keeps asking this for each caller who waits. None takes them out of it, so that they
+// don't wait behind other tables once their own is ready.
+fn slots_while_missing(rules: Rules) -> Int? {
+  if Tables.find(rules) is none { builds_at_once } else { none }
 }
 
 // This outlasts a hang-up, or a caller who can't wait would never get a table. The route's CPU
