@@ -106,32 +106,6 @@ pub fn Game.row(self, side: Side) -> [u8] {
   if side == @turn() { @board.pits[..6] } else { @board.pits[6..] }
 }
 
-// The opening, and the board that each move left, before any seeds were shared out.
-pub fn Game.positions(self) -> List<Board> {
-  claim result.size == @moves.size + 1
-  claim every made, board in result { board == history.board_after(@rules, @moves[..made]) }
-
-  var boards: List<Board> = [Board.opening()]
-  for made, pit in @moves {
-    invariant boards.size == made + 1
-
-    // Each board so far is the one that the moves before it leave.
-    invariant every at, board in boards { board == history.board_after(@rules, @moves[..at]) }
-
-    step = boards[made].step(@rules, pit) else panic("only legal moves are made")
-    boards.push(step.after)
-  }
-
-  boards
-}
-
-// The first position with half of the seeds or fewer, or none if play hasn't got that far.
-pub fn Game.halfway(self) -> Board? {
-  claim result == history.halfway(@rules, @moves)
-
-  @positions().first_where(board => board.seeds() <= all_seeds / 2)
-}
-
 // Returns none for a draw, and until the game is over.
 pub fn Game.winner(self) -> Side? {
   claim match @ending {

@@ -4,11 +4,12 @@
 part proofs/review
 
 import json { Json }
-import ./board { all_seeds, Board, Pit, Step }
+import ./board { all_seeds, Board, Pit }
 import ./endgame { Table }
 import ./game { Game, Side }
 import ./history
 import ./house_rules { Rules }
+import ./replay { Snapshot }
 import ./rulebook
 import ./views { PitNumber }
 
@@ -45,7 +46,7 @@ pub Review is Json { writes_null = true }
 pub fn has_values(finished: Game) -> Bool {
   claim result == history.reaches_table(finished.rules, finished.moves)
 
-  finished.positions()[finished.moves.size].is_in_table(finished.rules)
+  replay.last(finished).board.is_in_table(finished.rules)
 }
 
 // Every position that the game's review gives a value for. Finding them takes no table.
@@ -55,13 +56,14 @@ pub fn valued_positions(finished: Game) -> Set<Board> {
   }
 
   var valued = Set<Board>()
-  for made, reached in finished.positions() {
+  for made, snapshot in replay.snapshots(finished) {
     invariant every board: Board {
       valued.has(board) == any done in 0..made {
         history.is_valued_at(finished.rules, finished.moves, done, board)
       }
     }
 
+    reached = snapshot.board
     if not reached.is_in_table(finished.rules) { continue }
     valued.add(reached)
     if made == finished.moves.size { continue }  // The last position has no choices listed.
@@ -92,15 +94,16 @@ pub fn of_game(finished: Game, fetched: Table?) -> Review {
     return Review { lead_lost: LeadLost { south: 0, north: 0 }, moves: [], last_position: none }
   }
 
-  var replay = Replay {}, moves = List<ReviewedMove>()
+  snapshots = replay.snapshots(finished)
+  var moves = List<ReviewedMove>()
   for made, pit in finished.moves {
-    invariant replay.is_after(table.rules, finished.moves[..made])
     invariant are_closing_moves(moves, table.rules, finished.moves, made)
-    invariant moves.is_empty() or replay.board.is_in_table(table.rules)
+    invariant moves.is_empty() or snapshots[made].board.is_in_table(table.rules)
 
-    if replay.position(table) is some(position) {
-      choices = replay.board.legal_pits(table.rules).map(legal => replay.choice(table, legal))
-      played = replay.choice(table, pit)
+    before = snapshots[made]
+    if position_at(before, table) is some(position) {
+      choices = before.board.legal_pits(table.rules).map(legal => choice_at(before, table, legal))
+      played = choice_at(before, table, pit)
       lead_lost = position.value - played.value
       spec earlier = finished.moves[..made]
       prove position.shows(table.rules, earlier)
@@ -109,14 +112,12 @@ pub fn of_game(finished: Game, fetched: Table?) -> Review {
       moves.push(ReviewedMove { number: made + 1, position, played, lead_lost, choices })
       prove moves[moves.size - 1].shows(table.rules, earlier, pit)
     }
-
-    replay = replay.after(table.rules, pit)
   }
 
   Review {
     lead_lost: LeadLost { south: lead_lost_by(moves, :south), north: lead_lost_by(moves, :north) },
     moves,
-    last_position: replay.position(table),
+    last_position: position_at(snapshots[finished.moves.size], table),
   }
 }
 
@@ -134,15 +135,9 @@ pub fn best_play(finished: Game, table: Table) -> Score {
     history.no_seed_is_lost(finished.rules, finished.moves)
   }
 
-  var replay = Replay {}
-  for made, pit in finished.moves {
-    invariant replay.is_after(table.rules, finished.moves[..made])
-
-    replay = replay.after(table.rules, pit)
-  }
-
-  movers_lead = replay.lead + table.value(replay.board)
-  souths_lead = if replay.mover is :south { movers_lead } else { -movers_lead }
+  stopped = replay.last(finished)
+  movers_lead = stopped.lead + table.value(stopped.board)
+  souths_lead = if stopped.mover is :south { movers_lead } else { -movers_lead }
 
   // Both halves round down, so an odd seed counts for nobody.
   Score { south: (all_seeds + souths_lead) / 2, north: (all_seeds - souths_lead) / 2 }
@@ -174,46 +169,26 @@ pub proof fn best_play_is_settled_score(best: Score, finished: Game) {
     == endgame.patient_lead(finished.rules, history.board_after(finished.rules, finished.moves))
 }
 
-// A point in the game. `lead` is how many more seeds the mover has captured than the opponent.
-type Replay { board: Board = Board.opening(), mover: Side = :south, lead: Int = 0 }
-
-spec fn Replay.is_after(self, rules: Rules, moves: [Pit]) -> Bool {
-  @board == history.board_after(rules, moves)
-    and (@mover is :south) == (moves.size % 2 == 0)
-    and @lead == history.movers_lead(rules, moves)
-}
-
-fn Replay.step(self, rules: Rules, pit: Pit) -> Step {
-  @board.step(rules, pit) else panic("only legal moves are reviewed")
-}
-
-fn Replay.after(self, rules: Rules, pit: Pit) -> Replay {
-  claim result.board.seeds() <= @board.seeds()
-
-  step = @step(rules, pit)
-  Replay { board: step.after, mover: @mover.other(), lead: -(@lead + step.captured) }
-}
-
 // Returns none if there are too many seeds for the table.
-fn Replay.position(self, table: Table) -> Position? {
-  claim if result is some(shown) { endgame.is_exact(table.rules, @board, shown.value) }
+fn position_at(point: Snapshot, table: Table) -> Position? {
+  claim if result is some(shown) { endgame.is_exact(table.rules, point.board, shown.value) }
 
-  if not @board.is_in_table(table.rules) { return none }
-  (own, other) = (views.of_row(@board.pits[..6]), views.of_row(@board.pits[6..]))
-  (south, north) = if @mover is :south { (own, other) } else { (other, own) }
-  value = table.value(@board)
-  Position { to_move: @mover, south, north, value, outcome: @outcome(value) }
+  if not point.board.is_in_table(table.rules) { return none }
+  (own, other) = (views.of_row(point.board.pits[..6]), views.of_row(point.board.pits[6..]))
+  (south, north) = if point.mover is :south { (own, other) } else { (other, own) }
+  value = table.value(point.board)
+  Position { to_move: point.mover, south, north, value, outcome: outcome_of(point.lead + value) }
 }
 
-fn Replay.choice(self, table: Table, pit: Pit) -> Choice {
-  claim @board.step(table.rules, pit) is some(step)
+fn choice_at(point: Snapshot, table: Table, pit: Pit) -> Choice {
+  claim point.board.step(table.rules, pit) is some(step)
     and endgame.is_exact(table.rules, step.after, step.captured - result.value)
 
-  step = @step(table.rules, pit)
+  step = point.board.step(table.rules, pit) else panic("only legal moves are reviewed")
   value = step.captured - table.value(step.after)
-  Choice { pit: views.pit_number(pit), value, outcome: @outcome(value) }
+  Choice { pit: views.pit_number(pit), value, outcome: outcome_of(point.lead + value) }
 }
 
-fn Replay.outcome(self, value: Int) -> Outcome {
-  if @lead + value > 0 { :win } else if @lead + value < 0 { :loss } else { :draw }
+fn outcome_of(final_lead: Int) -> Outcome {
+  if final_lead > 0 { :win } else if final_lead < 0 { :loss } else { :draw }
 }

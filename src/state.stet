@@ -8,6 +8,7 @@ import ./forced
 import ./game { Agreement, Game, Side }
 import ./history
 import ./matches { Match, Status }
+import ./replay
 import ./review
 
 const max_challenges = 10_000
@@ -145,7 +146,7 @@ fn State.would_give_away(self, member_id: Str, finished: Game) -> Bool {
 
   if not review.has_values(finished) { return false }
   (lines, halfway) =
-    (forced.lines(finished.rules, review.valued_positions(finished)), finished.halfway())
+    (forced.lines(finished.rules, review.valued_positions(finished)), replay.halfway(finished))
   for row in @matches.all_with_key(it => it.status, (member_id, Int(Status.playing))) {
     invariant every id: Text {
       if @live_game(member_id, id) is some(game) and gives_away(finished, game) {
@@ -155,7 +156,7 @@ fn State.would_give_away(self, member_id: Str, finished: Game) -> Bool {
 
     live = row.value().game() else panic("only started matches are in this index")
     is_linked = lines.has_any(forced.line(live.rules, live.board))
-    is_given_away = is_linked or (halfway is not none and live.halfway() == halfway)
+    is_given_away = is_linked or (halfway is not none and replay.halfway(live) == halfway)
     prove is_given_away == gives_away(finished, live)
     if is_given_away { return true }
   }
@@ -195,7 +196,7 @@ pub fn State.check_no_copy(self, member_id: Str, id: Str, kind: Agreement) {
 
   if kind is :draw { return }
   own = @matches.get(id)?.game() else panic("the match is in play")
-  (line, halfway) = (forced.line(own.rules, own.board), own.halfway())
+  (line, halfway) = (forced.line(own.rules, own.board), replay.halfway(own))
   for row in @matches.all_with_key(it => it.status, (member_id, Int(Status.playing))) {
     invariant every other_id: Text {
       if other_id != id and @live_game(member_id, other_id) is some(game) and is_copy(own, game) {
@@ -206,7 +207,7 @@ pub fn State.check_no_copy(self, member_id: Str, id: Str, kind: Agreement) {
     if row.key() == id { continue }
     live = row.value().game() else panic("only started matches are in this index")
     is_linked = line.has_any(forced.line(live.rules, live.board))
-    is_copied = is_linked or (halfway is not none and live.halfway() == halfway)
+    is_copied = is_linked or (halfway is not none and replay.halfway(live) == halfway)
     prove is_copied == is_copy(own, live)
     if is_copied { fail error.conflict(code: "ending_in_play") }
   }
