@@ -15,6 +15,7 @@ import ./endgame
 import ./game
 import ./matches
 import ./privacy
+import ./record
 import ./retrograde
 import ./review
 import ./routes
@@ -27,7 +28,7 @@ claim never uses endgame.Table.value except [
   game.Game.play,
   game.Game.end_as_agreed,
   review.of_game,
-  review.best_play,
+  record.best_play,
 ]
 
 claim never uses retrograde.solve except [endgame.Table.build]
@@ -53,7 +54,7 @@ claim never uses game.Game.end_as_agreed except [routes.make_agreement]
 claim never uses routes.make_agreement except [routes.agree]
 claim never uses review.of_game except [routes.make_review]
 claim never uses routes.make_review except [routes.show_review]
-claim never uses review.best_play except [routes.make_record]
+claim never uses record.best_play except [routes.make_record]
 claim never uses routes.make_record except [routes.show_record]
 
 // No proposal gets round the rule on copies.

@@ -1,9 +1,33 @@
 // A match as seven lines of text, to paste into a chat.
+part proofs/record
+
+import ./board { all_seeds, Pit }
+import ./endgame { Table }
+import ./game { Game }
+import ./history
 import ./house_rules { Rules }
-import ./review { Score }
+import ./replay
 import ./views { MatchView }
 
 pub data Record { match: MatchView, best_play: Score? }
+
+pub data Score { south: Int, north: Int }
+
+// The final score that settling would give where play stopped. The game has to have values.
+pub fn best_play(finished: Game, table: Table) -> Score {
+  proved require finished.is_over()
+  require table.rules == finished.rules
+  claim result.is_best_play(finished.rules, finished.moves) by {
+    history.no_seed_is_lost(finished.rules, finished.moves)
+  }
+
+  stopped = replay.last(finished)
+  movers_lead = stopped.lead + table.value(stopped.board)
+  souths_lead = if stopped.mover is :south { movers_lead } else { -movers_lead }
+
+  // Both halves round down, so an odd seed counts for nobody.
+  Score { south: (all_seeds + souths_lead) / 2, north: (all_seeds - souths_lead) / 2 }
+}
 
 // A name can't add a line, since nobody can join under one that has a line break.
 pub fn Record.text(self) -> Text {

@@ -1,10 +1,9 @@
 // Goes over the closing moves of a finished game, which are those made with few enough seeds for
-// the table. Every endgame value that a player is shown, in a review or in a record, comes from
-// here.
+// the table. The only other endgame value that a player is shown is a record's best play.
 part proofs/review
 
 import json { Json }
-import ./board { all_seeds, Board, Pit }
+import ./board { Board, Pit }
 import ./endgame { Table }
 import ./game { Game, Side }
 import ./history
@@ -123,50 +122,6 @@ pub fn of_game(finished: Game, fetched: Table?) -> Review {
 
 fn lead_lost_by(moves: [ReviewedMove], side: Side) -> Int {
   moves.sum(move => if move.position.to_move == side { move.lead_lost } else { 0 })
-}
-
-pub data Score { south: Int, north: Int }
-
-// The final score that settling would give where play stopped. The game has to have values.
-pub fn best_play(finished: Game, table: Table) -> Score {
-  proved require finished.is_over()
-  require table.rules == finished.rules
-  claim result.is_best_play(finished.rules, finished.moves) by {
-    history.no_seed_is_lost(finished.rules, finished.moves)
-  }
-
-  stopped = replay.last(finished)
-  movers_lead = stopped.lead + table.value(stopped.board)
-  souths_lead = if stopped.mover is :south { movers_lead } else { -movers_lead }
-
-  // Both halves round down, so an odd seed counts for nobody.
-  Score { south: (all_seeds + souths_lead) / 2, north: (all_seeds - souths_lead) / 2 }
-}
-
-// Whether each player keeps what their moves captured, and the board that the moves left is shared
-// by its value, all but an odd seed.
-pub spec fn Score.is_best_play(self, rules: Rules, played: [Pit]) -> Bool {
-  left = history.board_after(rules, played)
-  to_south = @south - history.captured_by(rules, played, :south)
-  to_north = @north - history.captured_by(rules, played, :north)
-  value = if played.size % 2 == 0 { to_south - to_north } else { to_north - to_south }
-  endgame.is_exact(rules, left, value)
-    and to_south >= 0
-    and to_north >= 0
-    and left.pits.sum() - 1 <= to_south + to_north <= left.pits.sum()
-}
-
-// Players who settled, or played until one starved, are never told that they should have got more.
-pub proof fn best_play_is_settled_score(best: Score, finished: Game) {
-  require finished.is_as_played(), finished.ending is some(:starved | :settled | :agreed(:settle))
-  require best.is_best_play(finished.rules, finished.moves)
-  claim best.south == finished.south_captured and best.north == finished.north_captured
-
-  spec souths_lead = best.south - best.north
-  spec value = (if finished.moves.size % 2 == 0 { souths_lead } else { -souths_lead })
-    - history.movers_lead(finished.rules, finished.moves)
-  prove value
-    == endgame.patient_lead(finished.rules, history.board_after(finished.rules, finished.moves))
 }
 
 // Returns none if there are too many seeds for the table.

@@ -367,7 +367,7 @@ pub fn make_record(state: State, member_id: Str, id: Str, table: Table?) -> Reco
   seat = state.seat(member_id, id)
   played = seat.match.game() else fail error.conflict(code: "not_started")
   best_play = if state.gives_best_play(member_id, played) {
-    some(review.best_play(played, table else return :needs_table(played.rules)))
+    some(record.best_play(played, table else return :needs_table(played.rules)))
   } else {
     none
   }
