@@ -48,39 +48,6 @@ pub fn has_values(finished: Game) -> Bool {
   replay.last(finished).board.is_in_table(finished.rules)
 }
 
-// Every position that the game's review gives a value for. Finding them takes no table.
-pub fn valued_positions(finished: Game) -> Set<Board> {
-  claim every board: Board {
-    result.has(board) == history.is_valued(finished.rules, finished.moves, board)
-  }
-
-  var valued = Set<Board>()
-  for made, snapshot in replay.snapshots(finished) {
-    invariant every board: Board {
-      valued.has(board) == any done in 0..made {
-        history.is_valued_at(finished.rules, finished.moves, done, board)
-      }
-    }
-
-    reached = snapshot.board
-    if not reached.is_in_table(finished.rules) { continue }
-    valued.add(reached)
-    if made == finished.moves.size { continue }  // The last position has no choices listed.
-    spec before = valued
-    for pit in 0..6 {
-      invariant every board: Board {
-        valued.has(board)
-          == (before.has(board)
-            or any done in 0..pit { reached.step(finished.rules, done)?.after == board })
-      }
-
-      if reached.step(finished.rules, pit) is some(step) { valued.add(step.after) }
-    }
-  }
-
-  valued
-}
-
 // `fetched` may be none unless the game `has_values`.
 pub fn of_game(finished: Game, fetched: Table?) -> Review {
   proved require finished.is_over()

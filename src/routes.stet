@@ -169,7 +169,7 @@ pub fn make_proposal(edit state: State, tx: Tx, id: Str, way: WayToEnd) -> Respo
     change_match(edit state, tx, id, (played, side) => played.propose(side, way.kind, way.number))
 
   // This refusal comes after all the others, and undoes the change.
-  state.check_no_copy(tx.user_id, id, way.kind)
+  if way.kind is :settle { state.check_no_copy(tx.user_id, id) }
   reply
 }
 
@@ -219,7 +219,7 @@ fn allowed_agreement(state: State, member_id: Str, id: Str, way: WayToEnd) -> Ru
 
   seat = state.seat(member_id, id)
   with_conflicts(() => seat.match.check_agreement(seat.side, way.kind, way.number))
-  state.check_no_copy(member_id, id, way.kind)
+  if way.kind is :settle { state.check_no_copy(member_id, id) }
   seat.match.terms.rules
 }
 

@@ -6,17 +6,16 @@ import error
 import system
 import server/saved_state { Tx }
 import server/store
-import ./board { Board }
 import ./forced
-import ./game { Agreement, Game, Side }
+import ./game { Game, Side }
+import ./giveaway { Giveaway }
 import ./history
 import ./matches { Match, Status }
-import ./replay
 import ./review
 
 data MatchIndexes {
   player: store.Index<Text>,
-  status: store.Index<(Text, Int)>,  // a player, and the match's Status
+  status: store.Index<(Text, Int)>,  // see `status_key`
   challenger: store.Index<Text>,
 }
 
@@ -39,6 +38,10 @@ MatchIndexes is store.Indexes<Text, Match> {
     @challenger.add(row.terms.player(row.terms.challenger).id)
   }
 }
+
+// A variant can't be part of a key, so the status index has a Status's place in its list of cases.
+// That number is in the cursors that clients hold, so add any new case at the end.
+fn status_key(member_id: Str, status: Status) -> (Text, Int) { (member_id, Int(status)) }
 
 // The table is private, so that a route can only reach a match as one of its players.
 pub type State { matches: store.Table<Text, Match, store.InMemory, MatchIndexes> = store.Table() }
@@ -81,7 +84,7 @@ pub fn State.seats(
   }
 
   // These pages have to be full, and the store would end one early if its matches were long.
-  rows = @matches.all_with_key(it => it.status, (member_id, Int(wanted))).reversed()
+  rows = @matches.all_with_key(it => it.status, status_key(member_id, wanted)).reversed()
   rows.page(cursor, limit, (id, found) => listed(member_id, id, found), max_bytes: system.no_limit)
 }
 

@@ -103,7 +103,7 @@ test "a review waits just when a live match of the caller's is linked to one of 
 }
 
 fn may_settle(state: State, member_id: Str, id: Str) -> Bool {
-  state.check_no_copy(member_id, id, :settle) catch refusal {
+  state.check_no_copy(member_id, id) catch refusal {
     expect refusal.status == 409 and refusal.client_code() == "ending_in_play"
     return false
   }
