@@ -78,14 +78,19 @@ pub fn State.seats(
   claim every item in result.items { @matches.row(item.0) == item.1.match }
   claim every item in result.items { status is none or item.1.match.status() == status }
 
-  wanted = status else {
-    all = @matches.all_with_key(it => it.player, member_id).reversed()
-    return all.page(cursor, limit, (id, found) => listed(member_id, id, found))
+  rows = match status {
+    none => @matches.all_with_key(it => it.player, member_id)
+    some(wanted) => @matches.all_with_key(it => it.status, status_key(member_id, wanted))
   }
 
-  // These pages have to be full, and the store would end one early if its matches were long.
-  rows = @matches.all_with_key(it => it.status, status_key(member_id, wanted)).reversed()
-  rows.page(cursor, limit, (id, found) => listed(member_id, id, found), max_bytes: system.no_limit)
+  // By default the store ends a page early if its matches are very long, but a page by status has
+  // to be full. That default has no public name, so it takes a call of its own.
+  if status is none {
+    rows.reversed().page(cursor, limit, (id, found) => listed(member_id, id, found))
+  } else {
+    rows.reversed()
+      .page(cursor, limit, (id, found) => listed(member_id, id, found), max_bytes: system.no_limit)
+  }
 }
 
 fn listed(member_id: Str, id: Str, found: Match) -> (Text, Seat)? {
