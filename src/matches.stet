@@ -157,11 +157,9 @@ pub spec fn Match.allows_proposal(self, kind: Agreement, number: Int) -> Bool {
     }
 }
 
-// A player may propose on either player's turn.
-pub fn Match.propose(edit self, side: Side, kind: Agreement, number: Int) {
-  claim succeeds == (old self).allows_proposal(kind, number)
-  claim @stage == old @stage
-  claim if succeeds { @proposal == Proposal { by: side, kind, number } } else { self == old self }
+// Fails unless this may be proposed, which either player may do on either player's turn.
+pub fn Match.check_proposal(self, kind: Agreement, number: Int) {
+  claim succeeds == @allows_proposal(kind, number)
 
   current = @game_at(number)
   if @proposal is not none { fail Refusal.proposal_stands }
@@ -169,7 +167,14 @@ pub fn Match.propose(edit self, side: Side, kind: Agreement, number: Int) {
     :draw => if current.is_decided() { fail Refusal.already_won }
     :settle => if not current.board.is_in_table(current.rules) { fail Refusal.too_many_seeds }
   }
+}
 
+pub fn Match.propose(edit self, side: Side, kind: Agreement, number: Int) {
+  claim succeeds == (old self).allows_proposal(kind, number)
+  claim @stage == old @stage
+  claim if succeeds { @proposal == Proposal { by: side, kind, number } } else { self == old self }
+
+  @check_proposal(kind, number)
   @proposal = Proposal { by: side, kind, number }
 }
 

@@ -165,12 +165,10 @@ pub fn make_proposal(edit state: State, tx: Tx, id: Str, way: WayToEnd) -> Respo
       and standing.number == way.number
   }
 
-  reply =
-    change_match(edit state, tx, id, (played, side) => played.propose(side, way.kind, way.number))
-
-  // This refusal comes after all the others, and undoes the change.
+  seat = state.seat(tx.user_id, id)
+  with_conflicts(() => seat.match.check_proposal(way.kind, way.number))
   if way.kind is :settle { state.check_no_copy(tx.user_id, id) }
-  reply
+  change_match(edit state, tx, id, (played, side) => played.propose(side, way.kind, way.number))
 }
 
 fn decline(caller: SignedIn<Text>, request: Request, id: Str, way: WayToEnd) -> Response {
