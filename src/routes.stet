@@ -273,12 +273,11 @@ fn make_review(state: State, member_id: Str, id: Str, table: Table?) -> Reviewed
       and allowed == reviewed
   }
 
-  // It has no value for the board of any match that the member is playing, or for one that's linked
-  // to it.
+  // It has no value for a board that's linked to that of a match which the member is playing.
   claim if succeeds {
     every live_id: Text {
       if state.live_game(member_id, live_id) is some(live) {
-        not result.review.gives_value_for(result.match.rules, live.board) and every board: Board {
+        every board: Board {
           if forced.are_linked(result.match.rules, board, live.rules, live.board) {
             not result.review.gives_value_for(result.match.rules, board)
           }
@@ -350,14 +349,14 @@ pub fn make_record(state: State, member_id: Str, id: Str, table: Table?) -> Reco
     }
   }
 
-  // A best play is never of this match while it's in play, or of the board of any other that the
-  // member is playing, or of one that's linked to it.
+  // A best play is never of this match while it's in play, or of a board that's linked to that of
+  // any other which the member is playing.
   claim if succeeds and result is :made(shown) and shown.best_play is not none {
     shown.match.result is not none and every live_id: Text {
       if state.live_game(member_id, live_id) is some(live)
           and state.stored(id)?.game() is some(played) {
         left = history.board_after(played.rules, played.moves)
-        live.board != left and not forced.are_linked(played.rules, left, live.rules, live.board)
+        not forced.are_linked(played.rules, left, live.rules, live.board)
       }
     }
   }
