@@ -5,8 +5,10 @@ import server/http { Response }
 import server/saved_state { Tx }
 import ./endgame { Table }
 import ./game { Game }
-import ./routes { Move, RecordAttempt, WayToEnd }
+import ./record { Record }
+import ./routes { Move, WayToEnd }
 import ./state { Seat, State }
+import ./tables { Attempt }
 
 type Answer<T> = replied(T) | refused(error.Error)
 
@@ -103,7 +105,7 @@ pub fn outsider_learns_nothing(
 data AllAnswers {
   seat: Answer<Seat>,
   review: Answer<Game>,
-  record: Answer<RecordAttempt>,
+  record: Answer<Attempt<Record>>,
   move: Answer<Response>,
   proposal: Answer<Response>,
   agreement: Answer<Response>,

@@ -14,7 +14,7 @@ import ./matches { Match, Player, Proposal, Status, Terms }
 import ./record { Record }
 import ./review { Review }
 import ./state { database, Seat, State }
-import ./tables
+import ./tables { Attempt, with_table }
 import ./views { MatchView, PitNumber }
 
 pub fn add_routes(edit router: http.Router<Text>) {
@@ -26,6 +26,9 @@ pub fn add_routes(edit router: http.Router<Text>) {
   router.write("POST /matches/:id/resign", resign)
   router.write("POST /matches/:id/propose", propose)
   router.write("POST /matches/:id/decline", decline)
+
+  // These may need a table, which takes too long to build inside a read or a change. So each goes
+  // through `with_table`, and waits for it outside the store.
   router.with(tables.slow, group => {
     group.write("POST /matches/:id/moves", play)
     group.write("POST /matches/:id/agree", agree)
@@ -110,23 +113,40 @@ pub data Move is Json { number: Int, pit: PitNumber }
 
 fn play(caller: SignedIn<Text>, request: Request, id: Str, move: Move) -> Response {
   // A table is only asked for by a move that would be made, and would settle the match.
-  claim before tables.table_for(_, _) {
-    last State.seat(_, _, _) returned seat
-      and seat.match.stage is :accepted(current)
+  claim before tables.table_for(_, wanted) {
+    last move_needs(_, member_id, asked, sent) returned some(rules)
+      and rules == wanted
+      and member_id == caller.id
+      and asked == id
+      and sent == move
+  }
+
+  with_table(request, table => {
+    if table is none and move_needs(database.state(), caller.id, id, move) is some(rules) {
+      return :needs_table(rules)
+    }
+
+    :done(
+      database.write(request, caller, (state, tx) => make_move(edit state, tx, id, move, table))
+    )
+  })
+}
+
+// The rules of the table that this move needs, if it needs one.
+fn move_needs(state: State, member_id: Str, id: Str, move: Move) -> Rules? {
+  claim if succeeds and result is some(rules) {
+    state.stored(id) is some(found)
+      and found.stage is :accepted(current)
+      and current.rules == rules
       and current.ending is none
-      and seat.side == current.turn()
+      and found.terms.side_of(member_id) == current.turn()
       and move.number == current.moves.size + 1
       and current.board.step(current.rules, move.pit - 1) is some(step)
       and current.ending_with(step) == :settled
   }
 
-  // A table takes too long to build inside a change. If the match moves on meanwhile, the change
-  // refuses this move.
-  Seat { match: seen, side } = database.state().seat(caller.id, id)
-  needs_table = seen.needs_table(side, move.number, move.pit - 1)
-  table = if needs_table { some(tables.table_for(request, seen.terms.rules)) } else { none }
-
-  database.write(request, caller, (state, tx) => make_move(edit state, tx, id, move, table))
+  Seat { match: seen, side } = state.seat(member_id, id)
+  if seen.needs_table(side, move.number, move.pit - 1) { seen.terms.rules } else { none }
 }
 
 // privacy.stet proves that this gives nothing of the table away, so put any new logic here.
@@ -179,28 +199,38 @@ fn decline(caller: SignedIn<Text>, request: Request, id: Str, way: WayToEnd) -> 
 
 fn agree(caller: SignedIn<Text>, request: Request, id: Str, way: WayToEnd) -> Response {
   // A table is only asked for by an agreement to settle that would be made.
-  claim before tables.table_for(_, _) {
-    way.kind is :settle
-      and last rules_if_allowed(_, member_id, asked, sent) returned _
-      and member_id == caller.id
-      and asked == id
-      and sent == way
+  claim before tables.table_for(_, wanted) {
+    way.kind is :settle and last look<Rules> returned rules and rules == wanted
+  }
+
+  claim before agreement_needs(_, member_id, asked, sent) {
+    member_id == caller.id and asked == id and sent == way
   }
 
   claim before make_agreement(_, _, asked, sent, _) { asked == id and sent == way }
 
-  // Even a refusal goes through the store, which may have an earlier reply for its idempotency key.
-  rules = rules_if_allowed(request, caller.id, id, way) catch refusal {
-    return database.write(request, caller, (_, _) => fail refusal)
-  }
+  with_table(request, table => {
+    if table is none and way.kind is :settle {
+      rules = look(request, state => agreement_needs(state, caller.id, id, way)) catch refusal {
+        // Even a refusal goes through the store, which may have an earlier reply for its key.
+        return :done(database.write(request, caller, (_, _) => fail refusal))
+      }
 
-  // The match may move on while this waits for a table, so the change judges it again.
-  table = if way.kind is :settle { some(tables.table_for(request, rules)) } else { none }
-  database.write(request, caller, (state, tx) => make_agreement(edit state, tx, id, way, table))
+      return :needs_table(rules)
+    }
+
+    :done(
+      database.write(request, caller, (state, tx) => make_agreement(edit state, tx, id, way, table))
+    )
+  })
 }
 
-fn rules_if_allowed(request: Request, member_id: Str, id: Str, way: WayToEnd) -> Rules {
-  database.read(request, state => allowed_agreement(state, member_id, id, way))
+// The rules of the table that this agreement to settle needs. It fails if that would be refused.
+fn agreement_needs(state: State, member_id: Str, id: Str, way: WayToEnd) -> Rules {
+  claim succeeds == may_agree(state, member_id, id, way)
+
+  check_agreement(state, member_id, id, way)
+  state.seat(member_id, id).match.terms.rules
 }
 
 // Whether the member's opponent has proposed just this, and no copy stands in the way.
@@ -211,14 +241,12 @@ spec fn may_agree(state: State, member_id: Str, id: Str, way: WayToEnd) -> Bool 
     and not (way.kind is :settle and state.has_copy_in_play(member_id, id))
 }
 
-// Fails unless the member may agree to this, and returns the rules of their match.
-fn allowed_agreement(state: State, member_id: Str, id: Str, way: WayToEnd) -> Rules {
+fn check_agreement(state: State, member_id: Str, id: Str, way: WayToEnd) {
   claim succeeds == may_agree(state, member_id, id, way)
 
   seat = state.seat(member_id, id)
   with_conflicts(() => seat.match.check_agreement(seat.side, way.kind, way.number))
   if way.kind is :settle { state.check_no_copy(member_id, id) }
-  seat.match.terms.rules
 }
 
 pub fn make_agreement(
@@ -231,7 +259,7 @@ pub fn make_agreement(
   claim succeeds == may_agree(old state, tx.user_id, id, way)
   claim if succeeds { state.stored(id)?.game()?.ending == :agreed(way.kind) }
 
-  _ = allowed_agreement(state, tx.user_id, id, way)
+  check_agreement(state, tx.user_id, id, way)
   change_match(
     edit state,
     tx,
@@ -244,27 +272,32 @@ data ReviewedMatch is Json { match: MatchView, review: Review }
 
 fn show_review(caller: SignedIn<Text>, request: Request, id: Str) -> ReviewedMatch {
   // A table is only asked for by a review that's allowed, and has a value to show.
-  claim before tables.table_for(_, _) {
-    last allowed_game(_, _, _) returned allowed
-      and history.reaches_table(allowed.rules, allowed.moves)
+  claim before tables.table_for(_, wanted) {
+    last look<Attempt<ReviewedMatch>> returned attempt and attempt == :needs_table(wanted)
   }
 
-  // The review is judged and made once any wait for its table is over, since the caller's other
-  // matches may move on meanwhile.
-  claim before tables.table_for(_, _) { make_review never called }
+  // What's sent comes from the latest try, and not from before a wait.
+  claim if succeeds {
+    last look<Attempt<ReviewedMatch>> returned attempt and attempt == :done(result)
+  }
+
   claim before make_review(_, member_id, asked, _) { member_id == caller.id and asked == id }
 
-  finished = allowed_game(request, caller.id, id)
-  has_values = review.has_values(finished)
-  table = if has_values { some(tables.table_for(request, finished.rules)) } else { none }
-  database.read(request, state => make_review(state, caller.id, id, table))
+  with_table(request, table => {
+    look(request, state => make_review(state, caller.id, id, table))
+  })
 }
 
-fn allowed_game(request: Request, member_id: Str, id: Str) -> Game {
-  database.read(request, state => state.game_to_review(member_id, id))
-}
+fn make_review(state: State, member_id: Str, id: Str, table: Table?) -> Attempt<ReviewedMatch> {
+  claim if succeeds and result is :needs_table(rules) {
+    table is none
+      and last State.game_to_review(_, allowed_to, asked) returned allowed
+      and allowed_to == member_id
+      and asked == id
+      and allowed.rules == rules
+      and history.reaches_table(rules, allowed.moves)
+  }
 
-fn make_review(state: State, member_id: Str, id: Str, table: Table?) -> ReviewedMatch {
   // What's reviewed is the stored game, once this member has been found to be allowed it.
   claim before review.of_game(reviewed, _) {
     last State.game_to_review(_, allowed_to, asked) returned allowed
@@ -274,12 +307,12 @@ fn make_review(state: State, member_id: Str, id: Str, table: Table?) -> Reviewed
   }
 
   // It has no value for a board that's linked to that of a match which the member is playing.
-  claim if succeeds {
+  claim if succeeds and result is :done(sent) {
     every live_id: Text {
       if state.live_game(member_id, live_id) is some(live) {
         every board: Board {
-          if forced.are_linked(result.match.rules, board, live.rules, live.board) {
-            not result.review.gives_value_for(result.match.rules, board)
+          if forced.are_linked(sent.match.rules, board, live.rules, live.board) {
+            not sent.review.gives_value_for(sent.match.rules, board)
           }
         }
       }
@@ -287,9 +320,11 @@ fn make_review(state: State, member_id: Str, id: Str, table: Table?) -> Reviewed
   }
 
   finished = state.game_to_review(member_id, id)
+  if table is none and review.has_values(finished) { return :needs_table(finished.rules) }
+
   shown = review.of_game(finished, table)
   proof review.gives_just_these_values(shown, finished.rules, finished.moves)
-  ReviewedMatch { match: views.of_match(id, state.seat(member_id, id)), review: shown }
+  :done(ReviewedMatch { match: views.of_match(id, state.seat(member_id, id)), review: shown })
 }
 
 fn show_record(caller: SignedIn<Text>, request: Request, id: Str) -> Response {
@@ -297,31 +332,21 @@ fn show_record(caller: SignedIn<Text>, request: Request, id: Str) -> Response {
 
   // A table is only asked for by a record that has a best play to show.
   claim before tables.table_for(_, wanted) {
-    last try_record(_, _, _, _) returned attempt
+    last look<Attempt<Record>> returned attempt
       and attempt is :needs_table(rules)
       and rules == wanted
   }
 
   // What's sent comes from the latest try, and not from before a wait.
   claim before Record.text(sent) {
-    last try_record(_, _, _, _) returned attempt and attempt is :made(shown) and shown == sent
+    last look<Attempt<Record>> returned attempt and attempt is :done(shown) and shown == sent
   }
 
-  // A record that needs a table is tried once more with it. That judges it again, since the
-  // caller's other matches may move on during the wait.
-  var table: Table? = none
-  loop {
-    match try_record(request, caller.id, id, table) {
-      :made(shown) => return http.text(200, shown.text())
-      :needs_table(rules) => table = tables.table_for(request, rules)
-    }
-  }
-}
+  shown = with_table(request, table => {
+    look(request, state => make_record(state, caller.id, id, table))
+  })
 
-pub type RecordAttempt = made(Record) | needs_table(Rules)
-
-fn try_record(request: Request, member_id: Str, id: Str, table: Table?) -> RecordAttempt {
-  database.read(request, state => make_record(state, member_id, id, table))
+  http.text(200, shown.text())
 }
 
 // Whether the member could read a value for the match's last position in its review.
@@ -332,7 +357,7 @@ spec fn has_best_play(state: State, member_id: Str, id: Str) -> Bool {
     and not state.has_to_wait(member_id, played)
 }
 
-pub fn make_record(state: State, member_id: Str, id: Str, table: Table?) -> RecordAttempt {
+pub fn make_record(state: State, member_id: Str, id: Str, table: Table?) -> Attempt<Record> {
   claim succeeds
     == (state.stored(id) is some(found)
       and found.is_played_by(member_id)
@@ -341,7 +366,7 @@ pub fn make_record(state: State, member_id: Str, id: Str, table: Table?) -> Reco
   // It shows the stored match, and has a best play just when it may.
   claim if succeeds and state.stored(id) is some(found) and found.stage is :accepted(played) {
     match result {
-      :made(shown) => shown.match.shows(found)
+      :done(shown) => shown.match.shows(found)
         and (shown.best_play is not none) == has_best_play(state, member_id, id)
         and if shown.best_play is some(best) { best.is_best_play(found.terms.rules, played.moves) }
       :needs_table(rules) =>
@@ -351,7 +376,7 @@ pub fn make_record(state: State, member_id: Str, id: Str, table: Table?) -> Reco
 
   // A best play is never of this match while it's in play, or of a board that's linked to that of
   // any other which the member is playing.
-  claim if succeeds and result is :made(shown) and shown.best_play is not none {
+  claim if succeeds and result is :done(shown) and shown.best_play is not none {
     shown.match.result is not none and every live_id: Text {
       if state.live_game(member_id, live_id) is some(live)
           and state.stored(id)?.game() is some(played) {
@@ -369,7 +394,13 @@ pub fn make_record(state: State, member_id: Str, id: Str, table: Table?) -> Reco
     none
   }
 
-  :made(Record { match: views.of_match(id, seat), best_play })
+  :done(Record { match: views.of_match(id, seat), best_play })
+}
+
+// This is `database.read` under a name that claims can ask about. They can't ask what `judge`
+// returned, since it may run in another task.
+fn look<T: Copy + Owned>(request: Request, judge: pure fn(State) -> T fails error.Error) -> T {
+  database.read(request, judge)
 }
 
 // Changes one of the caller's matches and replies with it.

@@ -41,9 +41,28 @@ fn Shelf.keep(edit self, take table: Table) {
   @tables.push(table)
 }
 
+// What came of trying a request: its answer, or the rules of a table that it turned out to need.
+pub type Attempt<T> = done(T) | needs_table(Rules)
+
+// Answers a request that may need a table. It's tried with none, and if it asks for one, it's tried
+// again once that's ready. The matches may move on during the wait, so each try has to judge the
+// request afresh.
+pub fn with_table<T: Owned>(
+  request: Request,
+  attempt: fn(Table?) -> Attempt<T> fails error.Error,
+) -> T {
+  rules = match attempt(none) {
+    :done(answer) => return answer
+    :needs_table(wanted) => wanted
+  }
+
+  :done(answer) = attempt(table_for(request, rules)) else panic("it was given its table")
+  answer
+}
+
 // Returns the table from the shelf, or builds it when it's this caller's turn. Someone else may put
 // it there at any point in the wait, so each step looks again.
-pub fn table_for(request: Request, rules: Rules) -> Table {
+fn table_for(request: Request, rules: Rules) -> Table {
   // A table that's ready needs no turn.
   if Tables.find(rules) is some(table) { return table }
 
