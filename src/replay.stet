@@ -4,8 +4,9 @@ import ./game { Game, Side }
 import ./history
 import ./house_rules { Rules }
 
-// A point in a game. `lead` is how many more seeds the mover has captured than the opponent.
-pub data Snapshot { board: Board, mover: Side, lead: Int }
+// A point in a game. `lead` is how many more seeds the mover has captured than the opponent. The
+// wait replays each of a member's live matches, so this is kept small.
+pub data Snapshot { board: Board, mover: Side, lead: i8 }
 
 pub spec fn Snapshot.is_after(self, rules: Rules, moves: [Pit]) -> Bool {
   @board == history.board_after(rules, moves)
@@ -25,9 +26,10 @@ pub fn snapshots(played: Game) -> List<Snapshot> {
     invariant all.size == made + 1
     invariant every at, reached in all { reached.is_after(played.rules, played.moves[..at]) }
 
-    Snapshot { board, mover, lead } = all[made]
-    step = board.step(played.rules, pit) else panic("only legal moves are made")
-    all.push(Snapshot { board: step.after, mover: mover.other(), lead: -(lead + step.captured) })
+    before = all[made]
+    step = before.board.step(played.rules, pit) else panic("only legal moves are made")
+    lead = i8(-(Int(before.lead) + step.captured))
+    all.push(Snapshot { board: step.after, mover: before.mover.other(), lead })
   }
 
   all

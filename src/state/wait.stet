@@ -68,9 +68,8 @@ fn State.is_playing_any(self, member_id: Str, given: Giveaway, other_than: Str? 
       }
     }
 
-    if other_than == row.key() { continue }
     live = row.value().game() else panic("only started matches are in this index")
-    if given.has(live) { return true }
+    if given.has(live) and other_than != row.key() { return true }
   }
 
   false
