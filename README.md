@@ -107,7 +107,11 @@ has captured more wins.
 | `finish` | The match is `played_out`, or ends as soon as a player has captured a `majority` of the seeds. |
 
 Under `finish: majority`, the move that brings your captures to 25 or more wins. The seeds stay where they are,
-even if your opponent is left with no move. Values still count every seed, as if play went on.
+even if your opponent is left with no move. Values, outcomes and `lead_lost` still count every seed, as if play
+went on.
+
+A result's `ended_by` is `starvation` (there was no move), `resignation`, `majority`, `agreed_draw`,
+`agreed_settlement` or, if play circled, `endgame_table` or `even_share`.
 
 ### Endings that circle
 
@@ -124,8 +128,8 @@ if the other rules are the defaults, 70% under `capture: four`, and 10% under `f
 ### Ending by agreement
 
 Either player may propose one of these, on either player's turn:
-- In a `draw`, nobody wins, whatever the score, and the seeds stay where they are. `ended_by` is `agreed_draw`.
-- To `settle` is to share the board by its value, as when an ending circles. `ended_by` is `agreed_settlement`.
+- In a `draw`, nobody wins, whatever the score, and the seeds stay where they are.
+- To `settle` is to share the board by its value, as when an ending circles.
 
 A match's `proposal` is null, or has `by` (a side), `kind` and `number`. One stands at a time, until it's declined,
 a move is made or the match ends. It doesn't stop play or count as a move. A refusal changes nothing, and is the
@@ -190,9 +194,10 @@ it circles, a solver of one's own, and a proposer's other match that catches up 
 - A table that passes its check is exact, and so are the settlements, reviews and best plays that come from it.
 - What a player is shown of a match, in its review and for its record, is what was really played.
 - No reply to a move or an agreement depends on the table while its match goes on. No review or best play gives a
-  value that's linked to a match which its reader is playing, and neither is held back except as The wait says.
-- To anyone but its players, a match is as if it didn't exist. A list has only the caller's matches, and with a
-  status, only those that have it.
+  value for a position that's linked to one which its reader is playing, and neither is held back except as The
+  wait says. A table is only asked for by a request that needs it.
+- Someone else's match can't be looked up, played, reviewed or recorded, and the refusal is the same as if it
+  didn't exist. A list has only the caller's matches, and with a status, only those that have it.
 
 **These are checked as it runs.** Each table is checked in full when it's built, and one that failed would never
 be used. A change isn't saved if it would alter a match's terms, act for another player, take anything back or
@@ -201,7 +206,8 @@ pass the limit on challenges.
 **These are only tested:**
 - Tests cover signing in, the club's code, reading a request, which refusal is given, and writing the JSON and a
   record's lines. Whole matches are compared, byte for byte, with a separate plain version of the game.
-- They show that a challenge reaches the member whom it names, and that a list is complete and in order.
+- They show that a challenge reaches the member whom it names, that a list is complete and in order, and that no
+  route tells an outsider whether two others have played.
 - They show that tables pass their check, are built one at a time and outlast a hang-up, and that a request which
   waited for one sees the matches as they then are.
 - They show that moves and agreements survive races, crashes and a full disk.
