@@ -24,6 +24,8 @@ pub fn snapshots(played: Game) -> List<Snapshot> {
   all.push(Snapshot { board: Board.opening(), mover: :south, lead: 0 })
   for made, pit in played.moves {
     invariant all.size == made + 1
+
+    // Each snapshot so far is what the moves before it leave.
     invariant every at, reached in all { reached.is_after(played.rules, played.moves[..at]) }
 
     before = all[made]
